@@ -1,0 +1,51 @@
+// Positions in the cross-section, and a rectangle that holds a value for each.
+
+// x grows to the right, and y grows downward.
+pub data Spot { x: Int, y: Int }
+
+pub fn Spot.moved(self, right: Int, down: Int) -> Spot { Spot { x: @x + right, y: @y + down } }
+pub fn Spot.above(self) -> Spot { @moved(0, -1) }
+pub fn Spot.below(self) -> Spot { @moved(0, 1) }
+
+// The four spots that share a side with this one.
+pub fn Spot.neighbors(self) -> [Spot; 4] { [@above(), @below(), @moved(-1, 0), @moved(1, 0)] }
+
+pub type Grid<T> { pub readonly columns: Size, pub readonly rows: Size, values: List<T> }
+
+pub fn filled<T: Copy>(columns: Size, rows: Size, value: T) -> Grid<T> {
+  Grid { columns, rows, values: List.filled(columns * rows, value) }
+}
+
+pub fn filled_by<T>(columns: Size, rows: Size, value_at: fn(Spot) -> T) -> Grid<T> {
+  values = List.filled_by(columns * rows, i => value_at(Spot { x: i % columns, y: i / columns }))
+  Grid { columns, rows, values }
+}
+
+pub fn Grid.has(self, spot: Spot) -> Bool { 0 <= spot.x < @columns and 0 <= spot.y < @rows }
+
+pub fn Grid.at(self, spot: Spot) -> edit T {
+  require @has(spot)
+
+  @values[spot.y * @columns + spot.x]
+}
+
+// Every spot, row by row from the top.
+pub fn Grid.spots(self) -> Spots { Spots { columns: @columns, rows: @rows } }
+
+pub type Spots { columns: Size, rows: Size, x: Int = 0, y: Int = 0 }
+
+pub Spots is Iterator {
+  fn next(edit self) -> Spot? {
+    if @y >= @rows or @columns == 0 { return none }
+    spot = Spot { x: @x, y: @y }
+    (@x, @y) = if @x + 1 < @columns { (@x + 1, @y) } else { (0, @y + 1) }
+    spot
+  }
+}
+
+test "each spot has a value of its own" {
+  var numbers = filled_by(3, 2, spot => 10 * spot.y + spot.x)
+  numbers.at(Spot { x: 0, y: 1 }) = 99
+  expect numbers.spots().map(spot => numbers.at(spot)) == [0, 1, 2, 99, 11, 12]
+  expect not numbers.has(Spot { x: 3, y: 0 }) and not numbers.has(Spot { x: 0, y: -1 })
+}
