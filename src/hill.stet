@@ -26,3 +26,8 @@ pub fn Hill.width(self, spot: Spot) -> cell.Stone {
 }
 
 pub fn Hill.is_river(self, spot: Spot) -> Bool { spot.y == @river_row and spot.x >= @cliff[spot.y] }
+
+pub fn Hill.river(self) -> List<Spot> {
+  start = @cliff[@river_row]
+  List.filled_by(@cells.columns - start, x => Spot { x: start + x, y: @river_row })
+}

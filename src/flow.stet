@@ -1,0 +1,55 @@
+// Follows the water from the top of the hill to the river.
+import arrays
+import ./grid { Grid, Spot }
+import ./hill { Hill }
+import ./water { Amount, Water, Way }
+import ./water_table { WaterTable }
+
+// Fresh water that enters the hill.
+pub data Source { spot: Spot, volume: Amount }
+
+pub type Flow {
+  pub readonly levels: WaterTable,
+  // The water that enters each cell.
+  pub readonly passing: Grid<Water>,
+  // The water that reaches the river.
+  pub readonly outflow: Water = Water {},
+}
+
+// Any less water than this is only a trickle, which leaves a passage dry enough to walk.
+pub const brook = 9000
+
+pub fn follow(land: Hill, sources: [Source], rainfall: Size) -> Flow {
+  levels = water_table.find(land, rainfall)
+  var passing = grid.filled(land.cells.columns, land.cells.rows, Water {}), outflow = Water {}
+  for source in sources { passing.at(source.spot).mix(water.fresh(source.volume)) }
+
+  // Water only goes to lower levels, so a cell has had all of its water when its turn comes.
+  for spot in reverse levels.order {
+    here = passing.at(spot)
+    if here.volume == 0 { continue }
+    if land.is_river(spot) {
+      outflow.mix(here)
+      continue
+    }
+
+    neighbors = spot.neighbors()
+    parts = here.divide(arrays.map(neighbors, next => way(land, levels, spot, next)))
+    for side, part in parts {
+      if part.volume > 0 { passing.at(neighbors[side]).mix(part) }
+    }
+  }
+
+  Flow { levels, passing, outflow }
+}
+
+fn way(land: Hill, levels: WaterTable, from: Spot, to: Spot) -> Way {
+  start = levels.level(from) else panic("water only enters cells that have a level")
+  end = levels.level(to) else return Way { millimetres_wide: 0, drop: 0 }
+  Way { millimetres_wide: land.width(to) / 1000, drop: start - end }
+}
+
+// Whether a cell is under standing water, or has a brook running through it.
+pub fn Flow.is_wet(self, spot: Spot) -> Bool {
+  @levels.covers(spot) or @passing.at(spot).volume >= brook
+}
