@@ -33,4 +33,9 @@ pub fn Cell.width(self) -> Stone {
 // Whether this is open space inside the hill.
 pub fn Cell.is_open(self) -> Bool { @kind is :hollow }
 
+pub fn Cell.wear_away(edit self, lost: Stone) {
+  @stone -= lost
+  if @stone == 0 { @kind = :hollow }
+}
+
 expect crack(hairline).width() == hairline and rock.width() == 0 and hollow.width() == metre

@@ -1,5 +1,7 @@
-// Follows the water from the top of the hill to the river.
+// Follows the water from the top of the hill to the river, and works out what it dissolves.
 import arrays
+import ./cell
+import ./erosion { Wear }
 import ./grid { Grid, Spot }
 import ./hill { Hill }
 import ./water { Amount, Water, Way }
@@ -12,8 +14,10 @@ pub type Flow {
   pub readonly levels: WaterTable,
   // The water that enters each cell.
   pub readonly passing: Grid<Water>,
+  // The stone that this water will dissolve in the next step.
+  pub readonly wear: Wear,
   // The water that reaches the river.
-  pub readonly outflow: Water = Water {},
+  pub readonly outflow: Water,
 }
 
 // Any less water than this is only a trickle, which leaves a passage dry enough to walk.
@@ -22,17 +26,19 @@ pub const brook = 9000
 pub fn follow(land: Hill, sources: [Source], rainfall: Size) -> Flow {
   levels = water_table.find(land, rainfall)
   var passing = grid.filled(land.cells.columns, land.cells.rows, Water {}), outflow = Water {}
+  var wear = grid.filled<cell.Stone>(land.cells.columns, land.cells.rows, 0)
   for source in sources { passing.at(source.spot).mix(water.fresh(source.volume)) }
 
   // Water only goes to lower levels, so a cell has had all of its water when its turn comes.
   for spot in reverse levels.order {
-    here = passing.at(spot)
+    var here = copy passing.at(spot)
     if here.volume == 0 { continue }
     if land.is_river(spot) {
       outflow.mix(here)
       continue
     }
 
+    erosion.erode(land, spot, levels.covers(spot), edit here, edit wear)
     neighbors = spot.neighbors()
     parts = here.divide(arrays.map(neighbors, next => way(land, levels, spot, next)))
     for side, part in parts {
@@ -40,13 +46,13 @@ pub fn follow(land: Hill, sources: [Source], rainfall: Size) -> Flow {
     }
   }
 
-  Flow { levels, passing, outflow }
+  Flow { levels, passing, wear, outflow }
 }
 
 fn way(land: Hill, levels: WaterTable, from: Spot, to: Spot) -> Way {
   start = levels.level(from) else panic("water only enters cells that have a level")
-  end = levels.level(to) else return Way { millimetres_wide: 0, drop: 0 }
-  Way { millimetres_wide: land.width(to) / 1000, drop: start - end }
+  end = levels.level(to) else return Way { width: 0, drop: 0 }
+  Way { width: land.width(to) / 10, drop: start - end }
 }
 
 // Whether a cell is under standing water, or has a brook running through it.

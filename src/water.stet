@@ -20,19 +20,22 @@ pub fn Water.mix(edit self, other: Water) {
 
 // A way out of a cell. Its drop is how far the water level falls along it, in micrometres, and is
 // negative if it leads uphill.
-pub data Way { millimetres_wide: Millimetres, drop: Drop }
+pub data Way { width: Width, drop: Drop }
 
-pub type Millimetres = Int where 0 <= it <= 1000
-pub type Drop = Int where it.abs() <= 1_000_000_000_000
+// In hundredths of a millimetre.
+pub type Width = Int where 0 <= it <= 100_000
+
+// The levels of two neighbors never differ by much more than a metre.
+pub type Drop = Int where it.abs() <= 100_000_000
 
 type Weight = Int where 0 <= it <= 1_000_000_000_000_000_000
 
 // How strongly a way draws water. It goes by the square of the width, which is what lets a wide
 // crack steal from a narrow one.
 fn Way.pull(self) -> Weight {
-  claim result == if @drop > 0 { @millimetres_wide * @millimetres_wide * @drop } else { 0 }
+  claim result == if @drop > 0 { @width * @width * @drop } else { 0 }
 
-  @millimetres_wide * @millimetres_wide * max(@drop, 0)
+  @width * @width * max(@drop, 0)
 }
 
 // Whether `share` is `total * part / whole`, rounded up or down.
@@ -59,7 +62,7 @@ fn apportion(total: Amount, weights: [Weight; 4]) -> [Amount; 4] {
 // Returns the water that leaves by each way.
 pub fn Water.divide(self, ways: [Way; 4]) -> [Water; 4] {
   require @volume > 0
-  require ways.any(way => way.millimetres_wide > 0 and way.drop > 0)
+  require ways.any(way => way.width > 0 and way.drop > 0)
 
   // Nothing is lost or made, and the water gets no fresher.
   claim result.sum(part => part.volume) == @volume
@@ -76,7 +79,7 @@ pub fn Water.divide(self, ways: [Way; 4]) -> [Water; 4] {
 
   // None goes uphill, along the level or through solid rock.
   claim every i in 0..4 {
-    if ways[i].drop <= 0 or ways[i].millimetres_wide == 0 { result[i] == Water {} }
+    if ways[i].drop <= 0 or ways[i].width == 0 { result[i] == Water {} }
   }
 
   volumes = apportion(@volume, [ways[0].pull(), ways[1].pull(), ways[2].pull(), ways[3].pull()])

@@ -1,11 +1,11 @@
-const wall = Way { millimetres_wide: 0, drop: 0 }
+const wall = Way { width: 0, drop: 0 }
 
 // The volumes that two ways get out of 1000, given the width and the drop of each.
-fn shares(first: (Millimetres, Drop), second: (Millimetres, Drop)) -> (Int, Int) {
+fn shares(first: (Width, Drop), second: (Width, Drop)) -> (Int, Int) {
   parts = fresh(1000).divide([
-    Way { millimetres_wide: first.0, drop: first.1 },
+    Way { width: first.0, drop: first.1 },
     wall,
-    Way { millimetres_wide: second.0, drop: second.1 },
+    Way { width: second.0, drop: second.1 },
     wall,
   ])
 
@@ -17,7 +17,7 @@ test "twice the width takes four times the water" { expect shares((20, 7), (10, 
 test "three times the drop takes three times" { expect shares((10, 3), (10, 9)) == (250, 750) }
 
 test "a hairline that falls beats a cavern that doesn't" {
-  expect shares((8, 1), (1000, each(0, -1))) == (1000, 0)
+  expect shares((800, 1), (100_000, each(0, -1))) == (1000, 0)
 }
 
 test "fresh water dissolves less and less, until it can hold no more" {

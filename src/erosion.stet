@@ -1,0 +1,74 @@
+// Which stone the water in a cell touches, and so how cracks and passages widen.
+import ./cell { Stone }
+import ./grid { Grid, Spot }
+import ./hill { Hill }
+import ./water { Water }
+
+// The stone that each cell loses in one step.
+pub type Wear = Grid<Stone>
+
+// How exposed stone is to the water. In a crack that grows with the width.
+const hairline_exposure = 2.0
+const exposure_per_metre = 26.0
+
+// Silt shields a floor, and only spray reaches a roof that isn't under water.
+const wall_exposure = 9.0
+const floor_exposure = 3.0
+const flooded_roof_exposure = 12.0
+const dry_roof_exposure = 3.0
+
+// Each time this much more water passes, it works on stone that's a metre further away.
+const volume_per_metre = 18_000
+
+// Lets the water that passes through a spot dissolve the stone that it touches.
+pub fn erode(land: Hill, spot: Spot, is_flooded: Bool, edit passing: Water, edit wear: Wear) {
+  here = land.cell(spot)
+  if here.kind is :outdoors { return }
+  if here.stone > 0 {
+    exposure = hairline_exposure + exposure_per_metre * F64(here.width()) / F64(cell.metre)
+    return bite(land, spot, exposure, edit passing, edit wear)
+  }
+
+  roof_exposure = if is_flooded { flooded_roof_exposure } else { dry_roof_exposure }
+  reach = 1 + passing.volume / volume_per_metre
+  for (right, down, exposure) in [
+    (0, -1, roof_exposure),
+    (0, 1, floor_exposure),
+    (-1, 0, wall_exposure),
+    (1, 0, wall_exposure),
+  ] {
+    if distance_to_stone(land, spot, right, down, reach) is some(distance) {
+      face = spot.moved(right * distance, down * distance)
+      bite(land, face, exposure / F64(distance), edit passing, edit wear)
+    }
+  }
+}
+
+// Looks across a passage in one direction. It's none if the stone is out of reach, or if the way
+// leads outdoors or off the picture.
+fn distance_to_stone(land: Hill, spot: Spot, right: Int, down: Int, reach: Int) -> Int? {
+  for distance in 1..=reach {
+    next = spot.moved(right * distance, down * distance)
+    if not land.cells.has(next) or land.cell(next).kind is :outdoors { return none }
+    if land.cell(next).stone > 0 { return distance }
+  }
+
+  none
+}
+
+// More water scours harder. Without that, two cracks would widen alike and neither would win.
+fn bite(land: Hill, face: Spot, exposure: F64, edit passing: Water, edit wear: Wear) {
+  softness = land.softness.at(face)
+  contact = exposure * softness * softness * F64(passing.volume).sqrt()
+  left = land.cell(face).stone - wear.at(face)
+  wear.at(face) += passing.dissolve(
+    left,
+    contact.ceil().to_int() else panic("its factors are small"),
+  )
+}
+
+pub fn apply(edit land: Hill, wear: Wear) {
+  for spot in wear.spots() {
+    if wear.at(spot) > 0 { land.cells.at(spot).wear_away(wear.at(spot)) }
+  }
+}
