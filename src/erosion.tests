@@ -28,10 +28,10 @@ test "a torrent wears the roof, the floor and both walls, and a brook only what'
 }
 
 test "a trickle is saturated partway along a crack, and leaves the rest alone" {
-  land = hill_of("1".repeat(60) + "~")
+  land = hill_of("1".repeat(120) + "~")
   trickle = flow.follow(land, [Source { spot: at(0, 0), volume: 300 }], 1)
   expect trickle.wear.at(at(0, 0)) > trickle.wear.at(at(2, 0)) > 0
-  expect trickle.wear.at(at(50, 0)) == 0 and trickle.outflow == Water { volume: 300, hunger: 0 }
+  expect trickle.wear.at(at(100, 0)) == 0 and trickle.outflow == Water { volume: 300, hunger: 0 }
 }
 
 test "the wider of two cracks steals the flow, and the water carries off just what the hill loses" {
@@ -44,7 +44,7 @@ test "the wider of two cracks steals the flow, and the water carries off just wh
     """)
   sources = [Source { spot: at(4, 0), volume: 20_000 }]
   var shares = List<Int>()
-  for _ in 0..150 {
+  for _ in 0..100 {
     step = flow.follow(land, sources, 0)
     shares.push(step.passing.at(at(7, 3)).volume)
     before = total_stone(land)
@@ -52,5 +52,5 @@ test "the wider of two cracks steals the flow, and the water carries off just wh
     expect before - total_stone(land) == water.fresh(20_000).hunger - step.outflow.hunger
   }
 
-  expect shares[0] == 16_000 and shares.is_sorted() and shares[149] > 18_000
+  expect shares[0] == 16_000 and shares.is_sorted() and shares[99] > 19_000
 }

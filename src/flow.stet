@@ -21,7 +21,7 @@ pub type Flow {
 }
 
 // Any less water than this is only a trickle, which leaves a passage dry enough to walk.
-pub const brook = 9000
+pub const brook = 4000
 
 pub fn follow(land: Hill, sources: [Source], rainfall: Size) -> Flow {
   levels = water_table.find(land, rainfall)

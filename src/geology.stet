@@ -68,7 +68,7 @@ fn skyline(edit rng: random.Rng, columns: Columns, rows: Rows, rim: Int) -> Line
 // The partings between the beds, from the top. They're folded alike, and dip toward the valley.
 fn bedding_planes(edit rng: random.Rng, ground: Line, rows: Rows) -> List<Line> {
   fold = 100.0 * rng.float()
-  var planes = List<Line>(), depth = ground[ground.size - 1] + 3
+  var planes = List<Line>(), depth = ground[ground.size - 1] + 6
   while depth < rows - 2 {
     planes.push(List.filled_by(ground.size, x => {
       dip = F64(rows) / 14.0 * F64(ground.size - x) / F64(ground.size)
@@ -121,7 +121,7 @@ fn add_joints(edit made: Hill, edit rng: random.Rng, top: Line, bottom: Line) ->
       spot.y += 1
     }
 
-    start += rng.between(6, 12)
+    start += rng.between(5, 9)
   }
 
   starts

@@ -31,3 +31,17 @@ pub fn Hill.river(self) -> List<Spot> {
   start = @cliff[@river_row]
   List.filled_by(@cells.columns - start, x => Spot { x: start + x, y: @river_row })
 }
+
+// How many metres the river cuts down at a time.
+const valley_step = 2
+
+// The river always keeps a bed of rock under it.
+pub fn Hill.can_lower_valley(self) -> Bool { @river_row + valley_step < @cells.rows - 1 }
+
+pub fn Hill.lower_valley(edit self) {
+  if not @can_lower_valley() { return }
+  for _ in 0..valley_step {
+    @river_row += 1
+    for spot in @river() { @cells.at(spot) = cell.outdoors }
+  }
+}

@@ -7,7 +7,7 @@ pub type Amount = Int where 0 <= it <= 1_000_000_000
 pub data Water { volume: Amount = 0, hunger: Amount = 0 }
 
 // The stone that one unit of fresh water can hold.
-pub const solubility = 2
+pub const solubility = 14
 
 pub fn fresh(volume: Amount) -> Water { Water { volume, hunger: volume * solubility } }
 

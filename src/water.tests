@@ -23,6 +23,6 @@ test "a hairline that falls beats a cavern that doesn't" {
 test "fresh water dissolves less and less, until it can hold no more" {
   var water = fresh(1000)
   bites = List.filled_by(100, _ => water.dissolve(cell.metre, 250))
-  expect bites[..3] == [400, 320, 256] and bites.reversed().is_sorted()
-  expect bites.sum() == 2000 and bites[99] == 0 and water == Water { volume: 1000, hunger: 0 }
+  expect bites[..3] == [2800, 2240, 1792] and bites.reversed().is_sorted()
+  expect bites.sum() == 14_000 and bites[99] == 0 and water == Water { volume: 1000, hunger: 0 }
 }

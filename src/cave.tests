@@ -1,0 +1,79 @@
+import ./water
+
+type Action = wait | move(Stream, Bool) | rain(Bool) | lower
+
+fn act(edit world: Cave, action: Action) {
+  match action {
+    :wait => for _ in 0..10 { world.step() }
+    :move(stream, is_right) => world.move_stream(stream, if is_right { 1 } else { -1 })
+    :rain(is_more) => world.change_rain(if is_more { 1 } else { -1 })
+    :lower => world.lower_valley()
+  }
+}
+
+fn run_for(edit world: Cave, years: Int) {
+  for _ in 0..years / years_per_step { world.step() }
+}
+
+fn count(world: Cave, test_spot: fn(Spot) -> Bool) -> Int {
+  world.land.cells.spots().filter(test_spot).size
+}
+
+fn open_cells(world: Cave) -> Int { count(world, spot => world.land.cell(spot).is_open()) }
+
+// All the rain comes out in the valley, carrying just the stone that it's taking from the hill.
+fn expect_balance(world: Cave) {
+  size = world.land.cells.columns + world.land.cells.rows
+  fallen =
+    world.rain.amount * (seepage * world.land.sinks.size + 3 * stream_volume_per_metre * size)
+  dissolved = world.land.cells.spots().list().sum(spot => world.current.wear.at(spot))
+  expect world.current.outflow.volume == fallen
+  expect world.current.outflow.hunger == fallen * water.solubility - dissolved
+}
+
+test "water and stone balance, whatever the player does" (seed: Int, actions: [Action; 12]) {
+  var world = Cave.new(seed, 40, 28)
+  for action in actions {
+    act(edit world, action)
+    expect_balance(world)
+  }
+}
+
+test "they still balance when a monsoon has eaten most of the hill" {
+  set_time_limit(120s)
+  var world = Cave.new(each(1, 2), 40, 28)
+  world.change_rain(2)
+  for step in 0..3000 {
+    if step % 200 == 199 { world.lower_valley() }
+    if step % 130 == 0 { world.move_stream(step % 3, step / 130 % 2 * 2 - 1) }
+    world.step()
+    expect_balance(world)
+  }
+
+  expect not world.land.can_lower_valley() and open_cells(world) > 250
+}
+
+test "caves open within a few thousand years, but not in a drought" {
+  var world = Cave.new(each(1..4), 80, 42), parched = copy world
+  parched.change_rain(-2)
+  young = parched.land
+  run_for(edit world, 3000)
+  run_for(edit parched, 100)
+  expect open_cells(world) > 40 and parched.land.cells == young.cells
+}
+
+test "lowering the valley drains the hill" {
+  var world = Cave.new(1, 80, 42)
+  flooded = count(world, spot => world.current.levels.covers(spot))
+  for _ in 0..6 { world.lower_valley() }
+  expect count(world, spot => world.current.levels.covers(spot)) < flooded * 2 / 3
+}
+
+test "a stream takes its water with it, and stops at the last sink" {
+  var world = Cave.new(1, 80, 42)
+  start = world.sink_of(0)
+  expect world.current.is_wet(start)
+  for _ in 0..50 { world.move_stream(0, 1) }
+  expect world.sink_of(0) == world.land.sinks.last()
+  expect world.current.is_wet(world.sink_of(0)) and not world.current.is_wet(start)
+}
