@@ -10,11 +10,19 @@ fn rgb(red: Int, green: Int, blue: Int) -> Paint {
 
 pub const high_sky = rgb(104, 160, 218)
 pub const low_sky = rgb(196, 220, 232)
+pub const storm = rgb(88, 98, 118)
+pub const raindrop = rgb(190, 208, 232)
 pub const grass = rgb(92, 146, 66)
-pub const hard_rock = rgb(134, 128, 120)
-pub const soft_rock = rgb(186, 170, 140)
+pub const hard_rock = rgb(140, 130, 116)
+pub const soft_rock = rgb(184, 166, 134)
 pub const dry_crack = rgb(92, 82, 72)
 pub const darkness = rgb(22, 18, 24)
+pub const lamplight = rgb(255, 214, 102)
+pub const stream = rgb(16, 76, 190)
+pub const still_water = rgb(26, 72, 150)
+pub const fresh_water = rgb(30, 170, 255)
+pub const saturated_water = rgb(70, 140, 120)
+pub const foam = rgb(240, 250, 255)
 
 // Returns this color at an `amount` of 0 or less, and the other at 1 or more.
 pub fn Paint.toward(self, other: Paint, amount: F64) -> Paint {

@@ -1,47 +1,94 @@
 // Draws the cross-section. Each character shows two cells, one above the other.
 import extra/tui { Frame, Style }
+import ./app { App }
+import ./cave
 import ./cell
+import ./flow
 import ./grid { Spot }
 import ./hill { Hill }
 import ./paint { Paint }
+import ./water
 
 data Tile { glyph: Char, ink: Paint, paper: Paint }
 
 // A crack this wide is drawn with a heavy line.
-const heavy_width = cell.metre / 8
+const heavy_width = cell.metre / 10
 
 // The picture is stretched to fill the frame, in case the window has changed since the hill was
 // made.
-pub fn draw(edit frame: Frame, land: Hill) {
+pub fn draw(edit frame: Frame, game: App) {
+  cells = game.world.land.cells
   for row in 0..frame.rows {
-    y = 2 * (row * (land.cells.rows / 2) / frame.rows)
+    y = 2 * (row * (cells.rows / 2) / frame.rows)
     for column in 0..frame.columns {
-      tile = tile_at(land, Spot { x: column * land.cells.columns / frame.columns, y })
+      tile = tile_at(game, Spot { x: column * cells.columns / frame.columns, y })
       style = Style { color: tile.ink.color(), background: tile.paper.color() }
       frame.put(column, row, "{tile.glyph}", style)
     }
   }
+
+  // The selected stream is drawn last, so that it's never hidden.
+  for turn in 1..=cave.stream_count {
+    draw_stream(edit frame, game, (game.selected + turn) % cave.stream_count)
+  }
+}
+
+// Draws a stream as an arrow into its sink, under the numbers of all the streams that sink there.
+fn draw_stream(edit frame: Frame, game: App, stream: cave.Stream) {
+  world = game.world
+  sink = world.sink_of(stream)
+  column = (sink.x * frame.columns).ceil_div(world.land.cells.columns)
+  row = (sink.y / 2 * frame.rows).ceil_div(world.land.cells.rows / 2)
+  sky = sky_paint(world, sink.above()).color()
+  frame.put(column, row - 1, "▼", Style { color: paint.stream.color(), background: sky })
+
+  var numbers = ""
+  for other, place in world.streams {
+    if place == world.streams[stream] { numbers.add_int(other + 1) }
+  }
+
+  (label, ink, paper) = if stream == game.selected {
+    ("◂{numbers}▸", paint.darkness, paint.lamplight)
+  } else {
+    (" {numbers} ", paint.foam, paint.stream)
+  }
+
+  style = Style { color: ink.color(), background: paper.color(), bold: true }
+  frame.put(column - 1, max(row - 2, 0), label, style)
 }
 
 // The stone is always the ink, so that the picture can be read on a terminal without colors.
-fn tile_at(land: Hill, top: Spot) -> Tile {
-  (upper, lower) = (paint_at(land, top), paint_at(land, top.below()))
+fn tile_at(game: App, top: Spot) -> Tile {
+  land = game.world.land
+  (upper, lower) = (paint_at(game, top), paint_at(game, top.below()))
   match (is_stone(land, top), is_stone(land, top.below())) {
-    (true, true) => stone_tile(land, top, upper.toward(lower, 0.5))
+    (true, true) => stone_tile(game, top, upper, lower)
     (true, false) => Tile { glyph: '▀', ink: upper, paper: lower }
     (false, true) => Tile { glyph: '▄', ink: lower, paper: upper }
-    (false, false) => Tile { glyph: ' ', ink: upper, paper: lower }
+    (false, false) => space_tile(game, top, upper, lower)
   }
 }
 
 fn is_stone(land: Hill, spot: Spot) -> Bool { land.cell(spot).kind is :rock | :crack }
 
-fn paint_at(land: Hill, spot: Spot) -> Paint {
-  match land.cell(spot).kind {
-    :outdoors => paint.high_sky.toward(paint.low_sky, F64(spot.y) / F64(land.cells.rows))
-    :rock | :crack => stone_paint(land, spot)
+fn shows_water(world: cave.Cave, spot: Spot) -> Bool {
+  world.land.is_river(spot) or world.current.is_wet(spot)
+}
+
+fn paint_at(game: App, spot: Spot) -> Paint {
+  world = game.world
+  match world.land.cell(spot).kind {
+    :rock => stone_paint(world.land, spot)
+    :crack => cracked_paint(game, spot)
+    _ if shows_water(world, spot) => water_paint(game, spot)
+    :outdoors => sky_paint(world, spot)
     :hollow => paint.darkness
   }
+}
+
+fn sky_paint(world: cave.Cave, spot: Spot) -> Paint {
+  clear = paint.high_sky.toward(paint.low_sky, F64(spot.y) / F64(world.land.cells.rows))
+  clear.toward(paint.storm, F64(world.rain.amount) / 7.0)
 }
 
 fn stone_paint(land: Hill, spot: Spot) -> Paint {
@@ -49,24 +96,66 @@ fn stone_paint(land: Hill, spot: Spot) -> Paint {
   paint.hard_rock.toward(paint.soft_rock, land.softness.at(spot) - 0.45)
 }
 
-// Draws the cracks in two cells of stone as lines, toward each side that water could leave by.
-fn stone_tile(land: Hill, top: Spot, stone: Paint) -> Tile {
-  bottom = top.below()
-  widest = max(land.width(top), land.width(bottom))
-  if widest == 0 { return Tile { glyph: '█', ink: stone, paper: stone } }
-
-  up = link(land, top, 0, -1)
-  down = link(land, bottom, 0, 1)
-  left = max(link(land, top, -1, 0), link(land, bottom, -1, 0))
-  right = max(link(land, top, 1, 0), link(land, bottom, 1, 0))
-  lines = if widest >= heavy_width { heavy_lines } else { light_lines }
-  sides = Int(up > 0) + 2 * Int(down > 0) + 4 * Int(left > 0) + 8 * Int(right > 0)
-  Tile { glyph: lines[sides], ink: paint.dry_crack, paper: stone }
+// As a crack widens, its cell takes on the color of what's in it.
+fn cracked_paint(game: App, spot: Spot) -> Paint {
+  inside = if shows_water(game.world, spot) { paint.still_water } else { paint.darkness }
+  openness = F64(game.world.land.width(spot)) / F64(cell.metre)
+  stone_paint(game.world.land, spot).toward(inside, 0.8 * openness)
 }
 
-// The width of the way from a spot to its neighbor.
-fn link(land: Hill, spot: Spot, right: Int, down: Int) -> Int {
-  min(land.width(spot), land.cell(spot.moved(right, down)).width())
+// Running water is bright while it's fresh, and dull once it's saturated. Ripples travel down and
+// to the right, as most water does.
+fn water_paint(game: App, spot: Spot) -> Paint {
+  passing = game.world.current.passing.at(spot)
+  if passing.volume == 0 { return paint.still_water }
+  freshness = F64(passing.hunger) / F64(passing.volume * water.solubility)
+  running = paint.saturated_water.toward(paint.fresh_water, 1.3 * freshness)
+  is_crest = (spot.x + spot.y - game.ticks).floor_mod(6) == 0
+  rippled = running.toward(paint.foam, if is_crest { 0.35 } else { 0.0 })
+  paint.still_water.toward(rippled, F64(passing.volume) / F64(flow.brook))
+}
+
+// Two cells of air or water.
+fn space_tile(game: App, top: Spot, upper: Paint, lower: Paint) -> Tile {
+  match (shows_water(game.world, top), shows_water(game.world, top.below())) {
+    (true, true) => Tile { glyph: '≈', ink: upper.toward(paint.foam, 0.15), paper: lower }
+    (true, false) => Tile { glyph: '▀', ink: upper, paper: lower }
+    (false, true) => Tile { glyph: '▄', ink: lower, paper: upper }
+    _ if has_raindrop(game, top) => Tile { glyph: '╎', ink: paint.raindrop, paper: lower }
+    else => Tile { glyph: ' ', ink: upper, paper: lower }
+  }
+}
+
+// The drops are scattered by a hash of where they were when the game began.
+fn has_raindrop(game: App, top: Spot) -> Bool {
+  scatter = u64.wrap(top.x * 7919 + top.y / 2 - game.ticks) *% 0x9e37_79b9_7f4a_7c15
+  chance = ((scatter ^ (scatter >> 29)) *% 0xbf58_476d_1ce4_e5b9) >> 58
+  game.world.land.cell(top.below()).kind is :outdoors and chance < 2 * game.world.rain.amount
+}
+
+// Draws the cracks in two cells of stone as lines, toward each side that water could leave by.
+fn stone_tile(game: App, top: Spot, upper: Paint, lower: Paint) -> Tile {
+  land = game.world.land
+  bottom = top.below()
+  wider = if land.width(top) > land.width(bottom) { top } else { bottom }
+  if land.width(wider) == 0 {
+    return Tile { glyph: if upper == paint.grass { '▀' } else { '█' }, ink: upper, paper: lower }
+  }
+
+  up = is_linked(land, top, 0, -1)
+  down = is_linked(land, bottom, 0, 1)
+  left = is_linked(land, top, -1, 0) or is_linked(land, bottom, -1, 0)
+  right = is_linked(land, top, 1, 0) or is_linked(land, bottom, 1, 0)
+  lines = if land.width(wider) >= heavy_width { heavy_lines } else { light_lines }
+  Tile {
+    glyph: lines[Int(up) + 2 * Int(down) + 4 * Int(left) + 8 * Int(right)],
+    ink: if shows_water(game.world, wider) { water_paint(game, wider) } else { paint.dry_crack },
+    paper: upper.toward(lower, 0.5),
+  }
+}
+
+fn is_linked(land: Hill, spot: Spot, right: Int, down: Int) -> Bool {
+  land.width(spot) > 0 and land.cell(spot.moved(right, down)).width() > 0
 }
 
 // These are in order of their sides, where up is 1, down is 2, left is 4 and right is 8.
