@@ -68,17 +68,15 @@ fn skyline(edit rng: random.Rng, columns: Columns, rows: Rows, rim: Int) -> Line
 // The partings between the beds, from the top. They're folded alike, and dip toward the valley.
 fn bedding_planes(edit rng: random.Rng, ground: Line, rows: Rows) -> List<Line> {
   fold = 100.0 * rng.float()
-  var planes = List<Line>(), depth = ground[ground.size - 1] + 6
-  while depth < rows - 2 {
-    planes.push(List.filled_by(ground.size, x => {
+  (first, last) = (ground[ground.size - 1] + 5, rows - 4)
+  beds = max((last - first + 3) / 7, 1)
+  List.filled_by(beds + 1, plane => {
+    depth = first + plane * (last - first) / beds
+    List.filled_by(ground.size, x => {
       dip = F64(rows) / 14.0 * F64(ground.size - x) / F64(ground.size)
-      depth + nearest(1.2 * noise(F64(x) / 17.0, fold + F64(depth) / 25.0) - dip)
-    }))
-
-    depth += rng.between(7, 9)
-  }
-
-  planes
+      depth + nearest(1.6 * noise(F64(x) / 13.0, fold + F64(depth) / 16.0) - dip)
+    })
+  })
 }
 
 // Each bed has a softness of its own, with patches that are softer or harder.
