@@ -1,4 +1,7 @@
 // The hill through time, with the things that the player controls.
+import random
+import ./collapse
+import ./dripstone
 import ./erosion
 import ./flow { Flow, Source }
 import ./geology { Columns, Rows }
@@ -29,8 +32,11 @@ pub type Cave {
   pub readonly streams: [Size; stream_count],
   pub readonly rain: Rain,
   pub readonly years: Int = 0,
+  // How many cells of roof have fallen.
+  pub readonly roof_falls: Size = 0,
   // This is worked out again after every change, so it's right even while time stands still.
   pub readonly current: Flow,
+  rng: random.Rng,
 }
 
 pub fn Cave.new(seed: Int, columns: Columns, rows: Rows) -> Cave {
@@ -41,7 +47,7 @@ pub fn Cave.new(seed: Int, columns: Columns, rows: Rows) -> Cave {
     land.sinks.size * 3 / 4,
   ]
   current = flow_of(land, streams, :steady)
-  Cave { land, streams, rain: :steady, current }
+  Cave { land, streams, rain: :steady, current, rng: random.stream(seed, 1) }
 }
 
 fn flow_of(land: Hill, streams: [Size], rain: Rain) -> Flow {
@@ -58,6 +64,8 @@ fn Cave.refresh(edit self) { @current = flow_of(@land, @streams, @rain) }
 
 pub fn Cave.step(edit self) {
   erosion.apply(edit @land, @current.wear)
+  @roof_falls += collapse.settle(edit @land, @current, edit @rng)
+  dripstone.grow(edit @land, @current, @rain.amount)
   @years += years_per_step
   @refresh()
 }

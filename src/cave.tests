@@ -77,3 +77,29 @@ test "a stream takes its water with it, and stops at the last sink" {
   expect world.sink_of(0) == world.land.sinks.last()
   expect world.current.is_wet(world.sink_of(0)) and not world.current.is_wet(start)
 }
+
+test "dripstone grows and roofs fall, but only where it has drained" {
+  set_time_limit(120s)
+  var world = Cave.new(each(1, 2), 60, 36), has_dripstone = false
+  for step in 1..=1500 {
+    if step % 500 == 0 {
+      for _ in 0..4 { world.lower_valley() }
+    }
+
+    before = world
+    world.step()
+    for spot in world.land.cells.spots() {
+      (was, now) = (before.land.cell(spot), world.land.cell(spot))
+      if now.is_dripstone() and now.stone > was.stone {
+        has_dripstone = true
+        expect not before.current.is_wet(spot)
+      }
+
+      has_fallen =
+        was.is_bedrock() and not now.is_bedrock() and was.stone > before.current.wear.at(spot)
+      if has_fallen { expect not before.current.is_wet(spot.below()) }
+    }
+  }
+
+  expect has_dripstone and world.roof_falls > 0
+}

@@ -6,6 +6,12 @@ pub const metre = 1_000_000
 // The width of the narrowest crack.
 pub const hairline = 8000
 
+// Water gets through a heap of rubble as it would through a crack this wide.
+const rubble_gaps = metre / 4
+
+// Dripstone never quite seals a passage, so water always keeps its way to the river.
+pub const most_dripstone = metre - hairline
+
 pub type Stone = Int where 0 <= it <= metre
 
 pub type Kind =
@@ -13,6 +19,9 @@ pub type Kind =
   | rock  // It lets no water through until it has worn away altogether.
   | crack
   | hollow  // All of its stone has gone.
+  | rubble
+  | stalactite
+  | stalagmite
 
 pub data Cell { kind: Kind, stone: Stone }
 
@@ -26,12 +35,18 @@ pub fn crack(width: Stone) -> Cell { Cell { kind: :crack, stone: metre - width }
 pub fn Cell.width(self) -> Stone {
   match @kind {
     :rock => 0
-    :outdoors | :crack | :hollow => metre - @stone
+    :rubble => max(metre - @stone, rubble_gaps)
+    :outdoors | :crack | :hollow | :stalactite | :stalagmite => metre - @stone
   }
 }
 
-// Whether this is open space inside the hill.
-pub fn Cell.is_open(self) -> Bool { @kind is :hollow }
+pub fn Cell.is_bedrock(self) -> Bool { @kind is :rock | :crack }
+pub fn Cell.is_dripstone(self) -> Bool { @kind is :stalactite | :stalagmite }
+pub fn Cell.is_filled(self) -> Bool { @stone >= most_dripstone }
+
+// Whether this is open space inside the hill. A person can get past dripstone until it fills the
+// cell.
+pub fn Cell.is_open(self) -> Bool { @kind is :hollow or (@is_dripstone() and not @is_filled()) }
 
 pub fn Cell.wear_away(edit self, lost: Stone) {
   @stone -= lost

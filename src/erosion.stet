@@ -12,13 +12,13 @@ const hairline_exposure = 1.2
 const exposure_per_metre = 9.0
 
 // Silt shields a floor, and only spray reaches a roof that isn't under water.
-const wall_exposure = 1.1
+const wall_exposure = 0.8
 const floor_exposure = 1.0
-const flooded_roof_exposure = 4.5
-const dry_roof_exposure = 3.4
+const flooded_roof_exposure = 7.0
+const dry_roof_exposure = 5.5
 
 // Each time this much more water passes, it works on stone that's a metre further away.
-const volume_per_metre = 8000
+const volume_per_metre = 6500
 
 // Lets the water that passes through a spot dissolve the stone that it touches.
 pub fn erode(land: Hill, spot: Spot, is_flooded: Bool, edit passing: Water, edit wear: Wear) {

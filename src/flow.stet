@@ -55,7 +55,10 @@ fn way(land: Hill, levels: WaterTable, from: Spot, to: Spot) -> Way {
   Way { width: land.width(to) / 10, drop: start - end }
 }
 
-// Whether a cell is under standing water, or has a brook running through it.
-pub fn Flow.is_wet(self, spot: Spot) -> Bool {
-  @levels.covers(spot) or @passing.at(spot).volume >= brook
+pub fn Flow.has_brook(self, spot: Spot) -> Bool { @passing.at(spot).volume >= brook }
+pub fn Flow.is_wet(self, spot: Spot) -> Bool { @levels.covers(spot) or @has_brook(spot) }
+
+// A cell that was solid when the water was followed is neither wet nor dry.
+pub fn Flow.is_dry(self, spot: Spot) -> Bool {
+  @levels.level(spot) is not none and not @is_wet(spot)
 }

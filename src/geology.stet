@@ -35,7 +35,8 @@ pub fn new_hill(seed: Int, columns: Columns, rows: Rows) -> Hill {
   })
 
   softness = softness_of_beds(edit rng, planes, columns, rows)
-  var made = Hill { cells, softness, sinks: [], cliff, river_row }
+  drips = List.filled_by(columns, _ => if rng.chance(0.55) { rng.between(200, 1100) } else { 0 })
+  var made = Hill { cells, softness, drips, sinks: [], cliff, river_row }
   for plane in planes { crack_along(edit made, edit rng, plane) }
   made.sinks = add_joints(edit made, edit rng, ground, planes[0]).map(x => Spot { x, y: ground[x] })
   for at in 1..planes.size {
@@ -54,6 +55,9 @@ fn noise(x: F64, y: F64) -> F64 {
 
 fn nearest(row: F64) -> Int { row.round().to_int() else panic("a row is a small number") }
 
+// The height that slopes are scaled to, which keeps them gentle in a tall, narrow picture.
+fn relief(columns: Int, rows: Rows) -> F64 { F64(min(rows, columns * 2 / 3)) }
+
 // The top row of rock in each column. The hill is rounded, and slopes down to the valley's rim.
 fn skyline(edit rng: random.Rng, columns: Columns, rows: Rows, rim: Int) -> Line {
   summit = 0.25 + 0.2 * rng.float()
@@ -61,7 +65,7 @@ fn skyline(edit rng: random.Rng, columns: Columns, rows: Rows, rim: Int) -> Line
   List.filled_by(columns, x => {
     from_summit = (F64(min(x, rim)) / F64(rim) - summit) / (1.0 - summit)
     bumps = 1.0 + noise(F64(x) / 11.0, shape)
-    sky_rows + nearest(F64(rows) / 6.0 * from_summit * from_summit + 1.2 * bumps)
+    sky_rows + nearest(relief(columns, rows) / 6.0 * from_summit * from_summit + 1.2 * bumps)
   })
 }
 
@@ -73,8 +77,9 @@ fn bedding_planes(edit rng: random.Rng, ground: Line, rows: Rows) -> List<Line> 
   List.filled_by(beds + 1, plane => {
     depth = first + plane * (last - first) / beds
     List.filled_by(ground.size, x => {
-      dip = F64(rows) / 14.0 * F64(ground.size - x) / F64(ground.size)
-      depth + nearest(1.6 * noise(F64(x) / 13.0, fold + F64(depth) / 16.0) - dip)
+      dip = relief(ground.size, rows) / 14.0 * F64(ground.size - x) / F64(ground.size)
+      row = depth + nearest(1.6 * noise(F64(x) / 13.0, fold + F64(depth) / 16.0) - dip)
+      max(row, ground[x] + 3)  // A plane that broke the surface would be cut in two.
     })
   })
 }
@@ -111,7 +116,8 @@ fn add_joints(edit made: Hill, edit rng: random.Rng, top: Line, bottom: Line) ->
     var spot = Spot { x: start, y: top[start] }
     while spot.y <= bottom[spot.x] {
       add_crack(edit made, edit rng, spot)
-      if spot.y > top[start] + 1 and (spot.x - start).abs() < 2 and rng.chance(0.25) {
+      can_lean = (spot.x - start).abs() < 2 and spot.y > top[spot.x + lean] + 1
+      if can_lean and rng.chance(0.25) {
         spot.x += lean
         add_crack(edit made, edit rng, spot)
       }

@@ -34,3 +34,7 @@ test "a seed always gives the same hill, and another seed a different one" {
   expect new_hill(1, 80, 42).cells == new_hill(1, 80, 42).cells
   expect new_hill(1, 80, 42).cells != new_hill(2, 80, 42).cells
 }
+
+test "a tall, narrow hill doesn't have its cracks cut off by its slopes" {
+  expect_sound(new_hill(each(0..40), min_columns, max_rows))
+}

@@ -6,6 +6,8 @@ pub type Hill {
   pub cells: Grid<Cell>,
   // How readily each cell dissolves, where 1 is usual.
   pub softness: Grid<F64>,
+  // For each column, the dripstone that a unit of rain leaves on a roof in one step.
+  pub drips: List<Int>,
   // The mouths of the cracks that reach the top of the hill, from left to right.
   pub sinks: List<Spot>,
   // For each row, the column where the valley begins, or will once the river has cut that deep.

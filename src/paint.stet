@@ -17,6 +17,8 @@ pub const hard_rock = rgb(140, 130, 116)
 pub const soft_rock = rgb(184, 166, 134)
 pub const dry_crack = rgb(92, 82, 72)
 pub const darkness = rgb(22, 18, 24)
+pub const rubble = rgb(178, 118, 78)
+pub const calcite = rgb(255, 244, 214)
 pub const lamplight = rgb(255, 214, 102)
 pub const stream = rgb(16, 76, 190)
 pub const still_water = rgb(26, 72, 150)

@@ -69,7 +69,7 @@ fn tile_at(game: App, top: Spot) -> Tile {
   }
 }
 
-fn is_stone(land: Hill, spot: Spot) -> Bool { land.cell(spot).kind is :rock | :crack }
+fn is_stone(land: Hill, spot: Spot) -> Bool { land.cell(spot).kind is :rock | :crack | :rubble }
 
 fn shows_water(world: cave.Cave, spot: Spot) -> Bool {
   world.land.is_river(spot) or world.current.is_wet(spot)
@@ -80,10 +80,36 @@ fn paint_at(game: App, spot: Spot) -> Paint {
   match world.land.cell(spot).kind {
     :rock => stone_paint(world.land, spot)
     :crack => cracked_paint(game, spot)
+    :rubble => paint.rubble.toward(paint.darkness, F64((spot.x + spot.y) % 2) / 4.0)
+    :stalactite | :stalagmite => dripstone_paint(game, spot)
+    else => space_paint(game, spot)
+  }
+}
+
+// The water or air in a cell.
+fn space_paint(game: App, spot: Spot) -> Paint {
+  world = game.world
+  match world.land.cell(spot).kind {
     _ if shows_water(world, spot) => water_paint(game, spot)
     :outdoors => sky_paint(world, spot)
-    :hollow => paint.darkness
+    else => paint.darkness.toward(sky_paint(world, spot), daylight(world.land, spot))
   }
+}
+
+// Daylight reaches a few metres down a sinkhole.
+fn daylight(land: Hill, spot: Spot) -> F64 {
+  for depth in 1..=4 {
+    overhead = land.cell(spot.moved(0, -depth))
+    if overhead.kind is :outdoors { return 1.0 - F64(depth) / 5.0 }
+    if not overhead.is_open() { break }
+  }
+
+  0.0
+}
+
+fn dripstone_paint(game: App, spot: Spot) -> Paint {
+  growth = F64(game.world.land.cell(spot).stone) / F64(cell.metre)
+  space_paint(game, spot).toward(paint.calcite, 0.9 * growth)
 }
 
 fn sky_paint(world: cave.Cave, spot: Spot) -> Paint {
@@ -115,14 +141,31 @@ fn water_paint(game: App, spot: Spot) -> Paint {
   paint.still_water.toward(rippled, F64(passing.volume) / F64(flow.brook))
 }
 
-// Two cells of air or water.
+// Two cells of air, water or dripstone.
 fn space_tile(game: App, top: Spot, upper: Paint, lower: Paint) -> Tile {
+  if dripstone_glyph(game.world.land, top) is some(glyph) {
+    return Tile { glyph, ink: paint.calcite, paper: space_paint(game, top.below()) }
+  }
+
   match (shows_water(game.world, top), shows_water(game.world, top.below())) {
     (true, true) => Tile { glyph: '≈', ink: upper.toward(paint.foam, 0.15), paper: lower }
     (true, false) => Tile { glyph: '▀', ink: upper, paper: lower }
     (false, true) => Tile { glyph: '▄', ink: lower, paper: upper }
     _ if has_raindrop(game, top) => Tile { glyph: '╎', ink: paint.raindrop, paper: lower }
     else => Tile { glyph: ' ', ink: upper, paper: lower }
+  }
+}
+
+// It's none if there's too little dripstone in these two cells to see.
+fn dripstone_glyph(land: Hill, top: Spot) -> Char? {
+  pair = [land.cell(top), land.cell(top.below())]
+  hanging = pair.sum(part => if part.kind is :stalactite { Int(part.stone) } else { 0 })
+  standing = pair.sum(part => if part.kind is :stalagmite { Int(part.stone) } else { 0 })
+  match 10 * (hanging + standing) / cell.metre {
+    0 => none
+    1..=4 => if hanging > standing { '▾' } else { '▴' }
+    5..=16 => if hanging > standing { '▼' } else { '▲' }
+    else => '┃'
   }
 }
 
@@ -138,6 +181,7 @@ fn stone_tile(game: App, top: Spot, upper: Paint, lower: Paint) -> Tile {
   land = game.world.land
   bottom = top.below()
   wider = if land.width(top) > land.width(bottom) { top } else { bottom }
+  if land.cell(wider).kind is :rubble { return Tile { glyph: '▀', ink: upper, paper: lower } }
   if land.width(wider) == 0 {
     return Tile { glyph: if upper == paint.grass { '▀' } else { '█' }, ink: upper, paper: lower }
   }

@@ -13,6 +13,7 @@ pub fn hill_of(drawing: Str) -> Hill {
   Hill {
     cells: grid.filled_by(columns, rows, spot => cell_of(lines[spot.y][spot.x])),
     softness: grid.filled(columns, rows, 1.0),
+    drips: List.filled(columns, 10_000),
     sinks: [],
     cliff: List.filled(rows, cliff),
     river_row,
