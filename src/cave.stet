@@ -21,10 +21,12 @@ pub table Rain | amount: Size {
 pub const stream_count = 3
 pub type Stream = Size where it < stream_count
 
-// For each unit of rain, the water that seeps into every sink, and the water in a stream for each
-// metre of the hill's width and height.
+// For each unit of rain, the water that seeps into every sink.
 const seepage = 120
-const stream_volume_per_metre = 70
+
+// For each unit of rain, the water in a stream. A larger hill has more, so that its caves take
+// about as long to open.
+fn stream_volume(land: Hill) -> Int { 3500 + 55 * (land.cells.columns + land.cells.rows) }
 
 pub type Cave {
   pub readonly land: Hill,
@@ -51,10 +53,9 @@ pub fn Cave.new(seed: Int, columns: Columns, rows: Rows) -> Cave {
 }
 
 fn flow_of(land: Hill, streams: [Size], rain: Rain) -> Flow {
-  stream_volume = rain.amount * stream_volume_per_metre * (land.cells.columns + land.cells.rows)
   sources = List.filled_by(land.sinks.size, sink => Source {
     spot: land.sinks[sink],
-    volume: rain.amount * seepage + stream_volume * streams.count(other => other == sink),
+    volume: rain.amount * (seepage + stream_volume(land) * streams.count(other => other == sink)),
   })
 
   flow.follow(land, sources, rain.amount)

@@ -23,9 +23,7 @@ fn open_cells(world: Cave) -> Int { count(world, spot => world.land.cell(spot).i
 
 // All the rain comes out in the valley, carrying just the stone that it's taking from the hill.
 fn expect_balance(world: Cave) {
-  size = world.land.cells.columns + world.land.cells.rows
-  fallen =
-    world.rain.amount * (seepage * world.land.sinks.size + 3 * stream_volume_per_metre * size)
+  fallen = world.rain.amount * (seepage * world.land.sinks.size + 3 * stream_volume(world.land))
   dissolved = world.land.cells.spots().list().sum(spot => world.current.wear.at(spot))
   expect world.current.outflow.volume == fallen
   expect world.current.outflow.hunger == fallen * water.solubility - dissolved

@@ -12,6 +12,9 @@ const rubble_gaps = metre / 4
 // Dripstone never quite seals a passage, so water always keeps its way to the river.
 pub const most_dripstone = metre - hairline
 
+// Less than this is only a stain.
+pub const visible_dripstone = metre / 10
+
 pub type Stone = Int where 0 <= it <= metre
 
 pub type Kind =
@@ -42,6 +45,7 @@ pub fn Cell.width(self) -> Stone {
 
 pub fn Cell.is_bedrock(self) -> Bool { @kind is :rock | :crack }
 pub fn Cell.is_dripstone(self) -> Bool { @kind is :stalactite | :stalagmite }
+pub fn Cell.is_decorated(self) -> Bool { @is_dripstone() and @stone >= visible_dripstone }
 pub fn Cell.is_filled(self) -> Bool { @stone >= most_dripstone }
 
 // Whether this is open space inside the hill. A person can get past dripstone until it fills the

@@ -161,7 +161,7 @@ fn dripstone_glyph(land: Hill, top: Spot) -> Char? {
   pair = [land.cell(top), land.cell(top.below())]
   hanging = pair.sum(part => if part.kind is :stalactite { Int(part.stone) } else { 0 })
   standing = pair.sum(part => if part.kind is :stalagmite { Int(part.stone) } else { 0 })
-  match 10 * (hanging + standing) / cell.metre {
+  match (hanging + standing) / cell.visible_dripstone {
     0 => none
     1..=4 => if hanging > standing { '▾' } else { '▴' }
     5..=16 => if hanging > standing { '▼' } else { '▲' }
