@@ -1,6 +1,7 @@
 // The state of a game, and what the player can do to it.
 import ./cave { Cave, Stream }
 import ./geology
+import ./survey { Survey }
 
 // The steps that pass in each tick of the clock.
 pub table Speed | steps: Size {
@@ -8,8 +9,17 @@ pub table Speed | steps: Size {
   fast          | 5
 }
 
+// Time stands still during the survey, while the surveyor's light spreads from the entrances.
+pub type Mode = growing | surveying(steps_lit: Size)
+
+const steps_lit_per_tick = 4
+
 pub type App {
-  pub world: Cave,
+  pub readonly seed: u32,
+  pub readonly world: Cave,
+  // This is made again after every change to the world.
+  pub readonly findings: Survey,
+  pub readonly mode: Mode = :growing,
   // The stream that the arrow keys move.
   pub selected: Stream = 0,
   pub readonly speed: Speed = :normal,
@@ -20,20 +30,30 @@ pub type App {
 
 // The hill is made to fill a picture of this many characters. If that's outside the sizes that a
 // hill can have, the nearest size is stretched to fit.
-pub fn App.new(seed: Int, columns: Int, rows: Int) -> App {
-  App {
-    world: Cave.new(
-      seed,
-      columns.clamp(geology.min_columns, geology.max_columns),
-      (2 * rows).clamp(geology.min_rows, geology.max_rows),
-    ),
-  }
+pub fn App.new(seed: u32, columns: Int, rows: Int) -> App {
+  world = Cave.new(
+    seed,
+    columns.clamp(geology.min_columns, geology.max_columns),
+    (2 * rows).clamp(geology.min_rows, geology.max_rows),
+  )
+
+  findings = survey.of(world.land, world.current)
+  App { seed, world, findings }
+}
+
+pub fn App.change_world(edit self, change: fn(edit Cave)) {
+  change(edit @world)
+  @findings = survey.of(@world.land, @world.current)
 }
 
 pub fn App.tick(edit self) {
-  if @is_paused { return }
-  @ticks += 1
-  for _ in 0..@speed.steps { @world.step() }
+  if @mode is :surveying(steps_lit) {
+    @mode = :surveying(steps_lit + steps_lit_per_tick)
+  } else if not @is_paused {
+    @ticks += 1
+    steps = @speed.steps
+    @change_world((edit world) => for _ in 0..steps { world.step() })
+  }
 }
 
 pub fn App.select_next(edit self) { @selected = (@selected + 1) % cave.stream_count }
@@ -42,3 +62,6 @@ pub fn App.toggle_pause(edit self) { @is_paused = not @is_paused }
 pub fn App.toggle_speed(edit self) {
   @speed = if @speed is :fast { :normal } else { :fast }
 }
+
+pub fn App.start_survey(edit self) { @mode = :surveying(0) }
+pub fn App.resume(edit self) { @mode = :growing }

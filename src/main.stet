@@ -1,6 +1,6 @@
 // cave [--seed N]
 //
-// Runs the game on the terminal until the player quits.
+// Runs the game on the terminal until the player quits, and then prints the survey.
 import cli
 import io
 import screen_io { ScreenIo }
@@ -22,28 +22,33 @@ const random_seeds = 100_000
 const time_to_stop = 5s
 
 // Takes over the terminal, runs the view until it ends, and then puts the terminal back.
-fn run_on_screen(seed: Int) -> ui.Ending {
+// Returns how it ended, and the last survey.
+fn run_on_screen(seed: u32) -> (ui.Ending, Text) {
+  var report = ""
   (ending, received) = terminal.full_screen(time_to_stop, screen => with ScreenIo = screen.io() {
     var game = view.new_app(seed, screen.size())
-    ui.run(
-      edit game,
-      ui.Options { uses_mouse: false },
-      (edit draft, edit provider) => with ui.View = edit provider { view.show(edit draft) },
-    )
+    options = ui.Options { uses_mouse: false }
+    how = ui.run(edit game, options, (edit draft, edit provider) => {
+      with ui.View = edit provider { view.show(edit draft) }
+    })
+
+    report = view.report(game)
+    how
   })
 
   // If a signal stopped the program, it exits by that signal once main has returned.
   if received is some(signal) { Signals.exit_with_signal(signal) }
-  ending
+  (ending, report)
 }
 
 fn main() -> u8 {
   options = cli.read<Options>("cave") catch e { return cli.report(e) }
-  seed = if options.seed is some(chosen) { Int(chosen) } else { Random.below(random_seeds) }
-  ending = run_on_screen(seed) catch e { return io.report(1, "cave: can't use the terminal: {e}") }
-
-  match ending {
-    :quit => 0
-    :interrupted => 130  // as a shell reports Ctrl-C
+  seed = options.seed else u32(Random.below(random_seeds))
+  (ending, report) = run_on_screen(seed) catch e {
+    return io.report(1, "cave: can't use the terminal: {e}")
   }
+
+  if ending is :interrupted { return 130 }  // as a shell reports Ctrl-C
+  Console.print(report)
+  0
 }

@@ -18,6 +18,20 @@ test "q quits, and the terminal is put back" {
   expect Stdout.out.contains("quit")
 }
 
+test "the survey of the chosen hill is printed at the end" {
+  run_as_written()
+  Env.arguments = ["--seed", "7"]
+  Stdin.after(1050ms, "q")
+  expect main() == 0
+  expect Stdout.out.contains("No way in: 0 m² to walk, in hill 7 after 100 years\n0 m deep")
+}
+
+test "a seed has to be a whole number that fits" {
+  run_as_written()
+  Env.arguments = ["--seed", each("-1", "deep", "4294967296")]
+  expect main() == 2
+}
+
 test "Ctrl-C isn't a success" {
   run_as_written()
   Stdin.after(1s, "\x03")

@@ -19,6 +19,7 @@ pub const dry_crack = rgb(92, 82, 72)
 pub const darkness = rgb(22, 18, 24)
 pub const rubble = rgb(178, 118, 78)
 pub const calcite = rgb(255, 244, 214)
+pub const dusk = rgb(20, 20, 44)
 pub const lamplight = rgb(255, 214, 102)
 pub const stream = rgb(16, 76, 190)
 pub const still_water = rgb(26, 72, 150)

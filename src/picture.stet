@@ -27,6 +27,8 @@ pub fn draw(edit frame: Frame, game: App) {
     }
   }
 
+  if game.mode is :surveying(_) { return }
+
   // The selected stream is drawn last, so that it's never hidden.
   for turn in 1..=cave.stream_count {
     draw_stream(edit frame, game, (game.selected + turn) % cave.stream_count)
@@ -60,7 +62,7 @@ fn draw_stream(edit frame: Frame, game: App, stream: cave.Stream) {
 // The stone is always the ink, so that the picture can be read on a terminal without colors.
 fn tile_at(game: App, top: Spot) -> Tile {
   land = game.world.land
-  (upper, lower) = (paint_at(game, top), paint_at(game, top.below()))
+  (upper, lower) = (lit_paint(game, top), lit_paint(game, top.below()))
   match (is_stone(land, top), is_stone(land, top.below())) {
     (true, true) => stone_tile(game, top, upper, lower)
     (true, false) => Tile { glyph: '▀', ink: upper, paper: lower }
@@ -73,6 +75,18 @@ fn is_stone(land: Hill, spot: Spot) -> Bool { land.cell(spot).kind is :rock | :c
 
 fn shows_water(world: cave.Cave, spot: Spot) -> Bool {
   world.land.is_river(spot) or world.current.is_wet(spot)
+}
+
+fn is_lit(game: App, spot: Spot) -> Bool {
+  game.mode is :surveying(steps_lit)
+    and game.findings.walkable.get(spot) is some(steps)
+    and steps <= steps_lit
+}
+
+// The survey is made at dusk, and lights just the cells that it counts.
+fn lit_paint(game: App, spot: Spot) -> Paint {
+  if game.mode is :growing { return paint_at(game, spot) }
+  if is_lit(game, spot) { paint.lamplight } else { paint_at(game, spot).toward(paint.dusk, 0.45) }
 }
 
 fn paint_at(game: App, spot: Spot) -> Paint {
@@ -143,6 +157,15 @@ fn water_paint(game: App, spot: Spot) -> Paint {
 
 // Two cells of air, water or dripstone.
 fn space_tile(game: App, top: Spot, upper: Paint, lower: Paint) -> Tile {
+  match (is_lit(game, top), is_lit(game, top.below())) {
+    (true, true) => {
+      glyph = dripstone_glyph(game.world.land, top) else '·'
+      return Tile { glyph, ink: paint.rubble, paper: lower }
+    }
+    (true, false) | (false, true) => return Tile { glyph: '▀', ink: upper, paper: lower }
+    (false, false) => {}
+  }
+
   if dripstone_glyph(game.world.land, top) is some(glyph) {
     return Tile { glyph, ink: paint.calcite, paper: space_paint(game, top.below()) }
   }
@@ -151,7 +174,11 @@ fn space_tile(game: App, top: Spot, upper: Paint, lower: Paint) -> Tile {
     (true, true) => Tile { glyph: '≈', ink: upper.toward(paint.foam, 0.15), paper: lower }
     (true, false) => Tile { glyph: '▀', ink: upper, paper: lower }
     (false, true) => Tile { glyph: '▄', ink: lower, paper: upper }
-    _ if has_raindrop(game, top) => Tile { glyph: '╎', ink: paint.raindrop, paper: lower }
+    _ if game.mode is :growing and has_raindrop(game, top) => Tile {
+      glyph: '╎',
+      ink: paint.raindrop,
+      paper: lower,
+    }
     else => Tile { glyph: ' ', ink: upper, paper: lower }
   }
 }

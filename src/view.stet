@@ -4,9 +4,10 @@ import extra/tui { Run, Style }
 import ./app { App }
 import ./cave
 import ./picture
+import ./survey { Survey }
 
 // The rows of the screen that the picture doesn't have.
-const text_rows = 2
+const text_rows = 3
 
 const tick = 100ms
 
@@ -16,26 +17,40 @@ const game_keys = [
   ("v", "valley"),
   ("space", "pause"),
   ("f", "fast"),
+  ("enter", "survey"),
   ("q", "quit"),
 ]
 
+const survey_keys = [("enter", "keep growing"), ("n", "new hill"), ("q", "quit")]
+
 const strong = Style { bold: true }
+const lit = Style { color: :yellow, bold: true }
 
 // Starts a game whose hill fills a screen of this many columns and rows.
-pub fn new_app(seed: Int, screen: (Int, Int)) -> App {
+pub fn new_app(seed: u32, screen: (Int, Int)) -> App {
   App.new(seed, screen.0, screen.1 - text_rows)
 }
 
 // This runs again after every key or timer, so change the state only inside a handler, such as
 // `if ui.is_pressed(…)` or `if ui.every(…)`.
 pub fn show(edit game: App) {
-  handle_game_keys(edit game)
+  ui.with_size((columns, rows) => show_on(edit game, (columns, rows)))
+}
+
+fn show_on(edit game: App, screen: (Int, Int)) {
+  match game.mode {
+    :growing => handle_game_keys(edit game)
+    :surveying(_) => handle_survey_keys(edit game, screen)
+  }
+
   if ui.is_pressed(:char('q')) { ui.quit() }
   if ui.every("tick", tick) { game.tick() }
 
-  status_line(game)
+  is_growing = game.mode is :growing
+  if is_growing { status_line(game) } else { ui.label(" {headline(game)}", style: lit) }
   ui.canvas((edit frame) => picture.draw(edit frame, game))
-  key_line(game_keys)
+  ui.label(if is_growing { "" } else { " {details(game.findings)}" })
+  key_line(if is_growing { game_keys[..] } else { survey_keys[..] })
 }
 
 fn handle_game_keys(edit game: App) {
@@ -44,13 +59,41 @@ fn handle_game_keys(edit game: App) {
   }
 
   if ui.is_pressed(:tab) { game.select_next() }
-  if ui.is_pressed(:left) { game.world.move_stream(game.selected, -1) }
-  if ui.is_pressed(:right) { game.world.move_stream(game.selected, 1) }
-  if ui.is_pressed(:up) { game.world.change_rain(1) }
-  if ui.is_pressed(:down) { game.world.change_rain(-1) }
-  if ui.is_pressed(:char('v')) { game.world.lower_valley() }
+  stream = game.selected
+  if ui.is_pressed(:left) {
+    game.change_world((edit world) => world.move_stream(stream, -1))
+  }
+
+  if ui.is_pressed(:right) {
+    game.change_world((edit world) => world.move_stream(stream, 1))
+  }
+
+  if ui.is_pressed(:up) { game.change_world((edit world) => world.change_rain(1)) }
+  if ui.is_pressed(:down) { game.change_world((edit world) => world.change_rain(-1)) }
+  if ui.is_pressed(:char('v')) { game.change_world((edit world) => world.lower_valley()) }
   if ui.is_pressed(:char(' ')) { game.toggle_pause() }
   if ui.is_pressed(:char('f')) { game.toggle_speed() }
+  if ui.is_pressed(:enter) { game.start_survey() }
+}
+
+fn handle_survey_keys(edit game: App, screen: (Int, Int)) {
+  if ui.is_pressed(:enter) or ui.is_pressed(:escape) { game.resume() }
+  if ui.is_pressed(:char('n')) { game = new_app(game.seed +% 1, screen) }
+}
+
+// The survey, as text to leave in the terminal.
+pub fn report(game: App) -> Text { "{headline(game)}\n{details(game.findings)}" }
+
+fn headline(game: App) -> Text {
+  found = game.findings
+  size = "{found.walkable.size.with_commas()} m² to walk"
+  "{found.verdict(game.world.land)}: {size}, in hill {game.seed} after {game.world.years.with_commas()} years"
+}
+
+fn details(found: Survey) -> Text {
+  dripstones = found.dripstones.with_noun("dripstone", "dripstones")
+  missed = "{found.wet} m² wet, {found.out_of_reach} m² cut off"
+  "{found.depth} m deep, {found.tallest} m tall, {dripstones}. Left out: {missed}"
 }
 
 fn status_line(game: App) {
@@ -63,6 +106,8 @@ fn status_line(game: App) {
     Run { text: pace.pad_end(8), style: Style { color: :yellow } },
     Run { text: "Rain " },
     Run { text: "{gauge} {world.rain.name.pad_end(9)}", style: Style { color: :cyan } },
+    Run { text: "Cave {game.findings.open_cells().with_commas()} m²   " },
+    Run { text: "Walkable {game.findings.walkable.size.with_commas()} m²", style: lit },
   ]
 
   ui.styled_text(runs, wraps: false)

@@ -1,4 +1,5 @@
 // A Session runs the view with no terminal.
+import ./paint
 
 const up = "\x1b[A"
 const down = "\x1b[B"
@@ -15,7 +16,7 @@ test "the hill fills the screen, even after the window changes" {
   session.resize((columns, rows))
   shown = screen(edit session, edit game)
   lines = shown.lines()
-  bottom = lines[(lines.find_where(line => line.contains("1-3")) else panic("no keys")) - 1]
+  bottom = lines[(lines.find_where(line => line.contains("1-3")) else panic("no keys")) - 2]
   expect bottom.char_count() == columns and not bottom.contains(" ")
   expect shown.contains("─") and shown.contains("│") and shown.contains("quit")
 }
@@ -72,4 +73,53 @@ test "v lowers the valley, even while time stands still" {
   before = player.game.world.land.river_row
   expect player.press(" ") != player.press("v")
   expect player.game.world.land.river_row == before + 2
+}
+
+fn Player.grow_a_cave(edit self) {
+  @game.change_world((edit world) => {
+    for _ in 0..700 { world.step() }
+  })
+
+  _ = @press("vvv" + down + down)
+}
+
+// How many cells of the picture are in the surveyor's light.
+fn Player.lit_cells(edit self) -> Int {
+  frame = @session.render((edit provider) => with ui.View = edit provider { show(edit @game) })
+  light = paint.lamplight.color()
+  var cells = 0
+  for run in frame.runs().flat_map(line => line) {
+    for glyph in run.text.chars {
+      if glyph is '▀' | '▄' {
+        cells += Int(run.style.color == light) + Int(run.style.background == light)
+      } else if run.style.background == light {
+        cells += 2
+      }
+    }
+  }
+
+  cells
+}
+
+test "the survey stops time, and lights exactly the cells that it counts" {
+  set_time_limit(120s)
+  var player = Player.new()
+  player.grow_a_cave()
+  count = survey.of(player.game.world.land, player.game.world.current).walkable.size
+  expect count > 100 and player.press("").contains("Walkable {count} m²")
+
+  result = "{count} m² to walk, in hill 1 after 7,000 years"
+  expect player.press("\r").contains(result) and player.lit_cells() < count
+  _ = player.press("v" + up)
+  expect player.wait(50).contains(result) and player.lit_cells() == count
+  expect player.press("\r").contains("drought") and player.wait(1).contains("Year 7,010")
+}
+
+test "n starts the next hill at the window's new size, but only from the survey" {
+  var player = Player.new()
+  _ = player.wait(2)
+  player.session.resize((100, 30))
+  expect player.press("n").contains("Year 20 ") and player.game.world.land.cells.columns == 80
+  expect player.press("\rn").contains("Year 0 ") and player.game.seed == 2
+  expect (player.game.world.land.cells.columns, player.game.world.land.cells.rows) == (100, 54)
 }
