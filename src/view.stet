@@ -1,6 +1,7 @@
 // What the screen shows, and what each key does.
 import extra/term_ui as ui
 import extra/tui { Run, Style }
+import ./advice
 import ./app { App }
 import ./cave
 import ./picture
@@ -49,7 +50,7 @@ fn show_on(edit game: App, screen: (Int, Int)) {
   is_growing = game.mode is :growing
   if is_growing { status_line(game) } else { ui.label(" {headline(game)}", style: lit) }
   ui.canvas((edit frame) => picture.draw(edit frame, game))
-  ui.label(if is_growing { "" } else { " {details(game.findings)}" })
+  if is_growing { advice_line(game) } else { ui.label(" {details(game.findings)}") }
   key_line(if is_growing { game_keys[..] } else { survey_keys[..] })
 }
 
@@ -111,6 +112,10 @@ fn status_line(game: App) {
   ]
 
   ui.styled_text(runs, wraps: false)
+}
+
+fn advice_line(game: App) {
+  ui.label(" {advice.for_cave(game.world, game.findings).words}", style: Style { italic: true })
 }
 
 fn key_line(keys: [(Str, Str)]) {

@@ -48,7 +48,7 @@ fn Player.wait(edit self, ticks: Int) -> Text {
 
 test "time passes, goes faster after f, and stops after space" {
   var player = Player.new()
-  expect player.wait(3).contains("Year 30 ")
+  expect player.wait(3).contains("Year 30 ") and player.press("").contains("Steer the streams")
   expect player.press("f").contains("fast    Rain") and player.wait(2).contains("Year 130 ")
   expect player.press(" ").contains("paused") and player.wait(2).contains("Year 130 ")
 }
