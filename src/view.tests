@@ -123,3 +123,30 @@ test "n starts the next hill at the window's new size, but only from the survey"
   expect player.press("\rn").contains("Year 0 ") and player.game.seed == 2
   expect (player.game.world.land.cells.columns, player.game.world.land.cells.rows) == (100, 54)
 }
+
+type Input = key(u8) | resize(u8, u8) | wait
+
+const every_key = ["1", "2", "3", "\t", left, right, up, down, "v", " ", "f", "\r", "n", "x", "é"]
+
+test "no key or window breaks the game, and no window changes the cave" (
+  size: (u8, u8),
+  inputs: [Input; 16],
+) {
+  start = (Int(size.0) / 4, Int(size.1) / 12)
+  var player = Player { game: new_app(1, start), session: ui.Session.new(start) }
+  for input in inputs {
+    match input {
+      :key(choice) => _ = player.press(every_key[choice % every_key.size])
+      :wait => _ = player.wait(1)
+      :resize(columns, rows) => {
+        before = player.game.world.land.cells
+        player.session.resize((Int(columns) / 4, Int(rows) / 12))
+        _ = player.press("")
+        expect player.game.world.land.cells == before
+      }
+    }
+
+    // What's shown is never out of date.
+    expect player.game.findings == survey.of(player.game.world.land, player.game.world.current)
+  }
+}

@@ -1,38 +1,51 @@
 // Types into the built program, PROGRAM, on a terminal of its own, and checks what it draws.
-//
-// Keep this to starting, a key or two and quitting. Test whole screens with a ui.Session.
 import exec
 import net
 import settings
 import tasks
 import extra/tui
 
-// Plays the program's output on `screen`, which is a terminal emulator, until that shows `text`.
-fn wait_for(terminal: net.Conn, edit screen: tui.Pane, text: Str) {
-  while not screen.frame(0).text().contains(text) {
+// Plays the program's output on `screen`, which is a terminal emulator, until its text is wanted.
+fn wait_until(terminal: net.Conn, edit screen: tui.Pane, is_wanted: fn(Str) -> Bool) {
+  deadline = Clock.monotonic() + 60s
+  while not is_wanted(screen.frame(0).text()) {
     output = tasks.limit_waits(10s, () => terminal.next()) catch _ { none }
-    _ = screen.push(output else panic("it didn't show {text}, but {screen.frame(0).text()}"))
+    if Clock.monotonic() > deadline { panic("it still shows {screen.frame(0).text()}") }
+    _ = screen.push(output else panic("it stopped at {screen.frame(0).text()}"))
   }
 }
 
-fn main() {
+// Plays until the first passages have opened, and then surveys them and quits.
+fn play(columns: tui.Dimension, rows: tui.Dimension) {
   program = settings.program("PROGRAM") else panic("PROGRAM isn't set")
   options = exec.Start {
     input: :terminal,
     output: :terminal,
-    rows: 24,
-    columns: 80,
+    rows,
+    columns,
     input_permit: exec.any_input(),
   }
 
-  // To pass arguments, write "{program} ARG" in place of `program`.
   :started(child) = exec.start(program, options) else panic("it didn't start")
   terminal = Exec.stream(child, :input) else panic("it has no terminal")
-  var screen = tui.Pane.new(80, 24, 0)
-  wait_for(terminal, edit screen, "quit")
+  var screen = tui.Pane.new(columns, rows, 0)
+  wait_until(terminal, edit screen, text => text.contains("Walkable"))
+  terminal.add("f\x1b[A\x1b[A".bytes)
+  wait_until(
+    terminal,
+    edit screen,
+    text => text.contains("monsoon") and not text.contains("Cave 0"),
+  )
+  terminal.add("v\r".bytes)
+  wait_until(terminal, edit screen, text => text.contains("to walk, in hill"))
   terminal.add("q".bytes)
 
   // Read to the end, since it can't end while the terminal's buffer is full.
   while tasks.limit_waits(10s, () => terminal.next()) is not none {}
   if not exec.wait_for_end(child) is :exited(0) { panic("it didn't end cleanly") }
+}
+
+fn main() {
+  play(80, 24)
+  play(420, 110)  // This is larger than the largest hill.
 }
