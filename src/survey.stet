@@ -52,16 +52,16 @@ fn height_from(walkable: Map<Spot, Int>, top: Spot) -> Int {
 
 pub fn Survey.open_cells(self) -> Int { @walkable.size + @wet + @out_of_reach }
 
-// It goes by the share of the whole picture that's walkable, so that it suits any size of hill.
+// The streams grow with a hill's width and height, and so does the cave that's expected of them.
 pub fn Survey.verdict(self, land: Hill) -> Str {
-  verdict_for((100 * @walkable.size).ceil_div(land.cells.columns * land.cells.rows))
+  verdict_for(@walkable.size.ceil_div(land.cells.columns + land.cells.rows))
 }
 
-table verdict_for(percent: Int) -> Str {
-  0       => "No way in"
-  1..=3   => "A fox's den"
-  4..=9   => "A caver's secret"
-  10..=17 => "A fine cave"
-  18..=29 => "A show cave"
-  else    => "A wonder of the world"
+table verdict_for(cells_per_metre: Int) -> Str {
+  0     => "No way in"
+  1     => "A fox's den"
+  2..=3 => "A caver's secret"
+  4..=5 => "A fine cave"
+  6..=8 => "A show cave"
+  else  => "A wonder of the world"
 }

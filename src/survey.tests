@@ -20,7 +20,7 @@ test "every open cell is walkable, wet or out of reach" {
   found = of(sample(), flow.follow(sample(), [], 0))
   expect (found.walkable.size, found.wet, found.out_of_reach) == (14, 1, 4)
   expect (found.depth, found.tallest, found.dripstones) == (4, 4, 0)
-  expect found.verdict(sample()) == "A fine cave"
+  expect found.verdict(sample()) == "A fox's den"
 }
 
 test "a brook takes up the headroom in a low passage, and a trickle doesn't" {
