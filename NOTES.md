@@ -18,4 +18,23 @@
 4. The survey counts exactly the dry, open cells that connect to an entrance through passages tall
    enough to walk.
 5. Dripstone grows, and roofs fall, only in chambers that have drained.
-6. No key or window size crashes the game or loses my cave.
+6. No key or window size crashes the game, and resizing the window never changes my cave.
+
+## Other rules
+- A cell is wet if it's more than half under water, or a brook runs through it. The rain that seeps
+  down one crack is only a trickle, and leaves it dry.
+- A crack counts as open only once all of its stone has gone. Rubble isn't open. A cell with
+  dripstone is open until the dripstone fills it.
+- Rubble and dripstone let water through, and fresh water dissolves them again.
+- More rain means larger streams, a higher water table and faster dripstone. In a drought there are
+  no streams, and nothing dissolves or drips, but pools stay.
+- Dripstone doesn't grow over a running stream, or in a gap one metre high.
+- A roof may fall over a drained chamber that's at least 7 m wide and 3 m high, with no pillar in
+  it. A single cell of rock that's left hanging over a drained space falls at once. Larger blocks
+  are taken to be held by the rock behind the cut.
+- Several streams can share a sink.
+- The valley stops falling just above the bottom of the picture.
+- A hill is made to fit the window, from 40 by 28 cells up to 400 by 200. Outside those sizes, or
+  after the window changes, the picture is stretched.
+- The survey's verdict goes by the walkable cells for each metre of the hill's width and height.
+- Nothing is saved. Ctrl-C quits without printing the survey.
