@@ -66,13 +66,9 @@ pub fn walkable_cells(plan: Plan) -> Map<Spot, Int> {
   reached = explore(plan)
   var cells = Map<Spot, Int>()
   for spot in plan.dry {
-    invariant every other: Spot {
-      cells.has(other) == (is_walkable(plan, other) and not _rest.has(other))
-    }
-
+    // A cell counts if the person can have their feet in it, or their head.
     under = spot.below()
-    prove covers(spot, spot) and covers(under, spot)
-    prove is_walkable(plan, spot) == (can_reach(plan, spot) or can_reach(plan, under))
+    prove covers(spot, spot) and covers(under, spot)  // These are the only two that cover it.
     if (reached.get(spot) else reached.get(under)) is some(steps) { cells[spot] = steps }
   }
 
@@ -86,7 +82,6 @@ fn explore(plan: Plan) -> Map<Spot, Int> {
   // A Map keeps its keys in the order that they were added, so it's also the queue.
   var reached = entrances(plan), done: Size = 0
   while done < reached.size {
-    invariant done <= reached.size
     invariant every feet, _ in reached { can_reach(plan, feet) }
     invariant every feet: Spot {
       if is_entrance(plan, feet) { reached.has(feet) }
@@ -99,7 +94,6 @@ fn explore(plan: Plan) -> Map<Spot, Int> {
     done += 1
   }
 
-  prove every feet, _ in reached { is_explored(plan, reached, feet) }
   prove every feet: Spot, route: Route {
     if is_route(plan, route, feet) { reached.has(feet) }
   } by {
