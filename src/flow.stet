@@ -1,5 +1,4 @@
 // Follows the water from the top of the hill to the river, and works out what it dissolves.
-import arrays
 import ./cell
 import ./erosion { Wear }
 import ./grid { Grid, Spot }
@@ -40,7 +39,9 @@ pub fn follow(land: Hill, sources: [Source], rainfall: Size) -> Flow {
 
     erosion.erode(land, spot, levels.covers(spot), edit here, edit wear)
     neighbors = spot.neighbors()
-    parts = here.divide(arrays.map(neighbors, next => way(land, levels, spot, next)))
+    var ways = [closed; 4]
+    for side, next in neighbors { ways[side] = way(land, levels, spot, next) }
+    parts = here.divide(ways)
     for side, part in parts {
       if part.volume > 0 { passing.at(neighbors[side]).mix(part) }
     }
@@ -49,9 +50,11 @@ pub fn follow(land: Hill, sources: [Source], rainfall: Size) -> Flow {
   Flow { levels, passing, wear, outflow }
 }
 
+const closed = Way { width: 0, drop: 0 }
+
 fn way(land: Hill, levels: WaterTable, from: Spot, to: Spot) -> Way {
   start = levels.level(from) else panic("water only enters cells that have a level")
-  end = levels.level(to) else return Way { width: 0, drop: 0 }
+  end = levels.level(to) else return closed
   Way { width: land.width(to) / 10, drop: start - end }
 }
 
