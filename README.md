@@ -24,7 +24,7 @@ It's best in a color terminal of at least 80 by 24. A larger window gives a larg
 Bright blue water is fresh, green water is nearly saturated, and dark blue water is still. Cream is
 dripstone, rust is rubble, and the survey lights what it counts in yellow.
 
-For a first cave, press f and wait until the river passage is taller than its water. Press v three
+For a first cave, press f and wait until a passage two lines tall crosses the hill. Press v three
 or four times to start another level, and do the same again. Stop the rain just before the survey,
 since a waterfall or a streamway isn't dry.
 
