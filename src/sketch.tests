@@ -1,4 +1,5 @@
 // Small hills for tests, drawn as text.
+import random
 import ./cell { Cell }
 import ./grid { Spot }
 import ./hill { Hill }
@@ -27,6 +28,48 @@ fn cell_of(symbol: u8) -> Cell {
     ' ' | '~' => cell.outdoors
     else => cell.crack(10_000 * Int(symbol.to_digit(10) else panic("unknown symbol")))
   }
+}
+
+// A small hill with cells of every kind, thrown together. It has shapes that a game takes a long
+// time to make, such as sealed rooms, sumps, hanging blocks and cracks that open to the sky.
+pub fn jumble(seed: Int) -> Hill {
+  var rng = random.new(seed)
+  var land = hill_of(" ".repeat(14) + "\n" + "#############~\n".repeat(11))
+  land.river_row = rng.between(3, 11)
+  openness = 0.2 + 0.8 * rng.float()
+  for spot in land.cells.spots() {
+    if spot.y == 0 or (spot.x == 13 and spot.y <= land.river_row) { continue }
+    land.cells.at(spot) = if rng.chance(openness) { cell.hollow } else { any_stone(edit rng) }
+  }
+
+  land
+}
+
+fn any_stone(edit rng: random.Rng) -> Cell {
+  stone = if rng.chance(0.3) { cell.most_dripstone } else { rng.between(1, cell.most_dripstone) }
+  match rng.below(9) {
+    0 => Cell { kind: :rubble, stone }
+    1 => Cell { kind: :stalactite, stone }
+    2 => Cell { kind: :stalagmite, stone }
+    3..=5 => Cell { kind: :crack, stone }
+    else => cell.rock
+  }
+}
+
+// The width that water has at a spot, worked out without the game's own code.
+pub fn plain_width(land: Hill, spot: Spot) -> Int {
+  if not land.cells.has(spot) { return 0 }
+  here = land.cells.at(spot)
+  match here.kind {
+    :rock => 0
+    :outdoors => if spot.x < land.cliff[spot.y] { 0 } else { 1_000_000 }
+    :rubble => max(1_000_000 - here.stone, 250_000)
+    :crack | :hollow | :stalactite | :stalagmite => 1_000_000 - here.stone
+  }
+}
+
+pub fn sides(spot: Spot) -> [Spot; 4] {
+  [at(spot.x - 1, spot.y), at(spot.x + 1, spot.y), at(spot.x, spot.y - 1), at(spot.x, spot.y + 1)]
 }
 
 pub fn at(x: Int, y: Int) -> Spot { Spot { x, y } }
