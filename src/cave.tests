@@ -67,6 +67,43 @@ test "lowering the valley drains the hill" {
   expect count(world, spot => world.current.levels.covers(spot)) < flooded * 2 / 3
 }
 
+test "each grade of rain brings more water, and a higher water table" {
+  var world = Cave.new(1, 80, 42), volumes = List<Int>(), flooded = List<Int>()
+  world.change_rain(-2)
+  for _ in Rain.all {
+    volumes.push(world.current.outflow.volume)
+    flooded.push(count(world, spot => world.current.levels.covers(spot)))
+    world.change_rain(1)
+  }
+
+  expect volumes[0] == 0 and flooded[0] > 0
+  for grade in 1..Rain.all.size {
+    expect volumes[grade] > volumes[grade - 1] and flooded[grade] > flooded[grade - 1]
+  }
+}
+
+// How much the dripstone grows in one step, in the cells where it does.
+fn dripped_in_a_step(take world: Cave) -> Int {
+  before = world.land
+  world.step()
+  world.land.cells.spots()
+    .filter(spot => world.land.cell(spot).is_dripstone())
+    .sum(spot => max(world.land.cell(spot).stone - before.cell(spot).stone, 0))
+}
+
+test "a drained cave drips faster in heavier rain, and not at all in a drought" {
+  // Lowering this hill's valley leaves a wide chamber with no stream on its floor.
+  var world = Cave.new(2, 40, 28)
+  run_for(edit world, 8000)
+  for _ in 0..5 { world.lower_valley() }
+  world.change_rain(-2)
+  expect dripped_in_a_step(world) == 0
+  world.change_rain(1)
+  light = dripped_in_a_step(world)
+  world.change_rain(1)
+  expect dripped_in_a_step(world) > light > 0
+}
+
 test "a stream takes its water with it, and stops at the last sink" {
   var world = Cave.new(1, 80, 42)
   start = world.sink_of(0)

@@ -1,5 +1,5 @@
 import ./flow { Source }
-import ./sketch { at, hill_of }
+import ./sketch { at, hill_of, jumble }
 
 // The upper chamber has drained, and the lower one has a pool in it.
 fn chambers() -> Hill {
@@ -39,6 +39,34 @@ test "nothing grows in a drought" {
   expect after_steps(chambers(), 10, [], 0).cells == chambers().cells
 }
 
+test "more rain grows it faster" {
+  rainfall = each(1, 3, 5)
+  expect after_steps(chambers(), 1, [], rainfall).cell(at(2, 1)).stone == 10_000 * rainfall
+}
+
+test "it grows in a gap two metres high, but not in one of a metre" {
+  land = hill_of("""
+    ######
+    ###.##
+    #....~
+    ######
+    """)
+  grown = after_steps(land, 1, [], 2)
+  expect grown.cells.spots().filter(spot => grown.cell(spot) != land.cell(spot))
+    == [at(3, 1), at(3, 2)]
+}
+
+test "it needs a roof of bedrock, and not rubble, the sky or the edge of the picture" {
+  var land = hill_of("""
+    #.# ####
+    #.#.#.##
+    #.#.#.##
+    #111111~
+    """)
+  land.cells.at(at(5, 0)) = Cell { kind: :rubble, stone: cell.metre }
+  expect after_steps(land, 1, [], 1).cells == land.cells
+}
+
 test "nothing grows under water, or over a running stream" {
   pooled = after_steps(chambers(), 300, [], 2)
   expect pooled.cell(at(2, 6)).is_filled() and pooled.cell(at(2, 8)) == cell.hollow
@@ -51,4 +79,49 @@ test "a stalactite breaks off when its roof dissolves" {
   var land = after_steps(chambers(), 70, [], 2)
   land.cells.at(at(2, 0)) = cell.hollow
   expect after_steps(land, 1, [], 0).cell(at(2, each(1, 2))) == cell.hollow
+}
+
+test "a stalagmite breaks off when its floor dissolves" {
+  var land = after_steps(chambers(), 10, [], 2)
+  land.cells.at(at(2, 5)) = cell.hollow
+  later = after_steps(land, 1, [], 0)
+  expect later.cell(at(2, 4)) == cell.hollow and later.cell(at(3, 4)).kind is :stalagmite
+}
+
+// The cells of chamber that are directly above and below a spot, with the spot itself.
+fn gap_around(land: Hill, spot: Spot) -> List<Spot> {
+  var gap: List<Spot> = [spot]
+  for down in [-1, 1] {
+    var next = at(spot.x, spot.y + down)
+    while land.cell(next).kind is :hollow | :stalactite | :stalagmite {
+      gap.push(next)
+      next.y += down
+    }
+  }
+
+  gap
+}
+
+test "in hills of any shape, it only grows in the air of a tall enough gap that has no stream" {
+  var growths = 0
+  for seed in 0..60 {
+    before = jumble(seed)
+    current = flow.follow(before, [], 1)
+    sources = current.levels.order.last_items(1).map(spot => Source { spot, volume: 6000 })
+    active = flow.follow(before, sources, 1)
+    var land = copy before
+    grow(edit land, active, 1)
+    for spot in land.cells.spots() {
+      (was, now) = (before.cell(spot), land.cell(spot))
+      if was.kind is :outdoors | :rock | :crack | :rubble { expect now == was }
+      if now.stone <= was.stone { continue }
+      growths += 1
+      gap = gap_around(before, spot)
+      expect gap.size >= 2 and gap.all(part => active.passing.at(part).volume < 4000)
+      expect active.levels.level(spot) is some(level) and level + 1_000_000 * spot.y <= 500_000
+      expect now.width() >= 8000
+    }
+  }
+
+  expect growths > 100
 }
