@@ -1,7 +1,8 @@
 import ./cave { Cave }
 import ./cell { Cell }
 import ./flow { Source }
-import ./sketch { at, hill_of }
+import ./sketch { at, hill_of, jumble, sides }
+import ./water_table
 
 // A passage from the valley to a tall chamber, with a pool in its floor and a sealed room behind.
 fn sample() -> Hill {
@@ -42,36 +43,86 @@ test "a small stalactite is a sight, and a grown one or rubble is in the way" {
   expect (found.walkable.size, found.dripstones) == (walkable, dripstones)
 }
 
-// The spec's survey, done slowly: a person starts in the corner of the sky, and goes anywhere that
-// they fit.
-fn plain_survey(world: Cave) -> Set<Spot> {
-  var visited = Set.of([at(0, 1)]), waiting: List<Spot> = [at(0, 1)], counted = Set<Spot>()
+test "the verdict rises through each grade as the cave grows" {
+  (cells, verdict) = each(
+    (0, "No way in"),
+    (1, "A fox's den"),
+    (19, "A fox's den"),
+    (20, "A caver's secret"),
+    (57, "A caver's secret"),
+    (58, "A fine cave"),
+    (95, "A fine cave"),
+    (96, "A show cave"),
+    (152, "A show cave"),
+    (153, "A wonder of the world"),
+  )
+
+  // The sample is 12 m wide and 7 m high, which makes 19.
+  var found = of(sample(), flow.follow(sample(), [], 0))
+  found.walkable = Map.of(List.filled_by(cells, x => at(x, 0)), spot => (spot, 0))
+  expect found.verdict(sample()) == verdict
+}
+
+// The spec's survey, done slowly: a person starts anywhere outdoors, and goes anywhere that they
+// fit.
+fn plain_survey(land: Hill, current: Flow) -> Set<Spot> {
+  var waiting = land.cells.spots().filter(feet => {
+    is_outdoors = [feet, at(feet.x, feet.y - 1)].any(part => land.cell(part).kind is :outdoors)
+    is_outdoors and has_headroom(land, current, feet)
+  })
+
+  var visited = Set.of(waiting), counted = Set<Spot>()
   while waiting.pop() is some(feet) {
     for part in [feet, at(feet.x, feet.y - 1)] {
-      if world.land.cell(part).kind is not :outdoors { counted.add(part) }
+      if land.cell(part).kind is not :outdoors { counted.add(part) }
     }
 
-    for (x, y) in [
-      (feet.x - 1, feet.y),
-      (feet.x + 1, feet.y),
-      (feet.x, feet.y - 1),
-      (feet.x, feet.y + 1),
-    ] {
-      fits = is_passable(world, at(x, y)) and is_passable(world, at(x, y - 1))
-      if fits and visited.add(at(x, y)) { waiting.push(at(x, y)) }
+    for next in sides(feet) {
+      if has_headroom(land, current, next) and visited.add(next) { waiting.push(next) }
     }
   }
 
   counted
 }
 
-fn is_passable(world: Cave, spot: Spot) -> Bool {
-  here = world.land.cell(spot)
-  match here.kind {
-    :outdoors => true
-    :rock | :crack | :rubble => false
-    :hollow | :stalactite | :stalagmite => here.stone < 992_000 and not world.current.is_wet(spot)
+fn has_headroom(land: Hill, current: Flow, feet: Spot) -> Bool {
+  [feet, at(feet.x, feet.y - 1)].all(part => {
+    land.cell(part).kind is :outdoors or (is_space(land, part) and not has_water(current, part))
+  })
+}
+
+fn is_space(land: Hill, spot: Spot) -> Bool {
+  here = land.cell(spot)
+  here.kind is :hollow | :stalactite | :stalagmite and here.stone < 992_000
+}
+
+// It doesn't ask `is_wet`, since it would then agree with any mistake there.
+fn has_water(current: Flow, spot: Spot) -> Bool {
+  is_flooded = current.levels.level(spot) is some(level) and level + 1_000_000 * spot.y > 500_000
+  is_flooded or current.passing.at(spot).volume >= 4000
+}
+
+// Compares every figure with one that's worked out from these walkable cells.
+fn expect_figures(land: Hill, current: Flow, walkable: Set<Spot>) {
+  found = of(land, current)
+  expect Set.of(found.walkable.keys()) == walkable
+
+  spaces = land.cells.spots().filter(spot => is_space(land, spot))
+  expect found.open_cells() == spaces.size
+  expect found.wet == spaces.count(spot => has_water(current, spot))
+  expect found.out_of_reach
+    == spaces.count(spot => not has_water(current, spot) and not walkable.has(spot))
+  expect found.dripstones == walkable.count(spot => land.cell(spot).stone >= 100_000)
+
+  var top = land.cells.rows, bottom = 0, tallest = 0
+  for spot in walkable {
+    (top, bottom) = (min(top, spot.y), max(bottom, spot.y + 1))
+    var height = 0
+    while walkable.has(at(spot.x, spot.y + height)) { height += 1 }
+    tallest = max(tallest, height)
   }
+
+  expect (found.depth, found.tallest) == (max(bottom - top, 0), tallest)
 }
 
 test "it agrees with a plain survey all through a game" {
@@ -81,11 +132,20 @@ test "it agrees with a plain survey all through a game" {
     world.step()
     if step % 200 == 0 { world.lower_valley() }
     if step % 50 == 0 {
-      found = of(world.land, world.current)
-      expect Set.of(found.walkable.keys()) == plain_survey(world)
-      most = max(most, found.walkable.size)
+      walkable = plain_survey(world.land, world.current)
+      expect_figures(world.land, world.current, walkable)
+      most = max(most, walkable.size)
     }
   }
 
   expect most > 100
+}
+
+test "it agrees with a plain survey in hills of any shape" {
+  for seed in 0..60 {
+    land = jumble(seed)
+    highest = water_table.find(land, 0).order.last_items(1)
+    current = flow.follow(land, highest.map(spot => Source { spot, volume: 6000 }), seed % 6)
+    expect_figures(land, current, plain_survey(land, current))
+  }
 }

@@ -115,6 +115,28 @@ test "the survey stops time, and lights exactly the cells that it counts" {
   expect player.press("\r").contains("drought") and player.wait(1).contains("Year 7,010")
 }
 
+test "each figure of the survey is given under its own name" {
+  found = Survey { walkable: Map(), wet: 5, out_of_reach: 7, depth: 12, tallest: 3, dripstones: 1 }
+  expect details(found) == "12 m deep, 3 m tall, 1 dripstone. Left out: 5 m² wet, 7 m² cut off"
+}
+
+test "the screen and the printed report give the survey of the cave as it is" {
+  set_time_limit(120s)
+  var player = Player.new()
+  player.grow_a_cave()
+  found = survey.of(player.game.world.land, player.game.world.current)
+  (walkable, open) = (found.walkable.size, found.open_cells())
+  expect walkable < open and player.press("").contains("Cave {open} m²   Walkable {walkable} m²")
+
+  lines = [
+    "{found.verdict(player.game.world.land)}: {walkable} m² to walk, in hill 1 after 7,000 years",
+    details(found),
+  ]
+
+  shown = player.press("\r")
+  expect lines.all(line => shown.contains(line)) and report(player.game) == lines.join("\n")
+}
+
 test "n starts the next hill at the window's new size, but only from the survey" {
   var player = Player.new()
   _ = player.wait(2)
