@@ -1,4 +1,6 @@
 // A Session runs the view with no terminal.
+import ./cell { Cell }
+import ./grid { Grid }
 import ./paint
 
 const up = "\x1b[A"
@@ -51,6 +53,7 @@ test "time passes, goes faster after f, and stops after space" {
   expect player.wait(3).contains("Year 30 ") and player.press("").contains("Steer the streams")
   expect player.press("f").contains("fast    Rain") and player.wait(2).contains("Year 130 ")
   expect player.press(" ").contains("paused") and player.wait(2).contains("Year 130 ")
+  expect not player.press(" f").contains("fast    Rain") and player.wait(1).contains("Year 140 ")
 }
 
 test "up and down change the rain, as far as it goes" {
@@ -146,6 +149,11 @@ test "n starts the next hill at the window's new size, but only from the survey"
   expect (player.game.world.land.cells.columns, player.game.world.land.cells.rows) == (100, 54)
 }
 
+// What the player has made and chosen.
+fn Player.cave(self) -> (Grid<Cell>, [Size; 3], cave.Rain, Int) {
+  (@game.world.land.cells, @game.world.streams, @game.world.rain, @game.world.years)
+}
+
 type Input = key(u8) | resize(u8, u8) | wait
 
 const every_key = ["1", "2", "3", "\t", left, right, up, down, "v", " ", "f", "\r", "n", "x", "é"]
@@ -161,14 +169,56 @@ test "no key or window breaks the game, and no window changes the cave" (
       :key(choice) => _ = player.press(every_key[choice % every_key.size])
       :wait => _ = player.wait(1)
       :resize(columns, rows) => {
-        before = player.game.world.land.cells
+        before = player.cave()
         player.session.resize((Int(columns) / 4, Int(rows) / 12))
         _ = player.press("")
-        expect player.game.world.land.cells == before
+        expect player.cave() == before
       }
     }
 
     // What's shown is never out of date.
     expect player.game.findings == survey.of(player.game.world.land, player.game.world.current)
   }
+}
+
+test "an old cave, with rubble and pillars, can be shown and surveyed in any window" {
+  set_time_limit(120s)
+  var player = Player { game: new_app(2, (40, 17)), session: ui.Session.new((40, 17)) }
+  player.game.change_world((edit world) => {
+    for step in 1..=1600 {
+      world.step()
+      if step % 400 == 0 { world.lower_valley() }
+    }
+  })
+
+  expect player.game.world.roof_falls > 0 and player.press("").contains("┃")
+  before = player.cave()
+  for keys in ["", "\r"] {
+    _ = player.press(keys)
+    for size in [(0, 0), (1, 1), (1, 300), (1000, 1), (2, 4), (39, 16), (41, 18), (500, 130)] {
+      player.session.resize(size)
+      _ = if keys.is_empty() { player.press("") } else { player.wait(5) }
+      expect player.cave() == before
+    }
+  }
+}
+
+test "a key that the game doesn't list changes nothing" {
+  var player = Player.new()
+  (keys, listed) = each(("", "123\tvf \r\nq"), ("\r", "\r\nnq"))
+  player.session.resize((50, 10))
+  before = (player.press(keys), player.cave())
+
+  // Esc begins other keys, and Ctrl-C and Ctrl-Z are the terminal's.
+  for code in 0..256 {
+    key = "{Char(u8(code))}"
+    if listed.contains(key) or code is 3 | 26 | 27 { continue }
+    expect (player.press(key), player.cave()) == before
+  }
+}
+
+test "a hill is made to fit the window, within its limits" {
+  (window, size) = each(((0, 0), (40, 28)), ((81, 25), (81, 44)), ((1000, 300), (400, 200)))
+  cells = new_app(1, window).world.land.cells
+  expect (cells.columns, cells.rows) == size
 }
