@@ -104,13 +104,15 @@ test "a drained cave drips faster in heavier rain, and not at all in a drought" 
   expect dripped_in_a_step(world) > light > 0
 }
 
-test "a stream takes its water with it, and stops at the last sink" {
+test "a stream takes its water with it, and stops at the last sink on either side" {
   var world = Cave.new(1, 80, 42)
   start = world.sink_of(0)
   expect world.current.is_wet(start)
   for _ in 0..50 { world.move_stream(0, 1) }
   expect world.sink_of(0) == world.land.sinks.last()
   expect world.current.is_wet(world.sink_of(0)) and not world.current.is_wet(start)
+  for _ in 0..50 { world.move_stream(0, -1) }
+  expect world.sink_of(0) == world.land.sinks.first()
 }
 
 test "dripstone grows and roofs fall, but only where it has drained" {

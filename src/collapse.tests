@@ -29,6 +29,17 @@ test "the middle of a wide, drained roof falls, and lies on the floor as rubble"
   expect land.width(at(4, 4)) > 0 and not land.cell(at(4, 4)).is_open()
 }
 
+test "such a roof usually lasts for thousands of years" {
+  current = flow.follow(wide_chamber(), [], 0)
+  var rng = random.new(1), falls = 0
+  for _ in 0..5000 {
+    var land = wide_chamber()
+    falls += settle(edit land, current, edit rng)
+  }
+
+  expect 3 <= falls <= 20  // It's 10 on average, which is once in 5,000 years.
+}
+
 test "the same roof stands while the chamber is flooded" {
   (_, falls) = aged(hill_of("""
     #######11~
@@ -77,6 +88,13 @@ test "a block that's left in the air falls, and a heap sinks when its floor goes
   expect settle(edit land, flow.follow(land, [], 0), edit rng) == 1
   expect land.cell(at(2, 3)) == cell.hollow and land.cell(at(2, 4)).kind is :rubble
   expect [2, 3, 4].map(y => land.cell(at(6, y)).stone) == [0, 2, 3]
+}
+
+test "rubble and dripstone don't hold a block up" {
+  var land = wide_chamber(), rng = random.new(1)
+  land.cells.at(at(2, 3)) = cell.rock
+  land.cells.at(at(3, 3)) = Cell { kind: each(:rubble, :stalagmite), stone: cell.most_dripstone }
+  expect settle(edit land, flow.follow(land, [], 0), edit rng) == 1
 }
 
 test "a block stays in the air while there's water under it, or if it touches other bedrock" {

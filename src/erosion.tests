@@ -54,3 +54,45 @@ test "the wider of two cracks steals the flow, and the water carries off just wh
 
   expect shares[0] == 16_000 and shares.is_sorted() and shares[99] > 19_000
 }
+
+// The wear on one face when a stream of fresh water passes through a spot.
+fn wear_on(land: Hill, face: Spot, spot: Spot, is_flooded: Bool) -> Stone {
+  var wear = grid.filled<Stone>(land.cells.columns, land.cells.rows, 0)
+  var passing = water.fresh(90_000)
+  erode(land, spot, is_flooded, edit passing, edit wear)
+  wear.at(face)
+}
+
+test "a roof wears faster under water, and the water table says when that is" {
+  land = hill_of("""
+    ###
+    #.~
+    #.#
+    """)
+  roof = at(1, 0)
+  expect wear_on(land, roof, at(1, 1), true) > wear_on(land, roof, at(1, 1), false)
+
+  // The first of these cells is in the air, and the second is a pool.
+  (spot, is_flooded) = each((at(1, 1), false), (at(1, 2), true))
+  step = flow.follow(land, [Source { spot, volume: 90_000 }], 0)
+  wall = spot.moved(-1, 0)
+  expect step.wear.at(wall) == wear_on(land, wall, spot, is_flooded)
+  expect step.wear.at(wall) != wear_on(land, wall, spot, not is_flooded)
+}
+
+test "softer stone wears faster, and so does nearer stone" {
+  var soft = chamber()
+  soft.softness.at(at(1, 0)) = 1.5
+  usual = wear_on(chamber(), at(1, 0), at(1, 3), true)
+  expect wear_on(soft, at(1, 0), at(1, 3), true) > usual
+  expect wear_on(chamber(), at(1, 0), at(1, 1), true) > usual
+}
+
+test "water wears nothing once it's outdoors, or across the open air" {
+  land = hill_of("""
+    #. #
+    ##~#
+    """)
+  expect wear_on(land, at(3, 0), at(each(1, 2), 0), false) == 0
+  expect wear_on(land, at(0, 0), at(1, 0), false) > 0
+}

@@ -71,6 +71,11 @@ test "the arrows move just the selected stream" {
   expect player.press(left.repeat(20) + "1" + left.repeat(20)).contains("◂13▸")
 }
 
+test "tab goes round the three streams" {
+  var player = Player.new()
+  for number in [2, 3, 1] { expect player.press("\t").contains("◂{number}▸") }
+}
+
 test "v lowers the valley, even while time stands still" {
   var player = Player.new()
   before = player.game.world.land.river_row
@@ -116,6 +121,15 @@ test "the survey stops time, and lights exactly the cells that it counts" {
   _ = player.press("v" + up)
   expect player.wait(50).contains(result) and player.lit_cells() == count
   expect player.press("\r").contains("drought") and player.wait(1).contains("Year 7,010")
+}
+
+test "the survey's light spreads even if the game was paused, and Esc goes back" {
+  var player = Player.new()
+  _ = player.press(" \r")
+  _ = player.wait(1)
+  expect player.game.mode is :surveying(steps_lit) and steps_lit > 0
+  _ = player.press("\x1b")
+  expect player.wait(1).contains("paused") and player.game.mode is :growing
 }
 
 test "each figure of the survey is given under its own name" {
