@@ -4,11 +4,58 @@ import ./flow { Flow }
 import ./grid { Spot }
 import ./hill { Hill }
 
+// The rule.
+
+spec fn is_space(land: Hill, spot: Spot) -> Bool {
+  land.cell(spot).kind is :hollow | :stalactite | :stalagmite
+}
+
+// Whether two spots are in one column, with no rock or rubble between them.
+spec fn share_a_gap(land: Hill, a: Spot, b: Spot) -> Bool {
+  a.x == b.x and every spot: Spot {
+    if spot.x == a.x and min(a.y, b.y) <= spot.y <= max(a.y, b.y) { is_space(land, spot) }
+  }
+}
+
+// It has drained, and is in a gap that's more than a metre high and has no stream in it.
+pub spec fn suits_dripstone(land: Hill, current: Flow, spot: Spot) -> Bool {
+  flow.has_drained(current, spot)
+    and (any other: Spot { other != spot and share_a_gap(land, spot, other) })
+    and every other: Spot {
+      if share_a_gap(land, spot, other) { not flow.carries_a_brook(current, other) }
+    }
+}
+
+// Nothing changes but the spaces in the hill, and water can still get through each one that does.
+pub spec fn only_spaces_change(before: Hill, after: Hill) -> Bool {
+  every spot: Spot {
+    after.cell(spot) == before.cell(spot)
+      or (is_space(before, spot) and is_space(after, spot) and after.cell(spot).stone < cell.metre)
+  }
+}
+
+// The growth.
+
 pub fn grow(edit land: Hill, current: Flow, rainfall: Size) {
+  claim only_spaces_change(old land, land)
+  claim every spot: Spot {
+    if land.cell(spot).stone > (old land).cell(spot).stone {
+      rainfall > 0 and suits_dripstone(old land, current, spot)
+    }
+  }
+
   for spot in land.cells.spots() {
+    invariant only_spaces_change(old land, land)
+    invariant every other: Spot {
+      if land.cell(other).stone > (old land).cell(other).stone {
+        rainfall > 0 and suits_dripstone(old land, current, other)
+      }
+    }
+
     if not is_chamber(land, spot) { continue }
     if not is_attached(land, spot) { land.cells.at(spot) = cell.hollow }
     if land.cells.has(spot.above()) and land.cell(spot.above()).is_bedrock() {
+      proof suits_as_before(old land, land, current)
       drip(edit land, current, spot, rainfall * land.drips[spot.x])
     }
   }
@@ -30,13 +77,22 @@ fn is_attached(land: Hill, spot: Spot) -> Bool {
 // Adds to the tip of the stalactite that hangs from `top`, and half as much to the stalagmite under
 // it. Nothing grows over a running stream, or in a gap that's only a metre high.
 fn drip(edit land: Hill, current: Flow, top: Spot, amount: Int) {
-  var gap = List<Spot>(), next = top
-  while is_chamber(land, next) {
-    gap.push(next)
-    next = next.below()
+  proved require top.y > 0 and not is_space(land, top.above())
+  claim only_spaces_change(old land, land)
+  claim every spot: Spot {
+    if land.cell(spot) != (old land).cell(spot) {
+      amount != 0 and suits_dripstone(old land, current, spot)
+    }
   }
 
+  gap = gap_from(land, top)
   if gap.size < 2 or gap.any(spot => current.has_brook(spot)) { return }
+  prove every spot in gap {
+    if flow.has_drained(current, spot) { suits_dripstone(land, current, spot) }
+  } by {
+    prove share_a_gap(land, spot, gap[0]) and share_a_gap(land, spot, gap[1])
+  }
+
   if gap.first_where(spot => not land.cell(spot).is_filled()) is some(tip) {
     deposit(edit land, current, tip, :stalactite, amount)
   }
@@ -46,11 +102,68 @@ fn drip(edit land: Hill, current: Flow, top: Spot, amount: Int) {
   }
 }
 
+// Returns the spots from a roof down to the floor under it.
+fn gap_from(land: Hill, top: Spot) -> List<Spot> {
+  proved require top.y > 0 and not is_space(land, top.above())
+  claim every i, spot in result {
+    spot.x == top.x and spot.y == top.y + i and is_space(land, spot)
+  }
+
+  claim every spot in result {
+    every other: Spot { share_a_gap(land, spot, other) == result.has(other) }
+  }
+
+  var gap = List<Spot>(), next = top
+  while is_chamber(land, next) {
+    invariant next.x == top.x and next.y == top.y + gap.size
+    invariant every i, spot in gap { spot.x == top.x and spot.y == top.y + i }
+    invariant every spot: Spot {
+      if spot.x == top.x and top.y <= spot.y < next.y { is_space(land, spot) }
+    }
+
+    gap.push(next)
+    next = next.below()
+  }
+
+  prove every spot: Spot {
+    gap.has(spot) == (spot.x == top.x and top.y <= spot.y < next.y)
+  } by {
+    prove if spot.x == top.x and top.y <= spot.y < next.y { gap[spot.y - top.y] == spot }
+  }
+
+  prove not is_space(land, Spot { x: top.x, y: top.y - 1 }) and not is_space(land, next)
+  prove every spot in gap {
+    every other: Spot {
+      if share_a_gap(land, spot, other) { top.y <= other.y < next.y }
+    }
+  }
+
+  gap
+}
+
 fn deposit(edit land: Hill, current: Flow, tip: Spot, kind: Kind, amount: Int) {
+  proved require is_space(land, tip) and kind is :stalactite | :stalagmite
+  claim only_spaces_change(old land, land)
+  claim every spot: Spot {
+    if land.cell(spot) != (old land).cell(spot) {
+      spot == tip and amount != 0 and flow.has_drained(current, tip)
+    }
+  }
+
   if amount == 0 or not current.is_dry(tip) { return }
   before = land.cell(tip)
   land.cells.at(tip) = Cell {
     kind: if before.kind is :hollow { kind } else { before.kind },
     stone: min(before.stone + amount, cell.most_dripstone),
   }
+}
+
+proof fn suits_as_before(before: Hill, after: Hill, current: Flow) {
+  require only_spaces_change(before, after)
+  claim every spot: Spot {
+    if suits_dripstone(after, current, spot) { suits_dripstone(before, current, spot) }
+  }
+
+  prove every spot: Spot { is_space(before, spot) == is_space(after, spot) }
+  prove every a: Spot, b: Spot { share_a_gap(before, a, b) == share_a_gap(after, a, b) }
 }

@@ -58,10 +58,35 @@ fn way(land: Hill, levels: WaterTable, from: Spot, to: Spot) -> Way {
   Way { width: land.width(to) / 10, drop: start - end }
 }
 
-pub fn Flow.has_brook(self, spot: Spot) -> Bool { @passing.at(spot).volume >= brook }
-pub fn Flow.is_wet(self, spot: Spot) -> Bool { @levels.covers(spot) or @has_brook(spot) }
+// Wet and dry, in the terms of the rules.
 
-// A cell that was solid when the water was followed is neither wet nor dry.
+pub spec fn carries_a_brook(current: Flow, spot: Spot) -> Bool {
+  current.passing.has(spot) and current.passing.at(spot).volume >= 4000
+}
+
+pub spec fn holds_water(current: Flow, spot: Spot) -> Bool {
+  water_table.is_over_half_flooded(current.levels, spot) or carries_a_brook(current, spot)
+}
+
+// A cell that was solid when the water was followed has no level, and is neither wet nor dry.
+pub spec fn has_drained(current: Flow, spot: Spot) -> Bool {
+  current.levels.level(spot) is not none and not holds_water(current, spot)
+}
+
+pub fn Flow.has_brook(self, spot: Spot) -> Bool {
+  claim result == carries_a_brook(self, spot)
+
+  @passing.at(spot).volume >= brook
+}
+
+pub fn Flow.is_wet(self, spot: Spot) -> Bool {
+  claim result == holds_water(self, spot)
+
+  @levels.covers(spot) or @has_brook(spot)
+}
+
 pub fn Flow.is_dry(self, spot: Spot) -> Bool {
+  claim result == has_drained(self, spot)
+
   @levels.level(spot) is not none and not @is_wet(spot)
 }

@@ -11,6 +11,7 @@ pub fn Spot.below(self) -> Spot { @moved(0, 1) }
 pub fn Spot.neighbors(self) -> [Spot; 4] { [@above(), @below(), @moved(-1, 0), @moved(1, 0)] }
 
 pub type Grid<T> { pub readonly columns: Size, pub readonly rows: Size, values: List<T> }
+  claim @values.size == @columns * @rows
 
 pub fn filled<T: Copy>(columns: Size, rows: Size, value: T) -> Grid<T> {
   Grid { columns, rows, values: List.filled(columns * rows, value) }

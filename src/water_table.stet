@@ -45,7 +45,13 @@ pub fn WaterTable.level(self, spot: Spot) -> Int? {
   if @levels.has(spot) { @levels.at(spot) } else { none }
 }
 
-// Whether a cell is more than half under water.
+// A level of 0 is the floor of the top row, and each row is a metre below the last.
+pub spec fn is_over_half_flooded(levels: WaterTable, spot: Spot) -> Bool {
+  levels.level(spot) is some(level) and level + 1_000_000 * spot.y > 500_000
+}
+
 pub fn WaterTable.covers(self, spot: Spot) -> Bool {
+  claim result == is_over_half_flooded(self, spot)
+
   @level(spot) is some(level) and level - floor_of(spot) > cell.metre / 2
 }
