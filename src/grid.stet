@@ -7,8 +7,17 @@ pub fn Spot.moved(self, right: Int, down: Int) -> Spot { Spot { x: @x + right, y
 pub fn Spot.above(self) -> Spot { @moved(0, -1) }
 pub fn Spot.below(self) -> Spot { @moved(0, 1) }
 
-// The four spots that share a side with this one.
-pub fn Spot.neighbors(self) -> [Spot; 4] { [@above(), @below(), @moved(-1, 0), @moved(1, 0)] }
+// Whether two spots share a side.
+pub spec fn are_neighbors(a: Spot, b: Spot) -> Bool {
+  (a.x == b.x and (a.y == b.y + 1 or a.y == b.y - 1))
+    or (a.y == b.y and (a.x == b.x + 1 or a.x == b.x - 1))
+}
+
+pub fn Spot.neighbors(self) -> [Spot; 4] {
+  claim every other: Spot { result.has(other) == are_neighbors(self, other) }
+
+  [@above(), @below(), @moved(-1, 0), @moved(1, 0)]
+}
 
 pub type Grid<T> { pub readonly columns: Size, pub readonly rows: Size, values: List<T> }
   claim @values.size == @columns * @rows
