@@ -22,16 +22,45 @@ pub fn Hill.cell(self, spot: Spot) -> Cell {
 }
 
 // Water that comes out of the cliff falls through the valley's air, but none crosses the sky.
+pub spec fn width_for_water(land: Hill, spot: Spot) -> Int {
+  here = land.cell(spot)
+  gap = 1_000_000 - here.stone
+  match here.kind {
+    :rock => 0
+    :rubble => max(gap, 250_000)
+    :outdoors => if land.cliff.get(spot.y) is some(x) and spot.x >= x { gap } else { 0 }
+    :crack | :hollow | :stalactite | :stalagmite => gap
+  }
+}
+
+pub spec fn lets_water_through(land: Hill, spot: Spot) -> Bool { width_for_water(land, spot) > 0 }
+
 pub fn Hill.width(self, spot: Spot) -> cell.Stone {
+  claim result == width_for_water(self, spot)
+
   here = @cell(spot)
   if here.kind is :outdoors and spot.x < @cliff[spot.y] { 0 } else { here.width() }
+}
+
+pub spec fn is_in_river(land: Hill, spot: Spot) -> Bool {
+  spot.y == land.river_row
+    and land.cliff.get(spot.y) is some(x)
+    and x <= spot.x < land.cells.columns
 }
 
 pub fn Hill.is_river(self, spot: Spot) -> Bool { spot.y == @river_row and spot.x >= @cliff[spot.y] }
 
 pub fn Hill.river(self) -> List<Spot> {
+  claim every spot: Spot { result.has(spot) == is_in_river(self, spot) }
+  claim every i, spot in result { spot.x == @cliff[@river_row] + i }
+
   start = @cliff[@river_row]
-  List.filled_by(@cells.columns - start, x => Spot { x: start + x, y: @river_row })
+  spots = List.filled_by(@cells.columns - start, x => Spot { x: start + x, y: @river_row })
+  prove every spot: Spot {
+    if is_in_river(self, spot) { spots[spot.x - start] == spot }
+  }
+
+  spots
 }
 
 // How many metres the river cuts down at a time.
