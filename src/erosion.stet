@@ -20,8 +20,21 @@ const dry_roof_exposure = 5.5
 // Each time this much more water passes, it works on stone that's a metre further away.
 const volume_per_metre = 6500
 
+pub spec fn total(wear: Wear) -> Int { wear.items().sum() }
+
+// The water carries off just the stone that's added to the wear. So once it's saturated, it wears
+// nothing.
+spec fn is_carried_off(before: (Water, Wear), after: (Water, Wear)) -> Bool {
+  after.0.volume == before.0.volume
+    and total(after.1) - total(before.1) == before.0.hunger - after.0.hunger
+    and after.0.hunger <= before.0.hunger
+    and if before.0.hunger == 0 { after.1 == before.1 }
+}
+
 // Lets the water that passes through a spot dissolve the stone that it touches.
 pub fn erode(land: Hill, spot: Spot, is_flooded: Bool, edit passing: Water, edit wear: Wear) {
+  claim is_carried_off((old passing, old wear), (passing, wear))
+
   here = land.cell(spot)
   if here.kind is :outdoors { return }
   if here.stone > 0 {
@@ -37,6 +50,8 @@ pub fn erode(land: Hill, spot: Spot, is_flooded: Bool, edit passing: Water, edit
     (-1, 0, wall_exposure),
     (1, 0, wall_exposure),
   ] {
+    invariant is_carried_off((old passing, old wear), (passing, wear))
+
     if distance_to_stone(land, spot, right, down, reach) is some(distance) {
       face = spot.moved(right * distance, down * distance)
       bite(land, face, exposure / F64(distance), edit passing, edit wear)
@@ -58,6 +73,8 @@ fn distance_to_stone(land: Hill, spot: Spot, right: Int, down: Int, reach: Int) 
 
 // More water scours harder. Without that, two cracks would widen alike and neither would win.
 fn bite(land: Hill, face: Spot, exposure: F64, edit passing: Water, edit wear: Wear) {
+  claim is_carried_off((old passing, old wear), (passing, wear))
+
   softness = land.softness.at(face)
   contact = exposure * softness * softness * F64(passing.volume).sqrt()
   left = land.cell(face).stone - wear.at(face)

@@ -23,6 +23,11 @@ pub type Grid<T> { pub readonly columns: Size, pub readonly rows: Size, values: 
   claim @values.size == @columns * @rows
 
 pub fn filled<T: Copy>(columns: Size, rows: Size, value: T) -> Grid<T> {
+  claim result.columns == columns and result.rows == rows
+  claim every spot: Spot {
+    if result.has(spot) { identical(result.at(spot), value) }
+  }
+
   Grid { columns, rows, values: List.filled(columns * rows, value) }
 }
 
@@ -38,6 +43,9 @@ pub fn Grid.at(self, spot: Spot) -> edit T {
 
   @values[spot.y * @columns + spot.x]
 }
+
+// Every spot's value, once each.
+pub spec fn Grid.items(self) -> [T] { @values }
 
 // Every spot, row by row from the top.
 pub fn Grid.spots(self) -> Spots { Spots { columns: @columns, rows: @rows } }

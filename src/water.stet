@@ -28,18 +28,18 @@ pub type Width = Int where 0 <= it <= 100_000
 // The levels of two neighbors never differ by much more than a metre.
 pub type Drop = Int where it.abs() <= 100_000_000
 
-type Weight = Int where 0 <= it <= 1_000_000_000_000_000_000
+pub type Weight = Int where 0 <= it <= 1_000_000_000_000_000_000
 
 // How strongly a way draws water. It goes by the square of the width, which is what lets a wide
 // crack steal from a narrow one.
-fn Way.pull(self) -> Weight {
+pub fn Way.pull(self) -> Weight {
   claim result == if @drop > 0 { @width * @width * @drop } else { 0 }
 
   @width * @width * max(@drop, 0)
 }
 
 // Whether `share` is `total * part / whole`, rounded up or down.
-spec fn is_in_proportion(share: Int, total: Int, part: Int, whole: Int) -> Bool {
+pub spec fn is_in_proportion(share: Int, total: Int, part: Int, whole: Int) -> Bool {
   (share - 1) * whole < total * part < (share + 1) * whole
 }
 
