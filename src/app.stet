@@ -27,6 +27,7 @@ pub type App {
   // This drives the animation.
   pub readonly ticks: Size = 0,
 }
+  claim @findings == survey.of(@world.land, @world.current)
 
 // The hill is made to fill a picture of this many characters. If that's outside the sizes that a
 // hill can have, the nearest size is stretched to fit.

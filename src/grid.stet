@@ -48,12 +48,28 @@ pub fn Grid.at(self, spot: Spot) -> edit T {
 pub spec fn Grid.items(self) -> [T] { @values }
 
 // Every spot, row by row from the top.
-pub fn Grid.spots(self) -> Spots { Spots { columns: @columns, rows: @rows } }
+pub fn Grid.spots(self) -> Spots {
+  claim every spot: Spot { result.has(spot) == @has(spot) }
+
+  Spots { columns: @columns, rows: @rows }
+}
 
 pub type Spots { columns: Size, rows: Size, x: Int = 0, y: Int = 0 }
+  claim @y >= 0 and (0 <= @x < @columns or @columns == 0)
+
+// Whether a spot is still to come.
+pub spec fn Spots.has(self, spot: Spot) -> Bool {
+  0 <= spot.x < @columns and spot.y < @rows and (spot.y > @y or (spot.y == @y and spot.x >= @x))
+}
 
 pub Spots is Iterator {
   fn next(edit self) -> Spot? {
+    // Each spot comes just once.
+    claim every other: Spot { (old self).has(other) == (@has(other) or result == other) }
+    claim every other: Spot {
+      if @has(other) { result is some(given) and given != other }
+    }
+
     if @y >= @rows or @columns == 0 { return none }
     spot = Spot { x: @x, y: @y }
     (@x, @y) = if @x + 1 < @columns { (@x + 1, @y) } else { (0, @y + 1) }

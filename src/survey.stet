@@ -1,4 +1,5 @@
 // What a surveyor finds in the hill.
+import ./cell { Cell }
 import ./flow { Flow }
 import ./grid { Spot }
 import ./hill { Hill }
@@ -16,15 +17,57 @@ pub data Survey {
   dripstones: Int,
 }
 
-pub fn of(land: Hill, current: Flow) -> Survey {
+// All of its stone has gone, and dripstone hasn't filled it.
+spec fn is_open_space(here: Cell) -> Bool {
+  here.kind is :hollow or (here.kind is :stalactite | :stalagmite and here.stone < 992_000)
+}
+
+pub spec fn is_plan_of(plan: Plan, land: Hill, current: Flow) -> Bool {
+  every spot: Spot {
+    plan.outdoors.has(spot) == (land.cell(spot).kind is :outdoors)
+      and plan.dry.has(spot)
+        == (is_open_space(land.cell(spot)) and not flow.holds_water(current, spot))
+  }
+}
+
+// Returns the plan, and how many open cells it leaves out because they're wet.
+fn plan_of(land: Hill, current: Flow) -> (Plan, Int) {
+  claim is_plan_of(result.0, land, current)
+
   var plan = Plan { outdoors: Set(), dry: Set() }, wet = 0
   for spot in land.cells.spots() {
+    invariant every other: Spot {
+      if _rest.has(other) { land.cells.has(other) }
+    }
+
+    invariant every other: Spot {
+      plan.outdoors.has(other) == (not _rest.has(other) and land.cell(other).kind is :outdoors)
+    }
+
+    invariant every other: Spot {
+      plan.dry.has(other)
+        == (not _rest.has(other)
+          and is_open_space(land.cell(other))
+          and not flow.holds_water(current, other))
+    }
+
     here = land.cell(spot)
     if here.kind is :outdoors { plan.outdoors.add(spot) }
     if not here.is_open() { continue }
     if current.is_wet(spot) { wet += 1 } else { plan.dry.add(spot) }
   }
 
+  (plan, wet)
+}
+
+pub fn of(land: Hill, current: Flow) -> Survey {
+  // It counts exactly the dry, open cells that a person can walk to.
+  claim any plan: Plan {
+    is_plan_of(plan, land, current)
+      and every spot: Spot { result.walkable.has(spot) == walk.is_walkable(plan, spot) }
+  }
+
+  (plan, wet) = plan_of(land, current)
   walkable = walk.walkable_cells(plan)
   spots = walkable.keys()
   rows = spots.map(spot => spot.y)

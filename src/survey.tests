@@ -1,5 +1,4 @@
 import ./cave { Cave }
-import ./cell { Cell }
 import ./flow { Source }
 import ./sketch { at, hill_of, jumble, sides }
 import ./water_table
