@@ -40,6 +40,16 @@ pub type Cave {
   pub readonly current: Flow,
   rng: random.Rng,
 }
+  claim @current == flow_of(@land, @streams, @rain)
+  claim every sink in @streams { sink < @land.sinks.size }
+  // All the rain comes out in the valley, and carries just the stone that the hill is losing.
+  claim @current.outflow.volume == rain_on(@land, @rain)
+  claim erosion.total(@current.wear) == 14 * @current.outflow.volume - @current.outflow.hunger
+
+// What seeps into every sink, and the three streams.
+spec fn rain_on(land: Hill, rain: Rain) -> Int {
+  rain.amount * (seepage * land.sinks.size + stream_count * stream_volume(land))
+}
 
 pub fn Cave.new(seed: Int, columns: Columns, rows: Rows) -> Cave {
   land = geology.new_hill(seed, columns, rows)
@@ -52,23 +62,46 @@ pub fn Cave.new(seed: Int, columns: Columns, rows: Rows) -> Cave {
   Cave { land, streams, rain: :steady, current, rng: random.stream(seed, 1) }
 }
 
-fn flow_of(land: Hill, streams: [Size], rain: Rain) -> Flow {
+fn flow_of(land: Hill, streams: [Size; stream_count], rain: Rain) -> Flow {
+  claim if streams.all(sink => sink < land.sinks.size) {
+    result.outflow.volume == rain_on(land, rain)
+  }
+
+  claim erosion.total(result.wear) == 14 * result.outflow.volume - result.outflow.hunger
+
   sources = List.filled_by(land.sinks.size, sink => Source {
     spot: land.sinks[sink],
     volume: rain.amount * (seepage + stream_volume(land) * streams.count(other => other == sink)),
   })
 
+  proof volumes_add_up(sources, streams, rain.amount * seepage, rain.amount * stream_volume(land))
   flow.follow(land, sources, rain.amount)
 }
 
-fn Cave.refresh(edit self) { @current = flow_of(@land, @streams, @rain) }
-
 pub fn Cave.step(edit self) {
+  claim hill.closes_no_way(old @land, @land)
+
+  // Dripstone only grows in the rain, and where it had drained.
+  claim every spot: Spot {
+    if @land.cell(spot).is_dripstone() and @land.cell(spot).stone > (old @land).cell(spot).stone {
+      @rain is not :drought and flow.has_drained(old @current, spot)
+    }
+  }
+
+  // Bedrock loses just the stone that the water carries off, unless it's a roof that may fall.
+  claim every spot: Spot {
+    if collapse.is_rock((old @land).cell(spot))
+        and not collapse.may_fall(@land, old @current, spot) {
+      left = (old @land).cell(spot).stone - erosion.lost_at((old @current).wear, spot)
+      left == 0 or (collapse.is_rock(@land.cell(spot)) and @land.cell(spot).stone == left)
+    }
+  }
+
   erosion.apply(edit @land, @current.wear)
   @roof_falls += collapse.settle(edit @land, @current, edit @rng)
   dripstone.grow(edit @land, @current, @rain.amount)
   @years += years_per_step
-  @refresh()
+  @current = flow_of(@land, @streams, @rain)
 }
 
 pub fn Cave.sink_of(self, stream: Stream) -> Spot { @land.sinks[@streams[stream]] }
@@ -78,17 +111,30 @@ pub fn Cave.move_stream(edit self, stream: Stream, by_sinks: Int) {
   sink = @streams[stream] + by_sinks
   if 0 <= sink < @land.sinks.size {
     @streams[stream] = sink
-    @refresh()
+    @current = flow_of(@land, @streams, @rain)
   }
 }
 
 // Makes the rain this many grades heavier, if there's such a grade.
 pub fn Cave.change_rain(edit self, by_grades: Int) {
   @rain = Rain.all.get(Int(@rain) + by_grades) else return
-  @refresh()
+  @current = flow_of(@land, @streams, @rain)
 }
 
 pub fn Cave.lower_valley(edit self) {
   @land.lower_valley()
-  @refresh()
+  @current = flow_of(@land, @streams, @rain)
+}
+
+proof fn volumes_add_up(sources: [Source], streams: [Size; stream_count], seep: Int, stream: Int) {
+  require every sink, source in sources {
+    source.volume == seep + stream * streams.count(other => other == sink)
+  }
+
+  claim sources.sum(source => source.volume)
+    == seep * sources.size + stream * streams.count(sink => sink < sources.size)
+
+  if sources.size > 0 {
+    volumes_add_up(sources[..sources.size - 1], streams, seep, stream)
+  }
 }

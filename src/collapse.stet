@@ -14,7 +14,7 @@ const fall_chance = 0.002
 
 // The rule.
 
-spec fn is_rock(here: Cell) -> Bool { here.kind is :rock | :crack }
+pub spec fn is_rock(here: Cell) -> Bool { here.kind is :rock | :crack }
 
 spec fn is_alone(land: Hill, block: Spot) -> Bool {
   every spot: Spot {

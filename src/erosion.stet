@@ -1,5 +1,5 @@
 // Which stone the water in a cell touches, and so how cracks and passages widen.
-import ./cell { Stone }
+import ./cell { Cell, Stone }
 import ./grid { Grid, Spot }
 import ./hill { Hill }
 import ./water { Water }
@@ -84,8 +84,34 @@ fn bite(land: Hill, face: Spot, exposure: F64, edit passing: Water, edit wear: W
   )
 }
 
+pub spec fn lost_at(wear: Wear, spot: Spot) -> Int {
+  if wear.has(spot) { wear.at(spot) } else { 0 }
+}
+
+// A cell loses just this much stone, and is a hollow once it has none.
+spec fn is_worn(before: Cell, after: Cell, lost: Int) -> Bool {
+  after.stone == before.stone - lost
+    and after.kind == if lost > 0 and after.stone == 0 { :hollow } else { before.kind }
+}
+
 pub fn apply(edit land: Hill, wear: Wear) {
+  claim every spot: Spot {
+    is_worn((old land).cell(spot), land.cell(spot), lost_at(wear, spot))
+  }
+
   for spot in wear.spots() {
+    invariant every other: Spot {
+      if _rest.has(other) { wear.has(other) }
+    }
+
+    invariant every other: Spot {
+      is_worn(
+        (old land).cell(other),
+        land.cell(other),
+        if _rest.has(other) { 0 } else { lost_at(wear, other) },
+      )
+    }
+
     if wear.at(spot) > 0 { land.cells.at(spot).wear_away(wear.at(spot)) }
   }
 }

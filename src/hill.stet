@@ -69,10 +69,25 @@ const valley_step = 2
 // The river always keeps a bed of rock under it.
 pub fn Hill.can_lower_valley(self) -> Bool { @river_row + valley_step < @cells.rows - 1 }
 
+// Wherever water could go before, it still can.
+pub spec fn closes_no_way(before: Hill, after: Hill) -> Bool {
+  every spot: Spot {
+    if lets_water_through(before, spot) { lets_water_through(after, spot) }
+  }
+}
+
 pub fn Hill.lower_valley(edit self) {
+  claim closes_no_way(old self, self)
+
   if not @can_lower_valley() { return }
   for _ in 0..valley_step {
+    invariant closes_no_way(old self, self)
+
     @river_row += 1
-    for spot in @river() { @cells.at(spot) = cell.outdoors }
+    for spot in @river() {
+      invariant closes_no_way(old self, self)
+
+      @cells.at(spot) = cell.outdoors
+    }
   }
 }
