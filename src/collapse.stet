@@ -68,8 +68,6 @@ pub fn settle(edit land: Hill, current: Flow, edit rng: random.Rng) -> Size {
     invariant only_crumbles(old land, land) and only_weak_roofs_fell(old land, land, current)
 
     for x in 0..land.cells.columns {
-      invariant only_crumbles(old land, land) and only_weak_roofs_fell(old land, land, current)
-
       spot = Spot { x, y }
       if not land.cell(spot.below()).is_open() { continue }
       if land.cell(spot).kind is :rubble {

@@ -45,13 +45,6 @@ pub fn grow(edit land: Hill, current: Flow, rainfall: Size) {
   }
 
   for spot in land.cells.spots() {
-    invariant only_spaces_change(old land, land)
-    invariant every other: Spot {
-      if land.cell(other).stone > (old land).cell(other).stone {
-        rainfall > 0 and suits_dripstone(old land, current, other)
-      }
-    }
-
     if not is_chamber(land, spot) { continue }
     if not is_attached(land, spot) { land.cells.at(spot) = cell.hollow }
     if land.cells.has(spot.above()) and land.cell(spot.above()).is_bedrock() {
@@ -115,28 +108,16 @@ fn gap_from(land: Hill, top: Spot) -> List<Spot> {
 
   var gap = List<Spot>(), next = top
   while is_chamber(land, next) {
-    invariant next.x == top.x and next.y == top.y + gap.size
-    invariant every i, spot in gap { spot.x == top.x and spot.y == top.y + i }
-    invariant every spot: Spot {
-      if spot.x == top.x and top.y <= spot.y < next.y { is_space(land, spot) }
-    }
-
     gap.push(next)
     next = next.below()
   }
 
   prove every spot: Spot {
     gap.has(spot) == (spot.x == top.x and top.y <= spot.y < next.y)
-  } by {
-    prove if spot.x == top.x and top.y <= spot.y < next.y { gap[spot.y - top.y] == spot }
   }
 
+  // The roof and the floor close it off.
   prove not is_space(land, Spot { x: top.x, y: top.y - 1 }) and not is_space(land, next)
-  prove every spot in gap {
-    every other: Spot {
-      if share_a_gap(land, spot, other) { top.y <= other.y < next.y }
-    }
-  }
 
   gap
 }
@@ -158,12 +139,10 @@ fn deposit(edit land: Hill, current: Flow, tip: Spot, kind: Kind, amount: Int) {
   }
 }
 
+// The dripstone that has grown so far in this step doesn't change where more may grow.
 proof fn suits_as_before(before: Hill, after: Hill, current: Flow) {
   require only_spaces_change(before, after)
   claim every spot: Spot {
     if suits_dripstone(after, current, spot) { suits_dripstone(before, current, spot) }
   }
-
-  prove every spot: Spot { is_space(before, spot) == is_space(after, spot) }
-  prove every a: Spot, b: Spot { share_a_gap(before, a, b) == share_a_gap(after, a, b) }
 }

@@ -50,8 +50,6 @@ pub fn erode(land: Hill, spot: Spot, is_flooded: Bool, edit passing: Water, edit
     (-1, 0, wall_exposure),
     (1, 0, wall_exposure),
   ] {
-    invariant is_carried_off((old passing, old wear), (passing, wear))
-
     if distance_to_stone(land, spot, right, down, reach) is some(distance) {
       face = spot.moved(right * distance, down * distance)
       bite(land, face, exposure / F64(distance), edit passing, edit wear)
@@ -100,10 +98,6 @@ pub fn apply(edit land: Hill, wear: Wear) {
   }
 
   for spot in wear.spots() {
-    invariant every other: Spot {
-      if _rest.has(other) { wear.has(other) }
-    }
-
     invariant every other: Spot {
       is_worn(
         (old land).cell(other),

@@ -93,7 +93,6 @@ fn rain_on(land: Hill, levels: WaterTable, sources: [Source]) -> Grid<Water> {
 
   var passing = grid.filled(land.cells.columns, land.cells.rows, Water {})
   for at, source in sources {
-    invariant is_sound(levels, passing)
     invariant volume_in(passing, levels.order) == sources[..at].sum(each => each.volume)
     invariant hunger_in(passing, levels.order) == 14 * volume_in(passing, levels.order)
 
@@ -161,10 +160,6 @@ fn pass_on(
       pull(land, levels, from, neighbors[side]),
       whole,
     )
-  }
-
-  prove every side in 0..4 {
-    if parts[side].volume == 0 { parts[side].hunger == 0 }
   }
 
   prove every side in 0..4 {

@@ -22,6 +22,8 @@ const sky_rows = 5
 type Line = List<Int>
 
 pub fn new_hill(seed: Int, columns: Columns, rows: Rows) -> Hill {
+  claim result.sinks.size > 0
+
   var rng = random.new(seed)
   valley_width = 9 + columns / 16
   cliff = List.filled_by(rows, y => columns - valley_width + y * (valley_width - 6) / rows)
@@ -109,6 +111,8 @@ fn crack_along(edit made: Hill, edit rng: random.Rng, plane: Line) {
 
 // Adds joints that run from one line down to the next, and returns the columns where they start.
 fn add_joints(edit made: Hill, edit rng: random.Rng, top: Line, bottom: Line) -> List<Int> {
+  claim if old made.cliff[0] >= 10 { result.size > 0 }
+
   var starts = List<Int>(), start = rng.between(2, 6)
   while start < made.cliff[0] - 3 {
     starts.push(start)

@@ -55,12 +55,7 @@ pub fn Hill.river(self) -> List<Spot> {
   claim every i, spot in result { spot.x == @cliff[@river_row] + i }
 
   start = @cliff[@river_row]
-  spots = List.filled_by(@cells.columns - start, x => Spot { x: start + x, y: @river_row })
-  prove every spot: Spot {
-    if is_in_river(self, spot) { spots[spot.x - start] == spot }
-  }
-
-  spots
+  List.filled_by(@cells.columns - start, x => Spot { x: start + x, y: @river_row })
 }
 
 // How many metres the river cuts down at a time.
@@ -84,10 +79,6 @@ pub fn Hill.lower_valley(edit self) {
     invariant closes_no_way(old self, self)
 
     @river_row += 1
-    for spot in @river() {
-      invariant closes_no_way(old self, self)
-
-      @cells.at(spot) = cell.outdoors
-    }
+    for spot in @river() { @cells.at(spot) = cell.outdoors }
   }
 }

@@ -37,10 +37,6 @@ fn plan_of(land: Hill, current: Flow) -> (Plan, Int) {
   var plan = Plan { outdoors: Set(), dry: Set() }, wet = 0
   for spot in land.cells.spots() {
     invariant every other: Spot {
-      if _rest.has(other) { land.cells.has(other) }
-    }
-
-    invariant every other: Spot {
       plan.outdoors.has(other) == (not _rest.has(other) and land.cell(other).kind is :outdoors)
     }
 

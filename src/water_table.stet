@@ -35,7 +35,6 @@ pub fn find(land: Hill, rainfall: Size) -> WaterTable {
   var flood = Flood { levels: grid.filled<Int?>(land.cells.columns, land.cells.rows, none) }
   river = land.river()
   for at, spot in river {
-    invariant flood.order.is_empty()
     invariant every other: Spot {
       (level_in(flood.levels, other) is not none) == river[..at].has(other)
     }
@@ -44,11 +43,6 @@ pub fn find(land: Hill, rainfall: Size) -> WaterTable {
   }
 
   while flood.take_lowest() is some((level, spot)) {
-    invariant every other: Spot {
-      if hill.is_in_river(land, other) { level_in(flood.levels, other) is not none }
-    }
-
-    invariant every other in flood.order { has_spread(land, flood.levels, other) }
     invariant every other: Spot {
       if level_in(flood.levels, other) is not none { has_a_way_down(land, flood.levels, other) }
     }
@@ -114,7 +108,6 @@ fn Flood.spread(edit self, land: Hill, rainfall: Size, spot: Spot, level: Int) {
 
   neighbors = spot.neighbors()
   for side, next in neighbors {
-    invariant @order == old @order
     invariant level_in(@levels, spot) == level and are_no_higher(@levels, @order, level)
     invariant every i in 0..side {
       if hill.lets_water_through(land, neighbors[i]) { level_in(@levels, neighbors[i]) is not none }
