@@ -58,6 +58,9 @@ pub fn Cave.new(seed: Int, columns: Columns, rows: Rows) -> Cave {
     land.sinks.size / 2,
     land.sinks.size * 3 / 4,
   ]
+
+  // Without this step, the proof that every stream has a sink needs a long search.
+  prove streams[0] <= streams[1] <= streams[2] < land.sinks.size
   current = flow_of(land, streams, :steady)
   Cave { land, streams, rain: :steady, current, rng: random.stream(seed, 1) }
 }

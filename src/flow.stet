@@ -43,11 +43,16 @@ pub spec fn water_in(passing: Grid<Water>, spot: Spot) -> Water {
   if passing.has(spot) { passing.at(spot) } else { Water {} }
 }
 
+spec fn volume_in_river(land: Hill, passing: Grid<Water>, spots: [Spot]) -> Int {
+  spots.sum(spot => if hill.is_in_river(land, spot) { water_in(passing, spot).volume } else { 0 })
+}
+
 // The water's way down.
 
 pub fn follow(land: Hill, sources: [Source], rainfall: Size) -> Flow {
   // All the water comes out in the valley, and carries just the stone that the hill will lose.
   claim result.outflow.volume == sources.sum(source => source.volume)
+  claim result.outflow.volume == volume_in_river(land, result.passing, result.levels.order)
   claim erosion.total(result.wear)
     == water.solubility * result.outflow.volume - result.outflow.hunger
 
@@ -67,6 +72,7 @@ pub fn follow(land: Hill, sources: [Source], rainfall: Size) -> Flow {
   for at, spot in reverse levels.order {
     invariant is_sound(levels, passing)
     invariant outflow.volume + volume_in(passing, levels.order[..at]) == fallen
+    invariant outflow.volume == volume_in_river(land, passing, levels.order[at..])
     invariant outflow.hunger + hunger_in(passing, levels.order[..at]) + erosion.total(wear)
       == 14 * fallen
 
@@ -79,7 +85,9 @@ pub fn follow(land: Hill, sources: [Source], rainfall: Size) -> Flow {
 
     erosion.erode(land, spot, levels.covers(spot), edit here, edit wear)
     proof lower_cells_come_first(levels, at)
+    spec before = passing
     pass_on(land, levels, spot, here, edit passing, proof_only(levels.order[..at]))
+    proof river_is_unchanged(land, before, passing, levels.order[at..])
   }
 
   Flow { levels, passing, wear, outflow }

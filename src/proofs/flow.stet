@@ -48,4 +48,11 @@ proof fn lower_cells_come_first(levels: WaterTable, at: Int) {
   claim every to: Spot {
     if fall(levels, levels.order[at], to) > 0 { levels.order[..at].count_of(to) == 1 }
   }
+
+  claim every to in levels.order[at..] { fall(levels, levels.order[at], to) == 0 }
+}
+
+proof fn river_is_unchanged(land: Hill, before: Grid<Water>, after: Grid<Water>, spots: [Spot]) {
+  require every spot in spots { water_in(after, spot) == water_in(before, spot) }
+  claim volume_in_river(land, after, spots) == volume_in_river(land, before, spots)
 }
