@@ -115,6 +115,17 @@ test "a stream takes its water with it, and stops at the last sink on either sid
   expect world.sink_of(0) == world.land.sinks.first()
 }
 
+test "streams that share a sink all pour into it" {
+  var world = Cave.new(1, 80, 42)
+  for stream in 0..stream_count {
+    for _ in 0..50 { world.move_stream(stream, -1) }
+  }
+
+  expect world.current.passing.at(world.sink_of(0)).volume
+    == 2 * (seepage + 3 * stream_volume(world.land))
+  expect_balance(world)
+}
+
 test "dripstone grows and roofs fall, but only where it has drained" {
   set_time_limit(120s)
   var world = Cave.new(each(1, 2), 60, 36), has_dripstone = false

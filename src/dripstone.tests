@@ -35,14 +35,15 @@ test "a stalactite grows down, a stalagmite grows up half as fast, and they join
   expect not pillar.is_open() and pillar.width() > 0
 }
 
-test "a stalagmite stays one when the stalactite's drips start to land on it" {
+test "the last cell of a pillar gets the drips from both ends, and keeps its kind" {
   var land = chambers()
   for y in 1..=3 {
     land.cells.at(at(2, y)) = Cell { kind: :stalactite, stone: cell.most_dripstone }
   }
 
-  land.cells.at(at(2, 4)) = Cell { kind: :stalagmite, stone: 100_000 }
-  expect after_steps(land, 1, [], 2).cell(at(2, 4)) == Cell { kind: :stalagmite, stone: 130_000 }
+  kind = each(Kind.stalactite, Kind.stalagmite)
+  land.cells.at(at(2, 4)) = Cell { kind, stone: 100_000 }
+  expect after_steps(land, 1, [], 2).cell(at(2, 4)) == Cell { kind, stone: 130_000 }
 }
 
 test "nothing grows in a drought" {
