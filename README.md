@@ -29,22 +29,45 @@ or four times to start another level, and do the same again. Stop the rain just 
 since a waterfall or a streamway isn't dry.
 
 ## What's proved
-- **Water divides by width and drop.** Where water leaves a cell, each way down gets its share by
-  its width squared times its drop, to within one unit. None is lost or made there, and none goes
-  by a way that's level, uphill or closed (src/water.stet).
-- **Saturated water dissolves nothing.** Water that touches stone takes some unless it's saturated,
-  never takes more than it can hold, and carries all that it takes (src/water.stet).
-- **The survey is exact.** Given which cells are outdoors and which are dry and open, it finds a
-  cell if and only if a person two cells tall can get to it from outdoors (src/walk.stet).
+These hold for every step that finishes. That none crashes is only tested.
+
+- **Water divides by width and drop.** When a cell passes its water on, each neighbor gets its share
+  by its width squared times the fall in the water level, to within one unit. None climbs, or goes
+  into solid rock or the sky (src/flow.stet). The water table reaches just the cells that are joined
+  to the river (src/water_table.stet). How high it stands in them is only tested.
+- **No water is lost or made.** After any step or key, what reaches the river is the rain in the
+  sinks and the three streams. It carries just the stone that's dissolving (src/cave.stet).
+- **Saturated water dissolves nothing,** and no water takes more than it can hold. Other water
+  takes some of any stone that it touches (src/water.stet, src/erosion.stet). Which stone it
+  touches, and how fast that wears, is only tested.
+- **The survey is exact.** It counts a cell if and only if it's open, is no more than half under
+  water, has no brook, and a person two cells tall can get to it from outdoors (src/survey.stet,
+  src/walk.stet). The game's survey is always of the cave as it is now (src/app.stet). The other
+  figures, the verdict and the text are only tested.
+- **Dripstone only grows where it has drained,** and never in a drought, in a gap one metre high or
+  in one with a brook (src/dripstone.stet, src/cave.stet).
+- **A roof only falls where it has drained.** The cell under it is dry, and either so is a whole
+  chamber of 7 m by 3 m, or it touches no other bedrock (src/collapse.stet). For both of these,
+  "drained" is as the step began. That dripstone does grow and roofs do fall is only tested.
+- **No step closes a way that water had,** and nor does lowering the valley (src/cave.stet,
+  src/hill.stet).
+
+The claims share a few small lookups with the code, such as `Hill.cell` and `WaterTable.level`, and
+the size of a stream.
+
+## What's checked as it runs
+Each time the water is followed, the game stops if a sink has no way to the river, if water has no
+way down from a cell, or if a cell would lose more stone than it has. That a new hill's sinks all
+lead to the river is tested.
 
 ## What's only tested
-- Finding the water table, and so each way's width and drop.
-- That over the whole hill, all the rain reaches the river and carries off just the stone that
-  dissolved.
-- Which cells are dry and open. The whole survey is compared with a plain one all through a game,
-  and with the cells that are lit on the screen.
-- That dripstone grows and roofs fall only where it has drained.
-- Making hills, the picture and the keys, including random keys and window sizes. test/run.stet
-  plays the built program, at 80 by 24 and at the largest size.
-
-That water always has a way down is checked each time it divides.
+Besides what's named above:
+- The water table, the water in each cell and every figure of the survey are compared with plain
+  versions, in small hills of any shape. The survey is also compared all through a game, and with
+  the cells that are lit on the screen.
+- That more rain raises the water table, and grows dripstone faster.
+- Where rubble lands, and when dripstone breaks off.
+- Making hills, the picture, the advice and the keys.
+- That no key or window crashes the game, and that resizing leaves the cave alone. The tests try
+  random keys and windows, and an old cave in windows from 0 by 0 to 1,000 wide. test/run.stet plays
+  the built program, at 80 by 24 and at the largest size.
