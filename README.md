@@ -56,9 +56,9 @@ The claims share a few small lookups with the code, such as `Hill.cell` and `Wat
 the size of a stream.
 
 ## What's checked as it runs
-Each time the water is followed, the game stops if a sink has no way to the river, if water has no
-way down from a cell, or if a cell would lose more stone than it has. That a new hill's sinks all
-lead to the river is tested.
+At each step, the game stops if a sink has no way to the river, if water has no way down from a
+cell, or if a cell would lose more stone than it has. That a new hill's sinks all lead to the river
+is tested.
 
 ## What's only tested
 Besides what's named above:
