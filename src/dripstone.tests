@@ -99,6 +99,40 @@ test "a stalagmite breaks off when its floor dissolves" {
   expect later.cell(at(2, 4)) == cell.hollow and later.cell(at(3, 4)).kind is :stalagmite
 }
 
+test "the rain doesn't stick dripstone back on once what it grew on has dissolved" {
+  chamber = hill_of("""
+    ###
+    #1#
+    #.#
+    #.#
+    #.#
+    #1#
+    #1~
+    """)
+  (base, root) = each((at(1, 1), at(1, 2)), (at(1, 5), at(1, 4)))
+  var land = after_steps(chamber, 30, [], 2)
+  land.cells.at(base) = cell.hollow
+  expect land.cell(root).stone >= 300_000
+  expect after_steps(land, 1, [], 2).cell(root) == cell.hollow
+}
+
+test "a tall stalagmite breaks off all at once" {
+  var land = chambers()
+  for y in 2..=4 {
+    land.cells.at(at(2, y)) = Cell { kind: :stalagmite, stone: cell.most_dripstone }
+  }
+
+  land.cells.at(at(2, 5)) = cell.hollow
+  expect after_steps(land, 1, [], 0).cell(at(2, each(2..=4))) == cell.hollow
+}
+
+test "a stalactite and what rests on it don't hold each other in the air" {
+  var land = chambers()
+  land.cells.at(at(2, 2)) = Cell { kind: each(:stalagmite, :rubble), stone: cell.most_dripstone }
+  land.cells.at(at(2, 3)) = Cell { kind: :stalactite, stone: cell.most_dripstone }
+  expect after_steps(land, 1, [], 0).cell(at(2, 3)) == cell.hollow
+}
+
 // The cells of chamber that are directly above and below a spot, with the spot itself.
 fn gap_around(land: Hill, spot: Spot) -> List<Spot> {
   var gap: List<Spot> = [spot]
