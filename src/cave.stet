@@ -91,6 +91,8 @@ pub fn Cave.step(edit self) {
     }
   }
 
+  claim every spot: Spot { not dripstone.hangs_in_the_air(@land, spot) }
+
   // Bedrock loses just the stone that the water carries off, unless it's a roof that may fall.
   claim every spot: Spot {
     if collapse.is_rock((old @land).cell(spot))

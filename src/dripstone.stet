@@ -34,6 +34,16 @@ pub spec fn only_spaces_change(before: Hill, after: Hill) -> Bool {
   }
 }
 
+// A stalactite has no bedrock or stalactite over it, or a stalagmite has nothing to stand on.
+pub spec fn hangs_in_the_air(land: Hill, spot: Spot) -> Bool {
+  match land.cell(spot).kind {
+    :stalactite =>
+      land.cell(Spot { x: spot.x, y: spot.y - 1 }).kind is not :rock | :crack | :stalactite
+    :stalagmite => land.cell(Spot { x: spot.x, y: spot.y + 1 }).kind is :hollow | :stalactite
+    else => false
+  }
+}
+
 // The growth.
 
 pub fn grow(edit land: Hill, current: Flow, rainfall: Size) {
@@ -43,6 +53,8 @@ pub fn grow(edit land: Hill, current: Flow, rainfall: Size) {
       rainfall > 0 and suits_dripstone(old land, current, spot)
     }
   }
+
+  claim every spot: Spot { not hangs_in_the_air(land, spot) }
 
   for spot in land.cells.spots() {
     if not is_chamber(land, spot) { continue }

@@ -133,6 +133,56 @@ test "a stalactite and what rests on it don't hold each other in the air" {
   expect after_steps(land, 1, [], 0).cell(at(2, 3)) == cell.hollow
 }
 
+// Whether dripstone joins a spot to the roof that it grew from, or to the floor.
+fn is_rooted(land: Hill, spot: Spot) -> Bool {
+  kind = land.cell(spot).kind
+  var base = spot
+  while land.cell(base).kind == kind {
+    base.y += if kind is :stalactite { -1 } else { 1 }
+  }
+
+  land.cell(base).kind is :rock | :crack
+    or (kind is :stalagmite and land.cell(base).kind is :rubble)
+}
+
+type Filling = air | rock | rubble | stalactite(is_full: Bool) | stalagmite(is_full: Bool)
+
+fn cell_of(filling: Filling) -> Cell {
+  match filling {
+    :air => cell.hollow
+    :rock => cell.rock
+    :rubble => Cell { kind: :rubble, stone: 500_000 }
+    :stalactite(is_full) => Cell {
+      kind: :stalactite,
+      stone: if is_full { 992_000 } else { 500_000 },
+    }
+    :stalagmite(is_full) => Cell {
+      kind: :stalagmite,
+      stone: if is_full { 992_000 } else { 500_000 },
+    }
+  }
+}
+
+test "in any column and any rain, dripstone stays just if it's joined to what it grew on" (
+  column: [Filling; 8],
+) {
+  // The crack beside the column drains it.
+  var before = hill_of("#9#\n".repeat(10) + "#9~\n")
+  for y, filling in column { before.cells.at(at(0, y + 1)) = cell_of(filling) }
+  rainfall = each(0, 1, 5)
+  land = after_steps(before, 1, [], rainfall)
+  for spot in land.cells.spots() {
+    (was, now) = (before.cell(spot), land.cell(spot))
+    if now.is_dripstone() { expect is_rooted(land, spot) }
+    if not was.is_dripstone() { continue }
+    if is_rooted(before, spot) {
+      expect now.kind == was.kind and now.stone >= was.stone
+    } else {
+      expect now.stone <= 15_000 * rainfall  // It has only this step's drips.
+    }
+  }
+}
+
 // The cells of chamber that are directly above and below a spot, with the spot itself.
 fn gap_around(land: Hill, spot: Spot) -> List<Spot> {
   var gap: List<Spot> = [spot]
