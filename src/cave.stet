@@ -91,7 +91,7 @@ pub fn Cave.step(edit self) {
     }
   }
 
-  claim every spot: Spot { not dripstone.hangs_in_the_air(@land, spot) }
+  claim dripstone.is_all_held(@land)
 
   // Bedrock loses just the stone that the water carries off, unless it's a roof that may fall.
   claim every spot: Spot {

@@ -46,7 +46,7 @@ pub fn Cell.width(self) -> Stone {
 pub fn Cell.is_bedrock(self) -> Bool { @kind is :rock | :crack }
 pub fn Cell.is_dripstone(self) -> Bool { @kind is :stalactite | :stalagmite }
 pub fn Cell.is_decorated(self) -> Bool { @is_dripstone() and @stone >= visible_dripstone }
-pub fn Cell.is_filled(self) -> Bool { @stone >= most_dripstone }
+pub fn Cell.is_filled(self) -> Bool { @is_dripstone() and @stone >= most_dripstone }
 
 // Whether this is open space inside the hill. A person can get past dripstone until it fills the
 // cell.

@@ -34,14 +34,21 @@ pub spec fn only_spaces_change(before: Hill, after: Hill) -> Bool {
   }
 }
 
-// A stalactite has no bedrock or stalactite over it, or a stalagmite has nothing to stand on.
-pub spec fn hangs_in_the_air(land: Hill, spot: Spot) -> Bool {
-  match land.cell(spot).kind {
-    :stalactite =>
-      land.cell(Spot { x: spot.x, y: spot.y - 1 }).kind is not :rock | :crack | :stalactite
-    :stalagmite => land.cell(Spot { x: spot.x, y: spot.y + 1 }).kind is :hollow | :stalactite
-    else => false
+// A stalactite needs bedrock or more stalactite over it, and a stalagmite something to stand on.
+spec fn would_hold(land: Hill, spot: Spot, kind: Kind) -> Bool {
+  match kind {
+    :stalactite => land.cell(Spot { x: spot.x, y: spot.y - 1 }).kind is :rock | :crack | :stalactite
+    :stalagmite => land.cell(Spot { x: spot.x, y: spot.y + 1 }).kind is not :hollow | :stalactite
+    else => true
   }
+}
+
+spec fn hangs_in_the_air(land: Hill, spot: Spot) -> Bool {
+  not would_hold(land, spot, land.cell(spot).kind)
+}
+
+pub spec fn is_all_held(land: Hill) -> Bool {
+  every spot: Spot { not hangs_in_the_air(land, spot) }
 }
 
 // The growth.
@@ -54,11 +61,14 @@ pub fn grow(edit land: Hill, current: Flow, rainfall: Size) {
     }
   }
 
-  claim every spot: Spot { not hangs_in_the_air(land, spot) }
+  claim is_all_held(land)
 
+  // This comes first, or new dripstone would fill the gap and seem to hold up the old.
+  break_off(edit land)
   for spot in land.cells.spots() {
+    invariant is_all_held(land)
+
     if not is_chamber(land, spot) { continue }
-    if not is_attached(land, spot) { land.cells.at(spot) = cell.hollow }
     if land.cells.has(spot.above()) and land.cell(spot.above()).is_bedrock() {
       proof suits_as_before(old land, land, current)
       drip(edit land, current, spot, rainfall * land.drips[spot.x])
@@ -70,11 +80,56 @@ fn is_chamber(land: Hill, spot: Spot) -> Bool {
   land.cell(spot).kind is :hollow | :stalactite | :stalagmite
 }
 
-// Dripstone breaks off once what it grew on has gone.
+// Dripstone breaks off once what it grew on has gone. Each sweep goes from the roots to the tips,
+// so that all of a long one goes at once.
+fn break_off(edit land: Hill) {
+  claim only_breaks(old land, land)
+  claim is_all_held(land)
+
+  for spot in land.cells.spots() {
+    invariant only_breaks(old land, land)
+    invariant every other: Spot {
+      if land.cell(other).kind is :stalactite and not _rest.has(other) {
+        not hangs_in_the_air(land, other)
+      }
+    }
+
+    if land.cell(spot).kind is :stalactite and not is_attached(land, spot) {
+      land.cells.at(spot) = cell.hollow
+    }
+  }
+
+  for y in reverse 0..land.cells.rows {
+    invariant only_breaks(old land, land)
+    invariant every other: Spot {
+      if hangs_in_the_air(land, other) { land.cell(other).kind is :stalagmite and other.y < y }
+    }
+
+    for x in 0..land.cells.columns {
+      invariant only_breaks(old land, land)
+      invariant every other: Spot {
+        if hangs_in_the_air(land, other) {
+          land.cell(other).kind is :stalagmite and (other.y < y or (other.y == y and other.x >= x))
+        }
+      }
+
+      spot = Spot { x, y }
+      if not is_attached(land, spot) { land.cells.at(spot) = cell.hollow }
+    }
+  }
+}
+
+spec fn only_breaks(before: Hill, after: Hill) -> Bool {
+  every spot: Spot {
+    after.cell(spot) == before.cell(spot)
+      or (is_space(before, spot) and after.cell(spot) == cell.hollow)
+  }
+}
+
 fn is_attached(land: Hill, spot: Spot) -> Bool {
   match land.cell(spot).kind {
-    :stalactite => land.cell(spot.above()).stone > 0
-    :stalagmite => land.cell(spot.below()).stone > 0
+    :stalactite => land.cell(spot.above()).kind is :rock | :crack | :stalactite
+    :stalagmite => land.cell(spot.below()).kind is :rock | :crack | :rubble | :stalagmite
     else => true
   }
 }
@@ -82,8 +137,9 @@ fn is_attached(land: Hill, spot: Spot) -> Bool {
 // Adds to the tip of the stalactite that hangs from `top`, and half as much to the stalagmite under
 // it. Nothing grows over a running stream, or in a gap that's only a metre high.
 fn drip(edit land: Hill, current: Flow, top: Spot, amount: Int) {
-  proved require top.y > 0 and not is_space(land, top.above())
-  claim only_spaces_change(old land, land)
+  proved require top.y > 0 and land.cell(top.above()).is_bedrock()
+  proved require is_all_held(land)
+  claim only_spaces_change(old land, land) and is_all_held(land)
   claim every spot: Spot {
     if land.cell(spot) != (old land).cell(spot) {
       amount != 0 and suits_dripstone(old land, current, spot)
@@ -99,10 +155,14 @@ fn drip(edit land: Hill, current: Flow, top: Spot, amount: Int) {
   }
 
   if gap.first_where(spot => not land.cell(spot).is_filled()) is some(tip) {
+    prove tip == top
+      or (gap[tip.y - top.y - 1] == tip.above() and land.cell(tip.above()).is_filled())
     deposit(edit land, current, tip, :stalactite, amount)
   }
 
   if gap.last_where(spot => not land.cell(spot).is_filled()) is some(tip) {
+    prove not is_space(land, tip.below())
+      or (gap[tip.y - top.y + 1] == tip.below() and land.cell(tip.below()).is_filled())
     deposit(edit land, current, tip, :stalagmite, amount / 2)
   }
 }
@@ -117,6 +177,8 @@ fn gap_from(land: Hill, top: Spot) -> List<Spot> {
   claim every spot in result {
     every other: Spot { share_a_gap(land, spot, other) == result.has(other) }
   }
+
+  claim not is_space(land, Spot { x: top.x, y: top.y + result.size })
 
   var gap = List<Spot>(), next = top
   while is_chamber(land, next) {
@@ -136,7 +198,9 @@ fn gap_from(land: Hill, top: Spot) -> List<Spot> {
 
 fn deposit(edit land: Hill, current: Flow, tip: Spot, kind: Kind, amount: Int) {
   proved require is_space(land, tip) and kind is :stalactite | :stalagmite
-  claim only_spaces_change(old land, land)
+  proved require is_all_held(land)
+  proved require if land.cell(tip).kind is :hollow { would_hold(land, tip, kind) }
+  claim only_spaces_change(old land, land) and is_all_held(land)
   claim every spot: Spot {
     if land.cell(spot) != (old land).cell(spot) {
       spot == tip and amount != 0 and flow.has_drained(current, tip)
