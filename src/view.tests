@@ -23,6 +23,13 @@ test "the hill fills the screen, even after the window changes" {
   expect shown.contains("─") and shown.contains("│") and shown.contains("quit")
 }
 
+test "the bottom of the hill is still shown when the keys take two rows" {
+  var game = new_app(1, (60, 24)), session = ui.Session.new((60, 24))
+  lines = screen(edit session, edit game).lines()
+  advice_row = lines.find_where(line => line.contains("Steer")) else panic("no advice")
+  expect advice_row == 21 and 2 * (advice_row - 1) == game.world.land.cells.rows
+}
+
 // A game on a screen of 80 by 24.
 type Player { game: App, session: ui.Session }
 
