@@ -30,6 +30,20 @@ test "the bottom of the hill is still shown when the keys take two rows" {
   expect advice_row == 21 and 2 * (advice_row - 1) == game.world.land.cells.rows
 }
 
+test "a hill is shown cell for cell in the window that it was made for, over all of its keys" {
+  window = (each(40..=82), each(18, 25))
+  var game = new_app(1, window), session = ui.Session.new(window)
+  for keys in [game_keys[..], survey_keys[..]] {
+    cells = game.world.land.cells
+    var whole = tui.Frame.new((cells.columns, cells.rows / 2))
+    shown = screen(edit session, edit game)
+    picture.draw(edit whole, game)
+    expect shown.lines()[1..=whole.rows].join("\n") == whole.text()
+    for (key, action) in keys { expect shown.contains(key) and shown.contains(action) }
+    session.send_keys("\r")
+  }
+}
+
 // A game on a screen of 80 by 24.
 type Player { game: App, session: ui.Session }
 
