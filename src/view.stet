@@ -7,9 +7,6 @@ import ./cave
 import ./picture
 import ./survey { Survey }
 
-// The rows of the screen that the picture doesn't have.
-const text_rows = 3
-
 const tick = 100ms
 
 const game_keys = [
@@ -29,7 +26,13 @@ const lit = Style { color: :yellow, bold: true }
 
 // Starts a game whose hill fills a screen of this many columns and rows.
 pub fn new_app(seed: u32, screen: (Int, Int)) -> App {
-  App.new(seed, screen.0, screen.1 - text_rows)
+  App.new(seed, screen.0, picture_rows(screen))
+}
+
+// The picture has all but a row of text above it, one below it and the keys. It keeps that size in
+// the survey, which has fewer keys.
+fn picture_rows(screen: (Int, Int)) -> Size {
+  max(screen.1 - 2 - key_lines(game_keys, screen.0).size, 0)
 }
 
 // This runs again after every key or timer, so change the state only inside a handler, such as
@@ -49,9 +52,10 @@ fn show_on(edit game: App, screen: (Int, Int)) {
 
   is_growing = game.mode is :growing
   if is_growing { status_line(game) } else { ui.label(" {headline(game)}", style: lit) }
-  ui.canvas((edit frame) => picture.draw(edit frame, game))
+  ui.canvas(height: :fixed(picture_rows(screen)), (edit frame) => picture.draw(edit frame, game))
   if is_growing { advice_line(game) } else { ui.label(" {details(game.findings)}") }
-  key_line(if is_growing { game_keys[..] } else { survey_keys[..] })
+  keys = if is_growing { game_keys[..] } else { survey_keys[..] }
+  for runs in key_lines(keys, screen.0) { ui.styled_text(runs, wraps: false) }
 }
 
 fn handle_game_keys(edit game: App) {
@@ -118,12 +122,13 @@ fn advice_line(game: App) {
   ui.label(" {advice.for_cave(game.world, game.findings).words}", style: Style { italic: true })
 }
 
-fn key_line(keys: [(Str, Str)]) {
+// Lists the keys in as many rows as it takes.
+fn key_lines(keys: [(Str, Str)], columns: Int) -> List<List<Run>> {
   var runs = List<Run>()
   for (key, action) in keys {
     runs.push(Run { text: " {key} ", style: strong })
     runs.push(Run { text: "{action} ", style: Style { dim: true } })
   }
 
-  ui.styled_text(runs)
+  tui.wrap(runs, columns)
 }
