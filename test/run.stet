@@ -21,6 +21,7 @@ fn play(columns: tui.Dimension, rows: tui.Dimension) {
   options = exec.Start {
     input: :terminal,
     output: :terminal,
+    error: :terminal,
     rows,
     columns,
     input_permit: exec.any_input(),
@@ -41,8 +42,12 @@ fn play(columns: tui.Dimension, rows: tui.Dimension) {
   terminal.add("q".bytes)
 
   // Read to the end, since it can't end while the terminal's buffer is full.
-  while tasks.limit_waits(10s, () => terminal.next()) is not none {}
+  var printed = List<u8>()
+  while tasks.limit_waits(10s, () => terminal.next()) is some(output) { printed.extend(output) }
   if not exec.wait_for_end(child) is :exited(0) { panic("it didn't end cleanly") }
+
+  // The game outlives a panic and still exits with 0, but prints it on the way out.
+  if printed.contains("Panic") { panic("it printed {printed.utf8_lossy()}") }
 }
 
 fn main() {
