@@ -82,6 +82,7 @@ fn flow_of(land: Hill, streams: [Size; stream_count], rain: Rain) -> Flow {
 }
 
 pub fn Cave.step(edit self) {
+  claim @streams == old @streams and @rain == old @rain
   claim hill.closes_no_way(old @land, @land)
 
   // Dripstone only grows in the rain, and where it had drained.
@@ -113,6 +114,8 @@ pub fn Cave.sink_of(self, stream: Stream) -> Spot { @land.sinks[@streams[stream]
 
 // Moves a stream this many sinks to the right, if there's a sink there.
 pub fn Cave.move_stream(edit self, stream: Stream, by_sinks: Int) {
+  claim identical(self, Cave { ..old self, streams: @streams, current: @current })
+
   sink = @streams[stream] + by_sinks
   if 0 <= sink < @land.sinks.size {
     @streams[stream] = sink
@@ -122,11 +125,16 @@ pub fn Cave.move_stream(edit self, stream: Stream, by_sinks: Int) {
 
 // Makes the rain this many grades heavier, if there's such a grade.
 pub fn Cave.change_rain(edit self, by_grades: Int) {
+  claim identical(self, Cave { ..old self, rain: @rain, current: @current })
+
   @rain = Rain.all.get(Int(@rain) + by_grades) else return
   @current = flow_of(@land, @streams, @rain)
 }
 
 pub fn Cave.lower_valley(edit self) {
+  claim identical(self, Cave { ..old self, land: @land, current: @current })
+  claim hill.closes_no_way(old @land, @land)
+
   @land.lower_valley()
   @current = flow_of(@land, @streams, @rain)
 }
