@@ -101,12 +101,8 @@ fn break_off(edit land: Hill) {
 
   for y in reverse 0..land.cells.rows {
     invariant only_breaks(old land, land)
-    invariant every other: Spot {
-      if hangs_in_the_air(land, other) { land.cell(other).kind is :stalagmite and other.y < y }
-    }
 
     for x in 0..land.cells.columns {
-      invariant only_breaks(old land, land)
       invariant every other: Spot {
         if hangs_in_the_air(land, other) {
           land.cell(other).kind is :stalagmite and (other.y < y or (other.y == y and other.x >= x))
