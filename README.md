@@ -39,26 +39,34 @@ These hold for every step that finishes. That none crashes is only tested.
   sinks and the three streams. It carries just the stone that's dissolving (src/cave.stet).
 - **Saturated water dissolves nothing,** and no water takes more than it can hold. Other water
   takes some of any stone that it touches (src/water.stet, src/erosion.stet). Which stone it
-  touches, and how fast that wears, is only tested.
+  touches, how fast that wears, and that each branch of a fork is handed water that's as fresh as
+  the rest, is only tested.
 - **The survey is exact.** It counts a cell if and only if it's open, is no more than half under
   water, has no brook, and a person two cells tall can get to it from outdoors (src/survey.stet,
   src/walk.stet). The game's survey is always of the cave as it is now (src/app.stet). The other
   figures, the verdict and the text are only tested.
 - **Dripstone only grows where it has drained,** and never in a drought, in a gap one metre high or
   in one with a brook (src/dripstone.stet, src/cave.stet).
+- **No dripstone hangs in the air** after a step (src/dripstone.stet, src/cave.stet). That old
+  growth never stays by sticking to new, and that none breaks off while it's held, is only tested.
 - **A roof only falls where it has drained.** The cell under it is dry, and either so is a whole
-  chamber of 7 m by 3 m, or it touches no other bedrock (src/collapse.stet). For both of these,
-  "drained" is as the step began. That dripstone does grow and roofs do fall is only tested.
+  chamber of 7 m by 3 m, or it touches no other bedrock (src/collapse.stet). For roofs and
+  dripstone, "drained" is as the step began. That dripstone does grow and roofs do fall is only
+  tested.
 - **No step closes a way that water had,** and nor does lowering the valley (src/cave.stet,
   src/hill.stet).
+- **Your settings stay as you left them.** No step or other control changes the rain or moves a
+  stream, and neither of those controls changes the stone (src/cave.stet). Which key works which
+  control is only tested.
 
 The claims share a few small lookups with the code, such as `Hill.cell` and `WaterTable.level`, and
 the size of a stream.
 
 ## What's checked as it runs
-At each step, the game stops if a sink has no way to the river, if water has no way down from a
-cell, or if a cell would lose more stone than it has. That a new hill's sinks all lead to the river
-is tested.
+A step or a key panics if a sink has no way to the river, if water has no way down from a cell, or
+if a cell would lose more stone than it has. The game then undoes that key or tick, says so on the
+last row and carries on. It prints the details when you quit, and still exits with 0. That a new
+hill's sinks all lead to the river is tested.
 
 ## What's only tested
 Besides what's named above:
@@ -66,8 +74,9 @@ Besides what's named above:
   versions, in small hills of any shape. The survey is also compared all through a game, and with
   the cells that are lit on the screen.
 - That more rain raises the water table, and grows dripstone faster.
-- Where rubble lands, and when dripstone breaks off.
-- Making hills, the picture, the advice and the keys.
+- Where rubble lands.
+- Making hills, the picture, the advice and the keys. A new hill is compared cell for cell with the
+  screen, from 40 to 82 columns.
 - That no key or window crashes the game, and that resizing leaves the cave alone. The tests try
   random keys and windows, and an old cave in windows from 0 by 0 to 1,000 wide. test/run.stet plays
   the built program, at 80 by 24 and at the largest size.
