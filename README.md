@@ -47,8 +47,10 @@ These hold for every step that finishes. That none crashes is only tested.
   figures, the verdict and the text are only tested.
 - **Dripstone only grows where it has drained,** and never in a drought, in a gap one metre high or
   in one with a brook (src/dripstone.stet, src/cave.stet).
-- **No dripstone hangs in the air** after a step (src/dripstone.stet, src/cave.stet). That old
-  growth never stays by sticking to new, and that none breaks off while it's held, is only tested.
+- **No dripstone is left hanging in a chamber.** After a step, each stalactite hangs from bedrock or
+  more stalactite, and no stalagmite is over a hollow or a stalactite (src/dripstone.stet,
+  src/cave.stet). That old growth never stays by sticking to new, and that none breaks off while
+  it's held, is only tested.
 - **A roof only falls where it has drained.** The cell under it is dry, and either so is a whole
   chamber of 7 m by 3 m, or it touches no other bedrock (src/collapse.stet). For roofs and
   dripstone, "drained" is as the step began. That dripstone does grow and roofs do fall is only
