@@ -3,6 +3,17 @@ import ./sketch { at, hill_of, jumble, plain_width, sides }
 
 fn stream_at(spot: Spot) -> List<Source> { [Source { spot, volume: 50_000 }] }
 
+// Water that's placed by hand: its depth over each cell's floor, and the volume that runs through.
+pub fn placed(depths: Grid<Int>, volumes: Grid<Amount>) -> Flow {
+  (columns, rows) = (volumes.columns, volumes.rows)
+  Flow {
+    levels: water_table.standing_at(depths),
+    passing: grid.filled_by(columns, rows, spot => water.fresh(volumes.at(spot))),
+    wear: grid.filled<cell.Stone>(columns, rows, 0),
+    outflow: Water {},
+  }
+}
+
 test "at a fork, the wider crack takes most of the water, and a dead end takes none" {
   land = hill_of("""
     ###1####

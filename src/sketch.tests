@@ -1,8 +1,10 @@
 // Small hills for tests, drawn as text.
 import random
 import ./cell { Cell }
+import ./flow { Flow }
 import ./grid { Spot }
 import ./hill { Hill }
+import ./water { Amount }
 
 // # is rock, . is a hollow, ~ is the river, a space is outdoors, and a digit is a crack of that
 // many centimetres. The valley begins at the river's first column.
@@ -28,6 +30,36 @@ fn cell_of(symbol: u8) -> Cell {
     ' ' | '~' => cell.outdoors
     else => cell.crack(10_000 * Int(symbol.to_digit(10) else panic("unknown symbol")))
   }
+}
+
+// A hill with its water drawn in, and no river. # is rock, o is outdoors and . is dry and open. w
+// has a brook and is just half under water, and W is just over half.
+pub fn wet_hill_of(drawing: Str) -> (Hill, Flow) {
+  lines = drawing.lines()
+  (columns, rows) = (lines[0].size, lines.size)
+  marks = grid.filled_by(columns, rows, spot => lines[spot.y][spot.x])
+  land = Hill {
+    cells: grid.filled_by(columns, rows, spot => match marks.at(spot) {
+      'o' => cell.outdoors
+      'w' | 'W' => cell.hollow
+      else => cell_of(marks.at(spot))
+    }),
+    softness: grid.filled(columns, rows, 1.0),
+    drips: List.filled(columns, 0),
+    sinks: [],
+    cliff: List.filled(rows, columns),
+    river_row: 0,
+  }
+
+  depths = grid.filled_by(columns, rows, spot => match marks.at(spot) {
+    'w' => 500_000
+    'W' => 500_001
+    else => 0
+  })
+
+  volumes =
+    grid.filled_by<Amount>(columns, rows, spot => if marks.at(spot) == 'w' { 4000 } else { 0 })
+  (land, flow.placed(depths, volumes))
 }
 
 // A small hill with cells of every kind, thrown together. It has shapes that a game takes a long

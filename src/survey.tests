@@ -1,6 +1,6 @@
 import ./cave { Cave }
 import ./flow { Source }
-import ./sketch { at, hill_of, jumble, sides }
+import ./sketch { at, hill_of, jumble, sides, wet_hill_of }
 import ./water_table
 
 // A passage from the valley to a tall chamber, with a pool in its floor and a sealed room behind.
@@ -60,6 +60,94 @@ test "the verdict rises through each grade as the cave grows" {
   var found = of(sample(), flow.follow(sample(), [], 0))
   found.walkable = Map.of(List.filled_by(cells, x => at(x, 0)), spot => (spot, 0))
   expect found.verdict(sample()) == verdict
+}
+
+fn surveyed(drawing: Str) -> Survey {
+  (land, current) = wet_hill_of(drawing)
+  of(land, current)
+}
+
+// The cells that are walkable, wet and cut off.
+fn figures(drawing: Str) -> (Int, Int, Int) {
+  found = surveyed(drawing)
+  (found.walkable.size, found.wet, found.out_of_reach)
+}
+
+test "a pit 6 m wide is cave" {
+  expect figures("""
+    oooooooooo
+    oooooooooo
+    ##......##
+    ##......##
+    ##......##
+    ##########
+    """)
+    == (18, 0, 0)
+}
+
+test "a pit 7 m wide is gorge, and is in no figure, wet or dry" {
+  bottom = each(".", "w", "W").repeat(7)
+  found = surveyed("""
+    ooooooooooo
+    ooooooooooo
+    ##.......##
+    ##.......##
+    ##{bottom}##
+    ###########
+    """)
+  expect (found.walkable.size, found.open_cells(), found.wet, found.out_of_reach) == (0, 0, 0, 0)
+  expect (found.depth, found.tallest) == (0, 0)
+}
+
+test "a passage off a gorge counts if it's tall enough" {
+  (upper, counts, size) = each(("...", (6, 0, 0), (2, 2)), ("###", (0, 0, 3), (0, 0)))
+  drawing = """
+    oooooooooooo
+    oooooooooooo
+    #.......####
+    #.......####
+    #.......{upper}#
+    #..........#
+    ############
+    """
+  found = surveyed(drawing)
+  expect figures(drawing) == counts and (found.depth, found.tallest) == size
+}
+
+test "a person can cross a flooded gorge" {
+  expect figures("""
+    oooooooooooo
+    oooooooooooo
+    #WWWWWWW####
+    #WWWWWWW...#
+    #WWWWWWW...#
+    ############
+    """)
+    == (6, 0, 0)
+}
+
+test "outdoors counts toward the width of a gorge" {
+  (valley, walkable) = each(("ooooo", 0), ("oooo", 4))
+  expect figures("""
+    ooooo{valley}
+    ooooo{valley}
+    ###..{valley}
+    ###..{valley}
+    #####{valley.replace("o", "#")}
+    """)
+    == (walkable, 0, 0)
+}
+
+test "one hanging block makes two shafts of a gorge" {
+  expect figures("""
+    ooooooooooo
+    ooooooooooo
+    #....#....#
+    #.........#
+    #.........#
+    ###########
+    """)
+    == (26, 0, 0)
 }
 
 // The spec's survey, done slowly: a person starts anywhere outdoors, and goes anywhere that they

@@ -74,3 +74,11 @@ test "it agrees with a plain water table, in hills of any shape" {
     expect found.order.map(spot => plain[spot]).is_sorted()
   }
 }
+
+// A water table that stands at these depths over each cell's floor, however it might have got
+// there.
+pub fn standing_at(depths: Grid<Int>) -> WaterTable {
+  levels =
+    grid.filled_by<Int?>(depths.columns, depths.rows, spot => floor_of(spot) + depths.at(spot))
+  WaterTable { levels, order: depths.spots().list().sorted_by(spot => levels.at(spot) else never) }
+}
