@@ -48,6 +48,11 @@ pub fn Cell.is_dripstone(self) -> Bool { @kind is :stalactite | :stalagmite }
 pub fn Cell.is_decorated(self) -> Bool { @is_dripstone() and @stone >= visible_dripstone }
 pub fn Cell.is_filled(self) -> Bool { @is_dripstone() and @stone >= most_dripstone }
 
+// All of its stone has gone, and dripstone hasn't filled it.
+pub spec fn is_open_space(here: Cell) -> Bool {
+  here.kind is :hollow or (here.kind is :stalactite | :stalagmite and here.stone < 992_000)
+}
+
 // Whether this is open space inside the hill. A person can get past dripstone until it fills the
 // cell.
 pub fn Cell.is_open(self) -> Bool { @kind is :hollow or (@is_dripstone() and not @is_filled()) }

@@ -1,6 +1,7 @@
 // What a surveyor finds in the hill.
-import ./cell { Cell }
+import ./cell
 import ./flow { Flow }
+import ./gorge
 import ./grid { Spot }
 import ./hill { Hill }
 import ./walk { Plan }
@@ -17,16 +18,14 @@ pub data Survey {
   dripstones: Int,
 }
 
-// All of its stone has gone, and dripstone hasn't filled it.
-spec fn is_open_space(here: Cell) -> Bool {
-  here.kind is :hollow or (here.kind is :stalactite | :stalagmite and here.stone < 992_000)
+spec fn is_cave(land: Hill, spot: Spot) -> Bool {
+  cell.is_open_space(land.cell(spot)) and not gorge.is_gorge(land, spot)
 }
 
 pub spec fn is_plan_of(plan: Plan, land: Hill, current: Flow) -> Bool {
   every spot: Spot {
-    plan.outdoors.has(spot) == (land.cell(spot).kind is :outdoors)
-      and plan.dry.has(spot)
-        == (is_open_space(land.cell(spot)) and not flow.holds_water(current, spot))
+    plan.outdoors.has(spot) == (land.cell(spot).kind is :outdoors or gorge.is_gorge(land, spot))
+      and plan.dry.has(spot) == (is_cave(land, spot) and not flow.holds_water(current, spot))
   }
 }
 
@@ -43,7 +42,7 @@ fn plan_of(land: Hill, current: Flow) -> (Plan, Int) {
     invariant every other: Spot {
       plan.dry.has(other)
         == (not _rest.has(other)
-          and is_open_space(land.cell(other))
+          and cell.is_open_space(land.cell(other))
           and not flow.holds_water(current, other))
     }
 
@@ -57,7 +56,7 @@ fn plan_of(land: Hill, current: Flow) -> (Plan, Int) {
 }
 
 pub fn of(land: Hill, current: Flow) -> Survey {
-  // It counts exactly the dry, open cells that a person can walk to.
+  // It counts exactly the dry, open cells, other than gorge, that a person can walk to.
   claim any plan: Plan {
     is_plan_of(plan, land, current)
       and every spot: Spot { result.walkable.has(spot) == walk.is_walkable(plan, spot) }

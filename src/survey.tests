@@ -1,4 +1,6 @@
+import random
 import ./cave { Cave }
+import ./cell { Cell }
 import ./flow { Source }
 import ./sketch { at, hill_of, jumble, sides, wet_hill_of }
 import ./water_table
@@ -150,31 +152,50 @@ test "one hanging block makes two shafts of a gorge" {
     == (26, 0, 0)
 }
 
-// The spec's survey, done slowly: a person starts anywhere outdoors, and goes anywhere that they
-// fit.
+// The gorge, found slowly: the open cells in each stretch of seven that all see the sky.
+fn plain_gorge(land: Hill) -> Set<Spot> {
+  under_the_sky = Set.of(land.cells.spots().filter(spot => every y in 0..=spot.y {
+    is_space(land, at(spot.x, y)) or land.cell(at(spot.x, y)).kind is :outdoors
+  }))
+
+  var found = Set<Spot>()
+  for left in under_the_sky {
+    seven = List.filled_by(7, right => at(left.x + right, left.y))
+    if seven.all(spot => under_the_sky.has(spot)) {
+      found.extend(seven.filter(spot => is_space(land, spot)))
+    }
+  }
+
+  found
+}
+
+// The spec's survey, done slowly: a person starts anywhere outdoors or in a gorge, and goes
+// anywhere that they fit.
 fn plain_survey(land: Hill, current: Flow) -> Set<Spot> {
+  var outside = plain_gorge(land)
+  outside.extend(land.cells.spots().filter(spot => land.cell(spot).kind is :outdoors))
   var waiting = land.cells.spots().filter(feet => {
-    is_outdoors = [feet, at(feet.x, feet.y - 1)].any(part => land.cell(part).kind is :outdoors)
-    is_outdoors and has_headroom(land, current, feet)
+    is_outside = outside.has(feet) or outside.has(at(feet.x, feet.y - 1))
+    is_outside and has_headroom(land, current, outside, feet)
   })
 
   var visited = Set.of(waiting), counted = Set<Spot>()
   while waiting.pop() is some(feet) {
     for part in [feet, at(feet.x, feet.y - 1)] {
-      if land.cell(part).kind is not :outdoors { counted.add(part) }
+      if not outside.has(part) { counted.add(part) }
     }
 
     for next in sides(feet) {
-      if has_headroom(land, current, next) and visited.add(next) { waiting.push(next) }
+      if has_headroom(land, current, outside, next) and visited.add(next) { waiting.push(next) }
     }
   }
 
   counted
 }
 
-fn has_headroom(land: Hill, current: Flow, feet: Spot) -> Bool {
+fn has_headroom(land: Hill, current: Flow, outside: Set<Spot>, feet: Spot) -> Bool {
   [feet, at(feet.x, feet.y - 1)].all(part => {
-    land.cell(part).kind is :outdoors or (is_space(land, part) and not has_water(current, part))
+    outside.has(part) or (is_space(land, part) and not has_water(current, part))
   })
 }
 
@@ -194,7 +215,8 @@ fn expect_figures(land: Hill, current: Flow, walkable: Set<Spot>) {
   found = of(land, current)
   expect Set.of(found.walkable.keys()) == walkable
 
-  spaces = land.cells.spots().filter(spot => is_space(land, spot))
+  roofless = plain_gorge(land)
+  spaces = land.cells.spots().filter(spot => is_space(land, spot) and not roofless.has(spot))
   expect found.open_cells() == spaces.size
   expect found.wet == spaces.count(spot => has_water(current, spot))
   expect found.out_of_reach
@@ -235,4 +257,55 @@ test "it agrees with a plain survey in hills of any shape" {
     current = flow.follow(land, highest.map(spot => Source { spot, volume: 6000 }), seed % 6)
     expect_figures(land, current, plain_survey(land, current))
   }
+}
+
+// A hill with an uneven top, and any share of stone, dripstone and water under it.
+fn worn_hill(seed: Int) -> (Hill, Flow) {
+  var rng = random.new(seed), drawing = ""
+  (stony, watery) = (0.3 * rng.float(), 0.6 * rng.float())
+  for y in 0..8 {
+    for _ in 0..16 {
+      drawing.add(
+        if rng.chance(stony * F64(y + 1) / 4.0) {
+          "#"
+        } else if y < 2 and rng.chance(0.7) {
+          "o"
+        } else if rng.chance(watery) {
+          if rng.chance(0.5) { "w" } else { "W" }
+        } else {
+          "."
+        }
+      )
+    }
+
+    drawing.add("\n")
+  }
+
+  (plain, current) = wet_hill_of(drawing)
+  var land = plain
+  for _ in 0..4 {
+    stone = if rng.chance(0.5) { cell.most_dripstone } else { cell.metre / 2 }
+    land.cells.at(at(rng.below(16), rng.below(8))) = Cell { kind: :stalagmite, stone }
+  }
+
+  (land, current)
+}
+
+test "it agrees with a plain survey in hills that have lost any part of their roof" {
+  var with_gorge_and_cave = 0
+  for seed in 0..200 {
+    (land, current) = worn_hill(seed)
+    walkable = plain_survey(land, current)
+    expect_figures(land, current, walkable)
+    if plain_gorge(land).size > 0 and walkable.size > 0 { with_gorge_and_cave += 1 }
+  }
+
+  expect with_gorge_and_cave > 50
+}
+
+test "a hill with no stone over any of it has no cave, however deep or wet it is" (
+  rows: [[Bool; 7]; 5],
+) {
+  lines = rows.map(row => row.map(is_flooded => if is_flooded { "W" } else { "." }).join(""))
+  expect surveyed("ooooooo\n{lines.join("\n")}").open_cells() == 0
 }
