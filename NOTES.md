@@ -1,10 +1,6 @@
 # Notes
 
 ## Open questions about the spec
-- **Is a gorge with no roof a cave?** It's counted as one. Stone that dissolves never becomes
-  outdoors, so a hill that has worn away altogether still scores. After 10,000 years of busy play,
-  about a quarter of the count at 80 by 24 is open to the sky. The alternative is to count only
-  cells with stone somewhere over them.
 - **May the surveyor wade?** No. A waterfall or a streamway with no headroom over it ends the walk,
   though water outdoors doesn't. The spec could also mean that only the counted cells need be dry.
 
@@ -13,8 +9,8 @@
    a higher water level, passes through solid rock or crosses the sky.
 2. No water is lost or made: all that falls on the hill comes out in the valley.
 3. Saturated water dissolves nothing, and no water takes more rock than it can hold.
-4. The survey counts exactly the dry, open cells that connect to an entrance through passages tall
-   enough to walk.
+4. The survey counts exactly the dry, open cells, other than gorge, that connect to an entrance
+   through passages tall enough to walk.
 5. Dripstone grows, and roofs fall, only in chambers that have drained.
 6. No key or window size crashes the game, and resizing the window never changes my cave.
 
@@ -29,6 +25,8 @@
 - The air over a pool has drained. A stalactite grows over a still pool, or over a stream that's
   spread so thinly through one that no cell has a brook. A roof may fall if there are 3 m of air
   under it, whatever is below that.
+- Gorge is outdoors only to the survey and the picture. Water, dripstone and rubble treat it as any
+  other hollow. Rain is drawn falling in it, but no grass grows on its floor.
 - A crack counts as open only once all of its stone has gone. Rubble isn't open. A cell with
   dripstone is open until the dripstone fills it.
 - Water in a passage also wears the roof over it, and a larger stream reaches higher.

@@ -28,6 +28,12 @@ For a first cave, press f and wait until a passage two lines tall crosses the hi
 or four times to start another level, and do the same again. Stop the rain just before the survey,
 since a waterfall or a streamway isn't dry.
 
+Don't wear the roof away. A cell *sees the sky* if it and every cell above it are open or outdoors,
+and an open cell is *gorge* if it's one of seven or more side by side that all see the sky. A
+narrower shaft is still cave. To the survey, gorge is outdoors, whether wet or dry: a person can
+cross it and step into the cave from it, but it's never lit, and it's in no figure. Dry gorge is
+drawn as sky. The rule has a limit: any stone overhead makes a roof, even a small hanging block.
+
 ## What's proved
 These hold for every step that finishes. That none crashes is only tested.
 
@@ -41,10 +47,10 @@ These hold for every step that finishes. That none crashes is only tested.
   takes some of any stone that it touches (src/water.stet, src/erosion.stet). Which stone it
   touches, how fast that wears, and that each branch of a fork is handed water that's as fresh as
   the rest, is only tested.
-- **The survey is exact.** It counts a cell if and only if it's open, is no more than half under
-  water, has no brook, and a person two cells tall can get to it from outdoors (src/survey.stet,
-  src/walk.stet). The game's survey is always of the cave as it is now (src/app.stet). The other
-  figures, the verdict and the text are only tested.
+- **The survey is exact.** It counts a cell if and only if it's open, isn't gorge, is no more than
+  half under water, has no brook, and a person two cells tall can get to it from outdoors or a
+  gorge (src/survey.stet, src/gorge.stet, src/walk.stet). The game's survey is always of the cave as
+  it is now (src/app.stet). The other figures, the verdict and the text are only tested.
 - **Dripstone only grows where it has drained,** and never in a drought, in a gap one metre high or
   in one with a brook (src/dripstone.stet, src/cave.stet).
 - **No dripstone is left hanging in a chamber.** After a step, each stalactite hangs from bedrock or

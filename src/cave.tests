@@ -11,6 +11,13 @@ fn act(edit world: Cave, action: Action) {
   }
 }
 
+// A cave in this hill, with all three streams in one sink.
+pub fn in_hill(take land: Hill, sink: Spot, rain: Rain) -> Cave {
+  land.sinks = [sink]
+  current = flow_of(land, [0, 0, 0], rain)
+  Cave { land, streams: [0, 0, 0], rain, current, rng: random.new(1) }
+}
+
 fn run_for(edit world: Cave, years: Int) {
   for _ in 0..years / years_per_step { world.step() }
 }

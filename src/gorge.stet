@@ -3,6 +3,9 @@ import ./cell
 import ./grid { Spot }
 import ./hill { Hill }
 
+// This many metres under the open sky make a gorge.
+const min_width = 7
+
 // The rule.
 
 spec fn lets_light_through(land: Hill, spot: Spot) -> Bool {
@@ -22,4 +25,69 @@ spec fn starts_seven_under_the_sky(land: Hill, left: Int, y: Int) -> Bool {
 pub spec fn is_gorge(land: Hill, spot: Spot) -> Bool {
   cell.is_open_space(land.cell(spot))
     and any left in spot.x - 6..spot.x + 1 { starts_seven_under_the_sky(land, left, spot.y) }
+}
+
+// The search.
+
+pub fn find(land: Hill) -> Set<Spot> {
+  claim every spot: Spot { result.has(spot) == is_gorge(land, spot) }
+
+  depths = List.filled_by(land.cells.columns, x => sky_depth(land, x))
+  var found = Set<Spot>()
+  for spot in land.cells.spots() {
+    invariant every other: Spot {
+      found.has(other) == (not _rest.has(other) and is_gorge(land, other))
+    }
+
+    if is_under_wide_sky(land, depths, spot) { found.add(spot) }
+  }
+
+  found
+}
+
+// How many cells of a column see the sky.
+fn sky_depth(land: Hill, x: Int) -> Int {
+  claim every y: Int { sees_the_sky(land, Spot { x, y }) == (0 <= y < result) }
+
+  var depth = 0
+  loop {
+    invariant depth >= 0 and every y in 0..depth { lets_light_through(land, Spot { x, y }) }
+
+    spot = Spot { x, y: depth }
+    if not land.cell(spot).is_open() and land.cell(spot).kind is not :outdoors {
+      prove not lets_light_through(land, spot)
+      return depth
+    }
+
+    depth += 1
+  }
+}
+
+// `depths` has the sky's depth in each column.
+fn is_under_wide_sky(land: Hill, depths: [Int], spot: Spot) -> Bool {
+  proved require every other: Spot {
+    sees_the_sky(land, other) == (0 <= other.x < depths.size and 0 <= other.y < depths[other.x])
+  }
+
+  claim result == is_gorge(land, spot)
+
+  if not land.cell(spot).is_open() { return false }
+
+  // Any run that's long enough, and is this near the spot, includes it.
+  var start = spot.x - min_width + 1
+  for x in spot.x - min_width + 1..spot.x + min_width {
+    invariant spot.x - 6 <= start <= x < start + 7
+    invariant every seen in start..x { sees_the_sky(land, Spot { x: seen, y: spot.y }) }
+    invariant every left in spot.x - 6..start { not starts_seven_under_the_sky(land, left, spot.y) }
+
+    is_seen = depths.get(x) is some(depth) and spot.y < depth
+    prove is_seen == sees_the_sky(land, Spot { x, y: spot.y })
+    if not is_seen { start = x + 1 }
+    if x + 1 - start == min_width {
+      prove starts_seven_under_the_sky(land, start, spot.y)
+      return true
+    }
+  }
+
+  false
 }

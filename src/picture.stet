@@ -77,6 +77,11 @@ fn shows_water(world: cave.Cave, spot: Spot) -> Bool {
   world.land.is_river(spot) or world.current.is_wet(spot)
 }
 
+// A gorge is drawn as the outdoors is, so that the player sees the cave being lost.
+fn is_open_air(game: App, spot: Spot) -> Bool {
+  game.world.land.cell(spot).kind is :outdoors or game.findings.gorge.has(spot)
+}
+
 fn is_lit(game: App, spot: Spot) -> Bool {
   game.mode is :surveying(steps_lit)
     and game.findings.walkable.get(spot) is some(steps)
@@ -103,11 +108,9 @@ fn paint_at(game: App, spot: Spot) -> Paint {
 // The water or air in a cell.
 fn space_paint(game: App, spot: Spot) -> Paint {
   world = game.world
-  match world.land.cell(spot).kind {
-    _ if shows_water(world, spot) => water_paint(game, spot)
-    :outdoors => sky_paint(world, spot)
-    else => paint.darkness.toward(sky_paint(world, spot), daylight(world.land, spot))
-  }
+  if shows_water(world, spot) { return water_paint(game, spot) }
+  sky = sky_paint(world, spot)
+  if is_open_air(game, spot) { sky } else { paint.darkness.toward(sky, daylight(world.land, spot)) }
 }
 
 // Daylight reaches a few metres down a sinkhole.
@@ -200,7 +203,7 @@ fn dripstone_glyph(land: Hill, top: Spot) -> Char? {
 fn has_raindrop(game: App, top: Spot) -> Bool {
   scatter = u64.wrap(top.x * 7919 + top.y / 2 - game.ticks) *% 0x9e37_79b9_7f4a_7c15
   chance = ((scatter ^ (scatter >> 29)) *% 0xbf58_476d_1ce4_e5b9) >> 58
-  game.world.land.cell(top.below()).kind is :outdoors and chance < 2 * game.world.rain.amount
+  chance < 2 * game.world.rain.amount and is_open_air(game, top.below())
 }
 
 // Draws the cracks in two cells of stone as lines, toward each side that water could leave by.

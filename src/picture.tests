@@ -11,6 +11,33 @@ fn grown_game() -> App {
   game
 }
 
+fn game_in(land: Hill, sink: Spot, rain: cave.Rain) -> App {
+  var game = App.new(1, 40, 14)
+  game.change_world((edit world) => { world = cave.in_hill(land, sink, rain) })
+  game
+}
+
+// The picture of a pit that's 9 m deep, in a monsoon. It leaves out the floor, which has grass only
+// if it was always outdoors.
+fn pit_tiles(filling: Str, is_surveying: Bool) -> List<Tile> {
+  (sky, floor) = (" ".repeat(filling.size), "#".repeat(filling.size))
+  land = hill_of("{sky}    \n" + "#{filling}#1#\n".repeat(9) + "{floor}##1~")
+  var game = game_in(land, at(filling.size + 2, 1), :monsoon)
+  if is_surveying {
+    game.start_survey()
+    for _ in 0..10 { game.tick() }
+  }
+
+  land.cells.spots().filter(top => top.y % 2 == 0 and top.y < 10).map(top => tile_at(game, top))
+}
+
+test "a gorge is drawn just as the outdoors is, with its rain, and a shaft isn't" {
+  (width, is_gorge) = each((30, true), (7, true), (6, false))
+  is_surveying = each(false, true)
+  pit = pit_tiles(".".repeat(width), is_surveying)
+  expect (pit == pit_tiles(" ".repeat(width), is_surveying)) == is_gorge
+}
+
 test "an open cell is drawn as water just when the survey counts it as wet" {
   game = grown_game()
   land = game.world.land

@@ -9,13 +9,19 @@ import ./walk { Plan }
 pub data Survey {
   // The cells that count, each with the number of steps from an entrance.
   walkable: Map<Spot, Int>,
-  // The other open cells: those with water in them, and dry ones that nobody can walk to.
+  // The other cells of the cave: those with water in them, and dry ones that nobody can walk to.
   wet: Int,
   out_of_reach: Int,
   // These are about the walkable cells alone.
   depth: Int,
   tallest: Int,
   dripstones: Int,
+  // The open cells that are no longer cave. They're in none of the figures.
+  gorge: Set<Spot>,
+}
+
+spec fn is_outside(land: Hill, spot: Spot) -> Bool {
+  land.cell(spot).kind is :outdoors or gorge.is_gorge(land, spot)
 }
 
 spec fn is_cave(land: Hill, spot: Spot) -> Bool {
@@ -24,32 +30,33 @@ spec fn is_cave(land: Hill, spot: Spot) -> Bool {
 
 pub spec fn is_plan_of(plan: Plan, land: Hill, current: Flow) -> Bool {
   every spot: Spot {
-    plan.outdoors.has(spot) == (land.cell(spot).kind is :outdoors or gorge.is_gorge(land, spot))
+    plan.outdoors.has(spot) == is_outside(land, spot)
       and plan.dry.has(spot) == (is_cave(land, spot) and not flow.holds_water(current, spot))
   }
 }
 
-// Returns the plan, and how many open cells it leaves out because they're wet.
-fn plan_of(land: Hill, current: Flow) -> (Plan, Int) {
+// Returns the plan, and how many cells of the cave it leaves out because they're wet.
+fn plan_of(land: Hill, current: Flow, roofless: Set<Spot>) -> (Plan, Int) {
+  proved require every spot: Spot { roofless.has(spot) == gorge.is_gorge(land, spot) }
   claim is_plan_of(result.0, land, current)
 
   var plan = Plan { outdoors: Set(), dry: Set() }, wet = 0
   for spot in land.cells.spots() {
     invariant every other: Spot {
-      plan.outdoors.has(other) == (not _rest.has(other) and land.cell(other).kind is :outdoors)
+      plan.outdoors.has(other) == (not _rest.has(other) and is_outside(land, other))
     }
 
     invariant every other: Spot {
       plan.dry.has(other)
-        == (not _rest.has(other)
-          and cell.is_open_space(land.cell(other))
-          and not flow.holds_water(current, other))
+        == (not _rest.has(other) and is_cave(land, other) and not flow.holds_water(current, other))
     }
 
     here = land.cell(spot)
-    if here.kind is :outdoors { plan.outdoors.add(spot) }
-    if not here.is_open() { continue }
-    if current.is_wet(spot) { wet += 1 } else { plan.dry.add(spot) }
+    if here.kind is :outdoors or (here.is_open() and roofless.has(spot)) {
+      plan.outdoors.add(spot)
+    } else if here.is_open() {
+      if current.is_wet(spot) { wet += 1 } else { plan.dry.add(spot) }
+    }
   }
 
   (plan, wet)
@@ -62,7 +69,10 @@ pub fn of(land: Hill, current: Flow) -> Survey {
       and every spot: Spot { result.walkable.has(spot) == walk.is_walkable(plan, spot) }
   }
 
-  (plan, wet) = plan_of(land, current)
+  claim every spot: Spot { result.gorge.has(spot) == gorge.is_gorge(land, spot) }
+
+  roofless = gorge.find(land)
+  (plan, wet) = plan_of(land, current, roofless)
   walkable = walk.walkable_cells(plan)
   spots = walkable.keys()
   rows = spots.map(spot => spot.y)
@@ -77,6 +87,7 @@ pub fn of(land: Hill, current: Flow) -> Survey {
     tallest: spots.map(spot => height_from(walkable, spot)).max() else 0,
     dripstones: spots.count(spot => land.cell(spot).is_decorated()),
     walkable,
+    gorge: roofless,
   }
 }
 

@@ -217,7 +217,7 @@ fn expect_figures(land: Hill, current: Flow, walkable: Set<Spot>) {
 
   roofless = plain_gorge(land)
   spaces = land.cells.spots().filter(spot => is_space(land, spot) and not roofless.has(spot))
-  expect found.open_cells() == spaces.size
+  expect found.gorge == roofless and found.open_cells() == spaces.size
   expect found.wet == spaces.count(spot => has_water(current, spot))
   expect found.out_of_reach
     == spaces.count(spot => not has_water(current, spot) and not walkable.has(spot))

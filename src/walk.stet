@@ -2,8 +2,9 @@
 import ./grid { Spot }
 
 pub data Plan {
+  // This includes any gorge.
   outdoors: Set<Spot>,
-  // The dry, open cells inside the hill.
+  // The dry, open cells of the cave.
   dry: Set<Spot>,
 }
 
