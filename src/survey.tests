@@ -152,6 +152,45 @@ test "one hanging block makes two shafts of a gorge" {
     == (26, 0, 0)
 }
 
+test "a person can walk through a waterfall, but not through a sump" {
+  (foot, counts) = each(("w", (16, 3, 0)), ("W", (8, 3, 8)))
+  expect figures("""
+    oooooooooooo
+    oooooooooooo
+    #####w####oo
+    #....w....oo
+    #....{foot}....oo
+    ############
+    """)
+    == counts
+}
+
+test "a person can wade up a streamway, unless it's more than half under water" {
+  (stream, counts) = each(("w", (7, 7, 0)), ("W", (0, 7, 7)))
+  expect figures("""
+    oooooooooo
+    oooooooooo
+    ########oo
+    #.......oo
+    #{stream.repeat(7)}oo
+    ##########
+    """)
+    == counts
+}
+
+test "the waterfalls of hill 4 don't hide the passages behind them" {
+  set_time_limit(120s)
+  var world = Cave.new(4, 80, 42)
+  while world.years < 15_000 {
+    world.step()
+    if world.years is 5000 | 10_000 {
+      for _ in 0..3 { world.lower_valley() }
+    }
+  }
+
+  expect 400 <= of(world.land, world.current).walkable.size <= 440
+}
+
 // The gorge, found slowly: the open cells in each stretch of seven that all see the sky.
 fn plain_gorge(land: Hill) -> Set<Spot> {
   under_the_sky = Set.of(land.cells.spots().filter(spot => every y in 0..=spot.y {
