@@ -5,6 +5,7 @@ import ./gorge
 import ./grid { Spot }
 import ./hill { Hill }
 import ./walk { Plan }
+import ./water_table
 
 pub data Survey {
   // The cells that count, each with the number of steps from an entrance.
@@ -28,10 +29,16 @@ spec fn is_cave(land: Hill, spot: Spot) -> Bool {
   cell.is_open_space(land.cell(spot)) and not gorge.is_gorge(land, spot)
 }
 
+// A brook runs through it, but it's no more than half under water.
+spec fn is_shallow(current: Flow, spot: Spot) -> Bool {
+  flow.carries_a_brook(current, spot) and not water_table.is_over_half_flooded(current.levels, spot)
+}
+
 pub spec fn is_plan_of(plan: Plan, land: Hill, current: Flow) -> Bool {
   every spot: Spot {
     plan.outdoors.has(spot) == is_outside(land, spot)
       and plan.dry.has(spot) == (is_cave(land, spot) and not flow.holds_water(current, spot))
+      and plan.shallow.has(spot) == (is_cave(land, spot) and is_shallow(current, spot))
   }
 }
 
@@ -40,7 +47,7 @@ fn plan_of(land: Hill, current: Flow, roofless: Set<Spot>) -> (Plan, Int) {
   proved require every spot: Spot { roofless.has(spot) == gorge.is_gorge(land, spot) }
   claim is_plan_of(result.0, land, current)
 
-  var plan = Plan { outdoors: Set(), dry: Set() }, wet = 0
+  var plan = Plan { outdoors: Set(), dry: Set(), shallow: Set() }, wet = 0
   for spot in land.cells.spots() {
     invariant every other: Spot {
       plan.outdoors.has(other) == (not _rest.has(other) and is_outside(land, other))
@@ -63,7 +70,7 @@ fn plan_of(land: Hill, current: Flow, roofless: Set<Spot>) -> (Plan, Int) {
 }
 
 pub fn of(land: Hill, current: Flow) -> Survey {
-  // It counts exactly the dry, open cells, other than gorge, that a person can walk to.
+  // It counts exactly the dry, open cells, other than gorge, that a person can walk or wade to.
   claim any plan: Plan {
     is_plan_of(plan, land, current)
       and every spot: Spot { result.walkable.has(spot) == walk.is_walkable(plan, spot) }

@@ -209,7 +209,7 @@ fn plain_gorge(land: Hill) -> Set<Spot> {
 }
 
 // The spec's survey, done slowly: a person starts anywhere outdoors or in a gorge, and goes
-// anywhere that they fit.
+// anywhere that they fit without swimming.
 fn plain_survey(land: Hill, current: Flow) -> Set<Spot> {
   var outside = plain_gorge(land)
   outside.extend(land.cells.spots().filter(spot => land.cell(spot).kind is :outdoors))
@@ -221,7 +221,7 @@ fn plain_survey(land: Hill, current: Flow) -> Set<Spot> {
   var visited = Set.of(waiting), counted = Set<Spot>()
   while waiting.pop() is some(feet) {
     for part in [feet, at(feet.x, feet.y - 1)] {
-      if not outside.has(part) { counted.add(part) }
+      if not outside.has(part) and not has_water(current, part) { counted.add(part) }
     }
 
     for next in sides(feet) {
@@ -234,7 +234,7 @@ fn plain_survey(land: Hill, current: Flow) -> Set<Spot> {
 
 fn has_headroom(land: Hill, current: Flow, outside: Set<Spot>, feet: Spot) -> Bool {
   [feet, at(feet.x, feet.y - 1)].all(part => {
-    outside.has(part) or (is_space(land, part) and not has_water(current, part))
+    outside.has(part) or (is_space(land, part) and not is_flooded(current, part))
   })
 }
 
@@ -243,10 +243,13 @@ fn is_space(land: Hill, spot: Spot) -> Bool {
   here.kind is :hollow | :stalactite | :stalagmite and here.stone < 992_000
 }
 
-// It doesn't ask `is_wet`, since it would then agree with any mistake there.
+// These don't ask `covers` or `is_wet`, since they would then agree with any mistake there.
+fn is_flooded(current: Flow, spot: Spot) -> Bool {
+  current.levels.level(spot) is some(level) and level + 1_000_000 * spot.y > 500_000
+}
+
 fn has_water(current: Flow, spot: Spot) -> Bool {
-  is_flooded = current.levels.level(spot) is some(level) and level + 1_000_000 * spot.y > 500_000
-  is_flooded or current.passing.at(spot).volume >= 4000
+  is_flooded(current, spot) or current.passing.at(spot).volume >= 4000
 }
 
 // Compares every figure with one that's worked out from these walkable cells.
@@ -345,6 +348,20 @@ test "it agrees with a plain survey in hills that have lost any part of their ro
 test "a hill with no stone over any of it has no cave, however deep or wet it is" (
   rows: [[Bool; 7]; 5],
 ) {
-  lines = rows.map(row => row.map(is_flooded => if is_flooded { "W" } else { "." }).join(""))
+  lines = rows.map(row => row.map(is_deep => if is_deep { "W" } else { "." }).join(""))
   expect surveyed("ooooooo\n{lines.join("\n")}").open_cells() == 0
+}
+
+table Mark | symbol: Str {
+  rock     | "#"
+  air      | "."
+  brook    | "w"
+  sump     | "W"
+}
+
+test "a brook costs the player just the cells that it runs through" (rows: [[Mark; 6]; 4]) {
+  drawing = "oo######\n" + rows.map(row => "oo" + row.map(mark => mark.symbol).join("")).join("\n")
+  without_brooks = surveyed(drawing.replace("w", ".")).walkable.keys()
+  expect Set.of(surveyed(drawing).walkable.keys())
+    == Set.of(without_brooks.filter(spot => drawing.lines()[spot.y][spot.x] != 'w'))
 }

@@ -6,11 +6,15 @@ pub data Plan {
   outdoors: Set<Spot>,
   // The dry, open cells of the cave.
   dry: Set<Spot>,
+  // The wet cells of the cave that a person can wade through. They don't count.
+  shallow: Set<Spot>,
 }
 
 // The rule, in the spec's terms.
 
-spec fn is_clear(plan: Plan, spot: Spot) -> Bool { plan.dry.has(spot) or plan.outdoors.has(spot) }
+spec fn is_clear(plan: Plan, spot: Spot) -> Bool {
+  plan.dry.has(spot) or plan.shallow.has(spot) or plan.outdoors.has(spot)
+}
 
 spec fn is_tall_enough(plan: Plan, feet: Spot) -> Bool {
   feet.y > 0 and is_clear(plan, feet) and is_clear(plan, Spot { x: feet.x, y: feet.y - 1 })

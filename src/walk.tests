@@ -1,7 +1,7 @@
 // # is in the way, . is dry and open, and a space is outdoors. It returns the drawing with an o on
 // each walkable cell.
 fn walked(drawing: Str) -> Text {
-  var plan = Plan { outdoors: Set(), dry: Set() }
+  var plan = Plan { outdoors: Set(), dry: Set(), shallow: Set() }
   for y, line in drawing.lines() {
     for x, symbol in line.bytes {
       if symbol == ' ' { plan.outdoors.add(Spot { x, y }) }
@@ -65,6 +65,7 @@ test "steps are counted from the nearest entrance" {
   plan = Plan {
     outdoors: Set.of([0, 6].flat_map(x => [Spot { x, y: 0 }, Spot { x, y: 1 }])),
     dry: Set.of([1, 2, 3, 4, 5].flat_map(x => [Spot { x, y: 0 }, Spot { x, y: 1 }])),
+    shallow: Set(),
   }
 
   cells = walkable_cells(plan)
