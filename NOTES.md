@@ -1,16 +1,15 @@
 # Notes
 
 ## Open questions about the spec
-- **May the surveyor wade?** No. A waterfall or a streamway with no headroom over it ends the walk,
-  though water outdoors doesn't. The spec could also mean that only the counted cells need be dry.
+None.
 
 ## Rules that must always hold
 1. Water divides among connected cracks by their width and the drop along them. It never climbs to
    a higher water level, passes through solid rock or crosses the sky.
 2. No water is lost or made: all that falls on the hill comes out in the valley.
 3. Saturated water dissolves nothing, and no water takes more rock than it can hold.
-4. The survey counts exactly the dry, open cells, other than gorge, that connect to an entrance
-   through passages tall enough to walk.
+4. The survey counts exactly the dry, open cells, other than gorge, that a person can walk or wade
+   to from outdoors, and lights just those.
 5. Dripstone grows, and roofs fall, only in chambers that have drained.
 6. No key or window size crashes the game, and resizing the window never changes my cave.
 
@@ -20,6 +19,8 @@
   headroom above it. They can enter anywhere from outdoors, from the valley or down a sinkhole.
 - A cell is wet if it's more than half under water, or a brook runs through it. The rain that seeps
   down one crack is only a trickle, and leaves it dry.
+- A person can pass through any open cell that's no more than half under water, even if a brook or
+  a waterfall runs through it. That cell is still wet, so it isn't counted or lit.
 - The water table slopes with the rain, even in an abandoned passage. So the floor of a level
   passage is wet beyond 41 m from its outlet in steady rain, and beyond 16 m in a monsoon.
 - The air over a pool has drained. A stalactite grows over a still pool, or over a stream that's

@@ -25,8 +25,9 @@ Bright blue water is fresh, green water is nearly saturated, and dark blue water
 dripstone, rust is rubble, and the survey lights what it counts in yellow.
 
 For a first cave, press f and wait until a passage two lines tall crosses the hill. Press v three
-or four times to start another level, and do the same again. Stop the rain just before the survey,
-since a waterfall or a streamway isn't dry.
+or four times to start another level, and do the same again. The surveyor wades through brooks and
+waterfalls, and is stopped by a cell that's more than half under water. But only dry cells count, so
+stop the rain just before the survey.
 
 Don't wear the roof away. A cell *sees the sky* if it and every cell above it are open or outdoors,
 and an open cell is *gorge* if it's one of seven or more side by side that all see the sky. A
@@ -48,9 +49,10 @@ These hold for every step that finishes. That none crashes is only tested.
   touches, how fast that wears, and that each branch of a fork is handed water that's as fresh as
   the rest, is only tested.
 - **The survey is exact.** It counts a cell if and only if it's open, isn't gorge, is no more than
-  half under water, has no brook, and a person two cells tall can get to it from outdoors or a
-  gorge (src/survey.stet, src/gorge.stet, src/walk.stet). The game's survey is always of the cave as
-  it is now (src/app.stet). The other figures, the verdict and the text are only tested.
+  half under water, has no brook, and a person two cells tall can walk or wade to it from outdoors
+  or a gorge (src/survey.stet, src/gorge.stet, src/walk.stet). The game's survey is always of the
+  cave as it is now (src/app.stet). The other figures, the verdict, the text and the light are only
+  tested.
 - **Dripstone only grows where it has drained,** and never in a drought, in a gap one metre high or
   in one with a brook (src/dripstone.stet, src/cave.stet).
 - **No dripstone is left hanging in a chamber.** After a step, each stalactite hangs from bedrock or

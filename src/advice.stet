@@ -7,7 +7,7 @@ pub table Advice | words: Str {
   steer          | "Steer the streams into cracks. Blue water eats rock, and green is saturated."
   wait           | "The busiest cracks are stealing the water. Let them grow taller than a person."
   drain          | "Lower the valley to drain these passages, and start a new level under them."
-  connect        | "Crawls, pillars or waterfalls cut much off. Move a stream, or stop the rain."
+  connect        | "Crawls, pillars or deep water cut much off. Move a stream, or stop the rain."
   age            | "Drained chambers grow dripstone, and wide roofs fall. Survey before they choke."
 }
 
@@ -36,7 +36,7 @@ test "it follows the cave from its first cracks until it's drained" {
     world.step()
   }
 
-  expect given[..3] == [:steer, :wait, :drain] and given.has(:connect)
+  expect given == [:steer, :wait, :drain, :age]
   world.change_rain(-2)
   expect for_cave(world, survey.of(world.land, world.current)) == :parched
 }

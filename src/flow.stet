@@ -21,7 +21,7 @@ pub type Flow {
   pub readonly outflow: Water,
 }
 
-// Any less water than this is only a trickle, which leaves a passage dry enough to walk.
+// Any less water than this is only a trickle, which leaves a cell dry.
 pub const brook = 4000
 
 // The rule.

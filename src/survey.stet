@@ -42,7 +42,7 @@ pub spec fn is_plan_of(plan: Plan, land: Hill, current: Flow) -> Bool {
   }
 }
 
-// Returns the plan, and how many cells of the cave it leaves out because they're wet.
+// Returns the plan, and how many cells of the cave are wet.
 fn plan_of(land: Hill, current: Flow, roofless: Set<Spot>) -> (Plan, Int) {
   proved require every spot: Spot { roofless.has(spot) == gorge.is_gorge(land, spot) }
   claim is_plan_of(result.0, land, current)
@@ -58,11 +58,19 @@ fn plan_of(land: Hill, current: Flow, roofless: Set<Spot>) -> (Plan, Int) {
         == (not _rest.has(other) and is_cave(land, other) and not flow.holds_water(current, other))
     }
 
+    invariant every other: Spot {
+      plan.shallow.has(other)
+        == (not _rest.has(other) and is_cave(land, other) and is_shallow(current, other))
+    }
+
     here = land.cell(spot)
     if here.kind is :outdoors or (here.is_open() and roofless.has(spot)) {
       plan.outdoors.add(spot)
+    } else if here.is_open() and current.is_wet(spot) {
+      wet += 1
+      if not current.levels.covers(spot) { plan.shallow.add(spot) }
     } else if here.is_open() {
-      if current.is_wet(spot) { wet += 1 } else { plan.dry.add(spot) }
+      plan.dry.add(spot)
     }
   }
 

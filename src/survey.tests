@@ -25,11 +25,10 @@ test "every open cell is walkable, wet or out of reach" {
   expect found.verdict(sample()) == "A fox's den"
 }
 
-test "a brook takes up the headroom in a low passage, and a trickle doesn't" {
-  (volume, walkable) = each((flow.brook, 0), (flow.brook - 1, 14))
+test "a brook takes the floor of a low passage from the count, and a trickle doesn't" {
+  (volume, walkable) = each((flow.brook, 9), (flow.brook - 1, 14))
   found = of(sample(), flow.follow(sample(), [Source { spot: at(4, 4), volume }], 0))
-  expect found.walkable.size == walkable
-  expect (found.verdict(sample()) == "No way in") == (walkable == 0)
+  expect (found.walkable.size, found.out_of_reach) == (walkable, 4)
 }
 
 test "a small stalactite is a sight, and a grown one or rubble is in the way" {

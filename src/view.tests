@@ -144,6 +144,19 @@ test "the survey stops time, and lights exactly the cells that it counts" {
   expect player.press("\r").contains("drought") and player.wait(1).contains("Year 7,010")
 }
 
+test "the survey lights no cell of a waterfall or a gorge, though the surveyor passes through them" {
+  set_time_limit(120s)
+  var player = Player.new()
+  player.grow_a_cave()
+  _ = player.press(up + up + "\r")
+  _ = player.wait(50)
+  (world, found) = (player.game.world, player.game.findings)
+  expect found.wet > 0 and found.gorge.size > 0 and player.lit_cells() == found.walkable.size
+  expect found.walkable.all(
+    (spot, _) => not world.current.is_wet(spot) and not found.gorge.has(spot)
+  )
+}
+
 test "the survey's light spreads even if the game was paused, and Esc goes back" {
   var player = Player.new()
   _ = player.press(" \r")

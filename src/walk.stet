@@ -59,9 +59,11 @@ pub spec fn is_walkable(plan: Plan, spot: Spot) -> Bool {
 fn Plan.has_room(self, feet: Spot) -> Bool {
   claim result == is_tall_enough(self, feet)
 
-  feet.y > 0
-    and (@dry.has(feet) or @outdoors.has(feet))
-    and (@dry.has(feet.above()) or @outdoors.has(feet.above()))
+  feet.y > 0 and @is_passable(feet) and @is_passable(feet.above())
+}
+
+fn Plan.is_passable(self, spot: Spot) -> Bool {
+  @dry.has(spot) or @outdoors.has(spot) or @shallow.has(spot)
 }
 
 // Returns every walkable cell, with the number of steps that it takes to get there.
