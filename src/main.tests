@@ -2,6 +2,9 @@
 import sockets { FakeSignals }
 import system { FakeEnv, FakeLog, FakeStdin, FakeStdout }
 import unix { FakeTerminal }
+import extra/tui
+import ./cave { Cave }
+import ./grid { Spot }
 
 with Env = FakeEnv.new(),
   Log = FakeLog.new(),
@@ -48,4 +51,37 @@ test "the terminal is put back after SIGTERM" {
 test "it says so if there's no terminal" {
   Terminal.attached = false
   expect main() == 1 and Log.lines.any(line => line.contains("can't use the terminal"))
+}
+
+// Runs the game until it's quit, and returns the characters of the last picture that it showed.
+fn last_picture() -> List<List<Char>> {
+  expect main() == 0
+  var screen = tui.Pane.new(80, 24, 0)
+  _ = screen.push(Stdout.out.cut_bytes("\x1b[?1049l").0)
+  screen.frame(0).text().lines()[1..22].map(line => line.pad_end(80).char_list())
+}
+
+test "with NO_COLOR, only stone is drawn as blocks, and the river can still be seen" {
+  set_time_limit(120s)
+  run_as_written()
+  Env.vars = Map.of_pairs([("TERM", "xterm-256color"), ("NO_COLOR", "1")])
+  Env.arguments = ["--seed", "1"]
+  Stdin.after(50ms, "f")
+  Stdin.after(20_050ms, each(" ", "\r"))
+  Stdin.after(23s, "q")
+  shown = last_picture()
+  expect Stdout.out.contains("after 10,000 years")
+
+  var world = Cave.new(1, 80, 42)
+  for _ in 0..1000 { world.step() }
+  for row, line in shown {
+    for x, glyph in line {
+      pair = [2 * row, 2 * row + 1].map(y => world.land.cell(Spot { x, y }))
+      expect if glyph is '▀' | '▄' | '█' { pair.any(part => part.kind is :rock | :crack | :rubble) }
+    }
+  }
+
+  for spot in world.land.river() {
+    expect shown[spot.y / 2][spot.x] is not ' ' | '▀' | '▄' | '█'
+  }
 }
