@@ -27,9 +27,10 @@ fn run_on_screen(seed: u32) -> (ui.Ending, Text) {
   var report = ""
   (ending, received) = terminal.full_screen(time_to_stop, screen => with ScreenIo = screen.io() {
     var game = view.new_app(seed, screen.size())
+    has_color = ScreenIo.palette() is not :plain | :no_color
     options = ui.Options { uses_mouse: false }
     how = ui.run(edit game, options, (edit draft, edit provider) => {
-      with ui.View = edit provider { view.show(edit draft) }
+      with ui.View = edit provider { view.show(edit draft, has_color) }
     })
 
     report = view.report(game)

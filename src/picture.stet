@@ -16,12 +16,12 @@ const heavy_width = cell.metre / 10
 
 // The picture is stretched to fill the frame, in case the window has changed since the hill was
 // made.
-pub fn draw(edit frame: Frame, game: App) {
+pub fn draw(edit frame: Frame, game: App, has_color: Bool) {
   cells = game.world.land.cells
   for row in 0..frame.rows {
     y = 2 * (row * (cells.rows / 2) / frame.rows)
     for column in 0..frame.columns {
-      tile = tile_at(game, Spot { x: column * cells.columns / frame.columns, y })
+      tile = tile_at(game, Spot { x: column * cells.columns / frame.columns, y }, has_color)
       style = Style { color: tile.ink.color(), background: tile.paper.color() }
       frame.put(column, row, "{tile.glyph}", style)
     }
@@ -59,8 +59,18 @@ fn draw_stream(edit frame: Frame, game: App, stream: cave.Stream) {
   frame.put(column - 1, max(row - 2, 0), label, style)
 }
 
+spec fn is_bedrock_or_rubble(land: Hill, x: Int, y: Int) -> Bool {
+  land.cell(Spot { x, y }).kind is :rock | :crack | :rubble
+}
+
 // The stone is always the ink, so that the picture can be read on a terminal without colors.
-fn tile_at(game: App, top: Spot) -> Tile {
+fn tile_at(game: App, top: Spot, has_color: Bool) -> Tile {
+  // Without color, a block always means stone.
+  claim if not has_color and result.glyph is '▀' | '▄' | '█' {
+    is_bedrock_or_rubble(game.world.land, top.x, top.y)
+      or is_bedrock_or_rubble(game.world.land, top.x, top.y + 1)
+  }
+
   land = game.world.land
   (upper, lower) = (lit_paint(game, top), lit_paint(game, top.below()))
   match (is_stone(land, top), is_stone(land, top.below())) {

@@ -1,5 +1,6 @@
 import ./cell { Cell }
-import ./sketch { at, hill_of }
+import ./sketch { at, hill_of, jumble }
+import ./water_table
 
 // A game with a cave in it, part of which is still flooded.
 fn grown_game() -> App {
@@ -28,7 +29,9 @@ fn pit_tiles(filling: Str, is_surveying: Bool) -> List<Tile> {
     for _ in 0..10 { game.tick() }
   }
 
-  land.cells.spots().filter(top => top.y % 2 == 0 and top.y < 10).map(top => tile_at(game, top))
+  land.cells.spots()
+    .filter(top => top.y % 2 == 0 and top.y < 10)
+    .map(top => tile_at(game, top, has_color: true))
 }
 
 test "a gorge is drawn just as the outdoors is, with its rain, and a shaft isn't" {
@@ -70,7 +73,58 @@ test "stalactites point down, and stalagmites up" {
 test "each stream's arrow is just above its sink" {
   game = App.new(1, 80, 21)
   var frame = Frame.new((80, 21))
-  draw(edit frame, game)
+  draw(edit frame, game, has_color: true)
   sink = game.world.sink_of(each(0..3))
   expect frame.text().lines()[sink.y / 2 - 1].char_list()[sink.x] == '▼'
+}
+
+// What's in the two cells of a character.
+data Contents { has_stone: Bool, has_water: Bool, has_light: Bool }
+
+// Each character that's drawn without color in hills of any shape, with what it stood for. It looks
+// while they grow, as the light spreads, and once all is lit.
+fn plain_characters() -> Set<(Char, Contents)> {
+  var seen = Set<(Char, Contents)>()
+  for seed in 0..150 {
+    land = jumble(seed)
+    sink = water_table.find(land, 0).order.last() else panic("there's a river")
+    var game = game_in(land, sink, cave.Rain.all[seed % 5])
+    add_characters(game, edit seen)
+    game.start_survey()
+    for ticks in [1, 20] {
+      for _ in 0..ticks { game.tick() }
+      add_characters(game, edit seen)
+    }
+  }
+
+  seen
+}
+
+fn add_characters(game: App, edit seen: Set<(Char, Contents)>) {
+  (land, current) = (game.world.land, game.world.current)
+  for top in land.cells.spots().filter(spot => spot.y % 2 == 0) {
+    pair = [top, at(top.x, top.y + 1)]
+    spaces = pair.filter(spot => land.cell(spot).is_open() or land.cell(spot).kind is :outdoors)
+    contents = Contents {
+      has_stone: pair.any(spot => land.cell(spot).kind is :rock | :crack | :rubble),
+      has_water: spaces.any(spot => land.is_river(spot) or current.is_wet(spot)),
+      has_light: pair.any(spot => is_lit(game, spot)),
+    }
+
+    seen.add((tile_at(game, top, has_color: false).glyph, contents))
+  }
+}
+
+test "without color, a block is stone, light can be seen, and nothing else looks like water" {
+  seen = plain_characters()
+
+  // Two cells can hold any of these, short of all three.
+  expect Set.of(seen.map(((_, contents)) => contents)).size == 7
+  for (glyph, contents) in seen {
+    expect if glyph is '▀' | '▄' | '█' { contents.has_stone }
+    expect if contents.has_light { glyph != ' ' }
+    for (other_glyph, other) in seen {
+      expect if contents.has_water and other_glyph == glyph { other == contents }
+    }
+  }
 }

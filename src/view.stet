@@ -37,11 +37,11 @@ fn picture_rows(screen: (Int, Int)) -> Size {
 
 // This runs again after every key or timer, so change the state only inside a handler, such as
 // `if ui.is_pressed(…)` or `if ui.every(…)`.
-pub fn show(edit game: App) {
-  ui.with_size((columns, rows) => show_on(edit game, (columns, rows)))
+pub fn show(edit game: App, has_color: Bool) {
+  ui.with_size((columns, rows) => show_on(edit game, (columns, rows), has_color))
 }
 
-fn show_on(edit game: App, screen: (Int, Int)) {
+fn show_on(edit game: App, screen: (Int, Int), has_color: Bool) {
   match game.mode {
     :growing => handle_game_keys(edit game)
     :surveying(_) => handle_survey_keys(edit game, screen)
@@ -52,7 +52,10 @@ fn show_on(edit game: App, screen: (Int, Int)) {
 
   is_growing = game.mode is :growing
   if is_growing { status_line(game) } else { ui.label(" {headline(game)}", style: lit) }
-  ui.canvas(height: :fixed(picture_rows(screen)), (edit frame) => picture.draw(edit frame, game))
+  ui.canvas(height: :fixed(picture_rows(screen)), (edit frame) => {
+    picture.draw(edit frame, game, has_color)
+  })
+
   if is_growing { advice_line(game) } else { ui.label(" {details(game.findings)}") }
   keys = if is_growing { game_keys[..] } else { survey_keys[..] }
   for runs in key_lines(keys, screen.0) { ui.styled_text(runs, wraps: false) }

@@ -9,7 +9,9 @@ const right = "\x1b[C"
 const left = "\x1b[D"
 
 fn screen(edit session: ui.Session, edit game: App) -> Text {
-  session.render((edit provider) => with ui.View = edit provider { show(edit game) }).text()
+  session
+    .render((edit provider) => with ui.View = edit provider { show(edit game, has_color: true) })
+    .text()
 }
 
 test "the hill fills the screen, even after the window changes" {
@@ -37,7 +39,7 @@ test "a hill is shown cell for cell in the window that it was made for, over all
     cells = game.world.land.cells
     var whole = tui.Frame.new((cells.columns, cells.rows / 2))
     shown = screen(edit session, edit game)
-    picture.draw(edit whole, game)
+    picture.draw(edit whole, game, has_color: true)
     expect shown.lines()[1..=whole.rows].join("\n") == whole.text()
     for (key, action) in keys { expect shown.contains(key) and shown.contains(action) }
     session.send_keys("\r")
@@ -114,7 +116,10 @@ fn Player.grow_a_cave(edit self) {
 
 // How many cells of the picture are in the surveyor's light.
 fn Player.lit_cells(edit self) -> Int {
-  frame = @session.render((edit provider) => with ui.View = edit provider { show(edit @game) })
+  frame = @session.render((edit provider) => with ui.View = edit provider {
+    show(edit @game, has_color: true)
+  })
+
   light = paint.lamplight.color()
   var cells = 0
   for run in frame.runs().flat_map(line => line) {
