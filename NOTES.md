@@ -43,6 +43,8 @@ None.
 - Larger hanging blocks stay, since the rock behind the cut holds them.
 - Several streams can share a sink.
 - The valley stops falling just above the bottom of the picture.
+- Without color, water hides any dripstone in the same character, and a lit cell that shares its
+  character with stone shows just the stone.
 - A hill is made to fit the window, from 40 by 28 cells up to 400 by 200. Outside those sizes, or
   after the window changes, the picture is stretched.
 - The game ends when the player asks for the survey. There's no time limit, and they can go back

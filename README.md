@@ -24,6 +24,10 @@ It's best in a color terminal of at least 80 by 24. A larger window gives a larg
 Bright blue water is fresh, green water is nearly saturated, and dark blue water is still. Cream is
 dripstone, rust is rubble, and the survey lights what it counts in yellow.
 
+Without color, as with NO_COLOR=1, the blocks `▀▄█` are always stone. Water is `≈`, or `~` in half a
+character, `≂` under stone and `≃` over it. The survey's light is dots, and `;` is half lit and half
+water.
+
 For a first cave, press f and wait until a passage two lines tall crosses the hill. Press v three
 or four times to start another level, and do the same again. The surveyor wades through brooks and
 waterfalls, and is stopped by a cell that's more than half under water. But only dry cells count, so
@@ -53,6 +57,9 @@ These hold for every step that finishes. That none crashes is only tested.
   or a gorge (src/survey.stet, src/gorge.stet, src/walk.stet). The game's survey is always of the
   cave as it is now (src/app.stet). The other figures, the verdict, the text and the light are only
   tested.
+- **Without color, a block is stone.** A character of the hill is only `▀`, `▄` or `█` if one of its
+  cells is bedrock or rubble (src/picture.stet). That NO_COLOR is noticed, and that water looks like
+  nothing else, is only tested.
 - **Dripstone only grows where it has drained,** and never in a drought, in a gap one metre high or
   in one with a brook (src/dripstone.stet, src/cave.stet).
 - **No dripstone is left hanging in a chamber.** After a step, each stalactite hangs from bedrock or

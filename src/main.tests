@@ -61,6 +61,22 @@ fn last_picture() -> List<List<Char>> {
   screen.frame(0).text().lines()[1..22].map(line => line.pad_end(80).char_list())
 }
 
+test "the river is a wave without color, and a blue block with it, even in the next hill" {
+  run_as_written()
+  (vars, glyphs) = each(
+    ([("TERM", "xterm-256color")], "▀▄"),
+    ([("TERM", "xterm")], "▀▄"),
+    ([("TERM", "xterm-256color"), ("NO_COLOR", "1")], "~≃"),
+  )
+  Env.vars = Map.of(vars, ((name, value)) => (copy name, copy value))
+  Env.arguments = ["--seed", "1"]
+  (keys, seed) = each(("", 1), ("\rn", 2))
+  Stdin.after(10ms, keys)
+  Stdin.after(50ms, "q")
+  river_row = Cave.new(seed, 80, 42).land.river_row
+  expect glyphs.char_list().has(last_picture()[river_row / 2][79])
+}
+
 test "with NO_COLOR, only stone is drawn as blocks, and the river can still be seen" {
   set_time_limit(120s)
   run_as_written()

@@ -63,7 +63,6 @@ spec fn is_bedrock_or_rubble(land: Hill, x: Int, y: Int) -> Bool {
   land.cell(Spot { x, y }).kind is :rock | :crack | :rubble
 }
 
-// The stone is always the ink, so that the picture can be read on a terminal without colors.
 fn tile_at(game: App, top: Spot, has_color: Bool) -> Tile {
   // Without color, a block always means stone.
   claim if not has_color and result.glyph is '▀' | '▄' | '█' {
@@ -71,6 +70,16 @@ fn tile_at(game: App, top: Spot, has_color: Bool) -> Tile {
       or is_bedrock_or_rubble(game.world.land, top.x, top.y + 1)
   }
 
+  tile = colored_tile(game, top)
+  if has_color {
+    tile
+  } else {
+    Tile { ..tile, glyph: plain_glyph(game, top) else tile.glyph }
+  }
+}
+
+// The stone is always the ink, so that it's still drawn on a terminal without colors.
+fn colored_tile(game: App, top: Spot) -> Tile {
   land = game.world.land
   (upper, lower) = (lit_paint(game, top), lit_paint(game, top.below()))
   match (is_stone(land, top), is_stone(land, top.below())) {
@@ -78,6 +87,30 @@ fn tile_at(game: App, top: Spot, has_color: Bool) -> Tile {
     (true, false) => Tile { glyph: '▀', ink: upper, paper: lower }
     (false, true) => Tile { glyph: '▄', ink: lower, paper: upper }
     (false, false) => space_tile(game, top, upper, lower)
+  }
+}
+
+// What a cell shows on a terminal without colors. Dripstone that fills its cell is `other`.
+type Half = stone | water | light | other
+
+fn half_at(game: App, spot: Spot) -> Half {
+  land = game.world.land
+  if is_stone(land, spot) { return :stone }
+  if is_lit(game, spot) { return :light }
+  if shows_water(game.world, spot) and not land.cell(spot).is_filled() { :water } else { :other }
+}
+
+// Without color, water and light need shapes of their own. It's none if the usual one will do.
+fn plain_glyph(game: App, top: Spot) -> Char? {
+  match (half_at(game, top), half_at(game, top.below())) {
+    (:water, :water) => '≈'
+    (:water, :other) | (:other, :water) => '~'
+    (:water, :light) | (:light, :water) => ';'
+    (:water, :stone) => '≃'
+    (:stone, :water) => '≂'
+    (:light, :other) => dripstone_glyph(game.world.land, top) else '˙'
+    (:other, :light) => dripstone_glyph(game.world.land, top) else '.'
+    else => none
   }
 }
 
