@@ -27,7 +27,7 @@ None.
   spread so thinly through one that no cell has a brook. A roof may fall if there are 3 m of air
   under it, whatever is below that.
 - Gorge is outdoors only to the survey and the picture. Water, dripstone and rubble treat it as any
-  other hollow. Rain is drawn falling in it, but no grass grows on its floor.
+  other hollow. Rain falls in it and daylight reaches down from it, but its floor has no grass.
 - A crack counts as open only once all of its stone has gone. Rubble isn't open. A cell with
   dripstone is open until the dripstone fills it.
 - Water in a passage also wears the roof over it, and a larger stream reaches higher.

@@ -133,8 +133,11 @@ fn is_lit(game: App, spot: Spot) -> Bool {
 
 // The survey is made at dusk, and lights just the cells that it counts.
 fn lit_paint(game: App, spot: Spot) -> Paint {
-  if game.mode is :growing { return paint_at(game, spot) }
-  if is_lit(game, spot) { paint.lamplight } else { paint_at(game, spot).toward(paint.dusk, 0.45) }
+  if is_lit(game, spot) { paint.lamplight } else { unlit(game, paint_at(game, spot)) }
+}
+
+fn unlit(game: App, by_day: Paint) -> Paint {
+  if game.mode is :growing { by_day } else { by_day.toward(paint.dusk, 0.45) }
 }
 
 fn paint_at(game: App, spot: Spot) -> Paint {
@@ -153,15 +156,15 @@ fn space_paint(game: App, spot: Spot) -> Paint {
   world = game.world
   if shows_water(world, spot) { return water_paint(game, spot) }
   sky = sky_paint(world, spot)
-  if is_open_air(game, spot) { sky } else { paint.darkness.toward(sky, daylight(world.land, spot)) }
+  if is_open_air(game, spot) { sky } else { paint.darkness.toward(sky, daylight(game, spot)) }
 }
 
-// Daylight reaches a few metres down a sinkhole.
-fn daylight(land: Hill, spot: Spot) -> F64 {
+// Daylight reaches a few metres down a sinkhole, or down a shaft in the floor of a gorge.
+fn daylight(game: App, spot: Spot) -> F64 {
   for depth in 1..=4 {
-    overhead = land.cell(spot.moved(0, -depth))
-    if overhead.kind is :outdoors { return 1.0 - F64(depth) / 5.0 }
-    if not overhead.is_open() { break }
+    overhead = spot.moved(0, -depth)
+    if is_open_air(game, overhead) { return 1.0 - F64(depth) / 5.0 }
+    if not game.world.land.cell(overhead).is_open() { break }
   }
 
   0.0
@@ -213,7 +216,13 @@ fn space_tile(game: App, top: Spot, upper: Paint, lower: Paint) -> Tile {
   }
 
   if dripstone_glyph(game.world.land, top) is some(glyph) {
-    return Tile { glyph, ink: paint.calcite, paper: space_paint(game, top.below()) }
+    behind = space_paint(game, top.below())
+    is_in_gorge = game.findings.gorge.has(top) or game.findings.gorge.has(top.below())
+    return Tile {
+      glyph,
+      ink: paint.calcite,
+      paper: if is_in_gorge { unlit(game, behind) } else { behind },
+    }
   }
 
   match (shows_water(game.world, top), shows_water(game.world, top.below())) {

@@ -41,6 +41,25 @@ test "a gorge is drawn just as the outdoors is, with its rain, and a shaft isn't
   expect (pit == pit_tiles(" ".repeat(width), is_surveying)) == is_gorge
 }
 
+test "a gorge is still sky where it shares a character with a shaft or a stalagmite" {
+  var land = hill_of(" ".repeat(11) + "\n" + "#.......#1#\n".repeat(2) + "#.##.#.##1#\n#########1~")
+  land.cells.at(at(4, 3)) = Cell { kind: :stalagmite, stone: cell.most_dripstone }
+  var game = game_in(land, at(9, 1), :drought)
+
+  // The cell under it has the daylight that reaches a metre down any sinkhole.
+  mouth = paint.darkness.toward(sky_paint(game.world, at(1, 3)), 0.8)
+  expect tile_at(game, at(each(1, 4), 2), has_color: true).paper == mouth
+}
+
+test "the sky behind a stalagmite in a gorge darkens for the survey, as the rest does" {
+  var land = hill_of(" ".repeat(11) + "\n" + "#.......#1#\n".repeat(3) + "#########1~")
+  land.cells.at(at(4, 3)) = Cell { kind: :stalagmite, stone: cell.metre / 4 }
+  var game = game_in(land, at(9, 1), :drought)
+  if each(false, true) { game.start_survey() }
+  [beside, behind] = [3, 4].map(x => tile_at(game, at(x, 2), has_color: true)) else never
+  expect behind.glyph == '▴' and behind.paper == beside.paper
+}
+
 test "an open cell is drawn as water just when the survey counts it as wet" {
   game = grown_game()
   land = game.world.land
