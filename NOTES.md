@@ -5,7 +5,8 @@ None.
 
 ## Rules that must always hold
 1. Water divides among connected cracks by their width and the drop along them. It never climbs to
-   a higher water level, passes through solid rock or crosses the sky.
+   a higher water level, passes through solid rock or crosses the sky. Each branch of a fork gets
+   water that's as fresh as the rest.
 2. No water is lost or made: all that falls on the hill comes out in the valley.
 3. Saturated water dissolves nothing, and no water takes more rock than it can hold.
 4. The survey counts exactly the dry, open cells, other than gorge, that a person can walk or wade

@@ -46,12 +46,14 @@ These hold for every step that finishes. That none crashes is only tested.
   by its width squared times the fall in the water level, to within one unit. None climbs, or goes
   into solid rock or the sky (src/flow.stet). The water table reaches just the cells that are joined
   to the river (src/water_table.stet). How high it stands in them is only tested.
+- **Each branch of a fork gets water that's as fresh as the rest,** to within one unit of what it
+  can still dissolve (src/flow.stet, src/water.stet). This and the shares above are proved of each
+  cell's turn. That nothing stirs the water between turns is only tested.
 - **No water is lost or made.** After any step or key, what reaches the river is the rain in the
   sinks and the three streams. It carries just the stone that's dissolving (src/cave.stet).
 - **Saturated water dissolves nothing,** and no water takes more than it can hold. Other water
   takes some of any stone that it touches (src/water.stet, src/erosion.stet). Which stone it
-  touches, how fast that wears, and that each branch of a fork is handed water that's as fresh as
-  the rest, is only tested.
+  touches, and how fast that wears, is only tested.
 - **The survey is exact.** It counts a cell if and only if it's open, isn't gorge, is no more than
   half under water, has no brook, and a person two cells tall can walk or wade to it from outdoors
   or a gorge (src/survey.stet, src/gorge.stet, src/walk.stet). The game's survey is always of the

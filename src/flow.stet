@@ -139,6 +139,16 @@ fn pass_on(
     )
   }
 
+  // Each gets water that's as fresh as the rest.
+  claim every to in from.neighbors() {
+    water.is_in_proportion(
+      water_in(passing, to).hunger - water_in(old passing, to).hunger,
+      leaving.hunger,
+      water_in(passing, to).volume - water_in(old passing, to).volume,
+      leaving.volume,
+    )
+  }
+
   // None climbs, skips a cell, or goes into rock or the sky.
   claim every to: Spot {
     water_in(passing, to) == water_in(old passing, to)
@@ -185,6 +195,11 @@ fn pass_on(
     invariant every i in 0..side {
       water_in(passing, neighbors[i]).volume
         == water_in(old passing, neighbors[i]).volume + parts[i].volume
+    }
+
+    invariant every i in 0..side {
+      water_in(passing, neighbors[i]).hunger
+        == water_in(old passing, neighbors[i]).hunger + parts[i].hunger
     }
 
     invariant every to: Spot {

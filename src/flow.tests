@@ -51,6 +51,12 @@ test "two cracks of the same width share by their drops" {
   expect flow.passing.at(at(1, 0)).volume == 37_501 and flow.passing.at(at(0, 1)).volume == 12_499
 }
 
+test "both branches of a fork get water that's as fresh as the rest" {
+  flow = follow(hill_of("11~\n199"), stream_at(at(0, 0)), 1)
+  expect flow.passing.at(at(1, 0)) == Water { volume: 37_501, hunger: 521_997 }
+  expect flow.passing.at(at(0, 1)) == Water { volume: 12_499, hunger: 173_980 }
+}
+
 test "a stream that backs up to the top of the hill still doesn't run off across the sky" {
   land = hill_of("""
     #          #
@@ -130,6 +136,45 @@ test "in hills of any shape, each cell gets just what its neighbors owe it by wi
       }
 
       expect (F64(flow.passing.at(spot).volume) - due).abs() <= roundings
+    }
+  }
+}
+
+// How much more stone each unit of water can hold as it leaves each cell. Two cells may wear the
+// same stone, so they take their turns from the highest level down.
+fn freshness_on_leaving(land: Hill, flow: Flow) -> Grid<F64> {
+  var freshness = grid.filled(land.cells.columns, land.cells.rows, 0.0)
+  var wear = grid.filled<cell.Stone>(land.cells.columns, land.cells.rows, 0)
+  for spot in flow.levels.order.reversed() {
+    var here = copy flow.passing.at(spot)
+    if here.volume == 0 { continue }
+    erosion.erode(land, spot, flow.levels.covers(spot), edit here, edit wear)
+    freshness.at(spot) = F64(here.hunger) / F64(here.volume)
+  }
+
+  freshness
+}
+
+test "in hills of any shape, each cell's water is as fresh as what its neighbors hand on" {
+  for seed in 0..60 {
+    land = jumble(seed)
+    sources = scattered_sources(land)
+    flow = follow(land, sources, seed % 6)
+    freshness = freshness_on_leaving(land, flow)
+    for spot in land.cells.spots() {
+      var due =
+        14.0 * F64(sources.filter(source => source.spot == spot).sum(source => source.volume))
+      var roundings = 0.0
+      for side in sides(spot) {
+        share = plain_share(land, flow, side, spot)
+        if share == 0.0 { continue }
+        due += share * freshness.at(side)
+
+        // A share is rounded to a whole unit of water, and then so is its hunger.
+        roundings += freshness.at(side) + 1.0
+      }
+
+      expect (F64(flow.passing.at(spot).hunger) - due).abs() <= roundings
     }
   }
 }
