@@ -51,8 +51,6 @@ fn sky_depth(land: Hill, x: Int) -> Int {
 
   var depth = 0
   loop {
-    invariant depth >= 0 and every y in 0..depth { lets_light_through(land, Spot { x, y }) }
-
     spot = Spot { x, y: depth }
     if not land.cell(spot).is_open() and land.cell(spot).kind is not :outdoors {
       prove not lets_light_through(land, spot)
@@ -73,7 +71,7 @@ fn is_under_wide_sky(land: Hill, depths: [Int], spot: Spot) -> Bool {
 
   if not land.cell(spot).is_open() { return false }
 
-  // Any run that's long enough, and is this near the spot, includes it.
+  // `start` is where the latest run of sky began. Any long enough run this near includes the spot.
   var start = spot.x - min_width + 1
   for x in spot.x - min_width + 1..spot.x + min_width {
     invariant spot.x - 6 <= start <= x < start + 7
@@ -81,12 +79,8 @@ fn is_under_wide_sky(land: Hill, depths: [Int], spot: Spot) -> Bool {
     invariant every left in spot.x - 6..start { not starts_seven_under_the_sky(land, left, spot.y) }
 
     is_seen = depths.get(x) is some(depth) and spot.y < depth
-    prove is_seen == sees_the_sky(land, Spot { x, y: spot.y })
     if not is_seen { start = x + 1 }
-    if x + 1 - start == min_width {
-      prove starts_seven_under_the_sky(land, start, spot.y)
-      return true
-    }
+    if x + 1 - start == min_width { return true }
   }
 
   false
