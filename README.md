@@ -89,13 +89,14 @@ hill's sinks all lead to the river is tested.
 
 ## What's only tested
 Besides what's named above:
-- The water table, the water in each cell and every figure of the survey are compared with plain
-  versions, in small hills of any shape. The survey is also compared all through a game, and with
-  the cells that are lit on the screen.
+- The water table, the volume and freshness of the water in each cell, and every figure of the
+  survey are compared with plain versions, in small hills of any shape. The survey is also compared
+  all through a game, and with the cells that are lit on the screen. test/worn_away.stet surveys a
+  hill after 300,000 years of monsoon.
 - That more rain raises the water table, and grows dripstone faster.
 - Where rubble lands.
 - Making hills, the picture, the advice and the keys. A new hill is compared cell for cell with the
   screen, from 40 to 82 columns.
 - That no key or window crashes the game, and that resizing leaves the cave alone. The tests try
   random keys and windows, and an old cave in windows from 0 by 0 to 1,000 wide. test/run.stet plays
-  the built program, at 80 by 24 and at the largest size.
+  the built program, at 80 by 24 and at the largest size, where it also plays without color.

@@ -60,12 +60,13 @@ test "the sky behind a stalagmite in a gorge darkens for the survey, as the rest
   expect behind.glyph == '▴' and behind.paper == beside.paper
 }
 
-test "an open cell is drawn as water just when the survey counts it as wet" {
+test "a cell of the cave is drawn as water just when the survey counts it as wet" {
   game = grown_game()
   land = game.world.land
   open = land.cells.spots().filter(spot => land.cell(spot).is_open())
   watery = open.filter(spot => space_paint(game, spot) == water_paint(game, spot))
-  expect watery.size == game.findings.wet and 0 < watery.size < open.size
+  expect watery.count(spot => not game.findings.gorge.has(spot)) == game.findings.wet
+  expect 0 < watery.size < open.size
   expect watery.any(spot => not game.world.current.has_brook(spot))
 }
 

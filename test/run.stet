@@ -16,7 +16,7 @@ fn wait_until(terminal: net.Conn, edit screen: tui.Pane, is_wanted: fn(Str) -> B
 }
 
 // Plays until the first passages have opened, and then surveys them and quits.
-fn play(columns: tui.Dimension, rows: tui.Dimension) {
+fn play(columns: tui.Dimension, rows: tui.Dimension, has_color: Bool = true) {
   program = settings.program("PROGRAM") else panic("PROGRAM isn't set")
   options = exec.Start {
     input: :terminal,
@@ -24,6 +24,10 @@ fn play(columns: tui.Dimension, rows: tui.Dimension) {
     error: :terminal,
     rows,
     columns,
+    settings: [
+      exec.EnvVar { name: "TERM", value: "xterm-256color" },
+      exec.EnvVar { name: "NO_COLOR", value: if has_color { "" } else { "1" } },
+    ],
     input_permit: exec.any_input(),
   }
 
@@ -37,6 +41,10 @@ fn play(columns: tui.Dimension, rows: tui.Dimension) {
     edit screen,
     text => text.contains("monsoon") and not text.contains("Cave 0"),
   )
+  if not has_color {
+    wait_until(terminal, edit screen, text => text.contains("~~~") or text.contains("≃≃≃"))
+  }
+
   terminal.add("v\r".bytes)
   wait_until(terminal, edit screen, text => text.contains("to walk, in hill"))
   terminal.add("q".bytes)
@@ -53,4 +61,5 @@ fn play(columns: tui.Dimension, rows: tui.Dimension) {
 fn main() {
   play(80, 24)
   play(420, 110)  // This is larger than the largest hill.
+  play(420, 110, has_color: false)
 }
