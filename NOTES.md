@@ -13,6 +13,11 @@ None.
    to from outdoors, and lights just those.
 5. Dripstone grows, and roofs fall, only in chambers that have drained.
 6. No key or window size crashes the game, and resizing the window never changes my cave.
+7. A commission is won in exactly the first judged year in which its goals hold. Speed, pauses,
+   surveys and the window's size never change the result, and nor does anything that comes after it.
+8. The hall, the grotto and the trek are exact. The marked route can be walked, and no shorter one
+   reaches that cell.
+9. The same controls in the same years grow the same cave, commission or not.
 
 ## Other rules
 - A cell is a metre square, and a person needs two metres of headroom all the way, so a crawl one
@@ -45,11 +50,22 @@ None.
 - Several streams can share a sink.
 - The valley stops falling just above the bottom of the picture.
 - Without color, water hides any dripstone in the same character, and a lit cell that shares its
-  character with stone shows just the stone.
-- A hill is made to fit the window, from 40 by 28 cells up to 400 by 200. Outside those sizes, or
-  after the window changes, the picture is stretched.
-- The game ends when the player asks for the survey. There's no time limit, and they can go back
+  character with stone shows just the stone. A mark hides whatever shares its character.
+- In free play, a hill is made to fit the window, from 40 by 28 cells up to 400 by 200. Outside
+  those sizes, or after the window changes, the picture is stretched.
+- Free play ends when the player asks for the survey. It has no time limit, and they can go back
   from the survey and carry on.
+- A commission's line gives the deadline of the best medal that can still be won. So in year 10,000,
+  which has been judged already, it gives silver's.
+- A figure is ticked when it meets its goal, even while the rain is too light. If the rain is too
+  light in year 20,000, steady rain is among the goals missed.
+- A survey shows a commission's result, or its line of goals while it's unfinished, across the top
+  of the sky, where it hides nothing.
+- Any key puts away a commission's explanation, even one that does nothing else. Each new commission
+  starts at the normal speed, and explains itself again.
+- The trek's mark covers every cell that the surveyor's head or feet pass through, from outside on.
+- Marks show at once, without waiting for the light. A window that's smaller than the hill leaves
+  out some cells, marked or not.
 - The survey's verdict goes by the walkable cells for each metre of the hill's width and height.
 - Time runs slower than it says if the machine can't keep up, as it may not with the largest hill.
 - Nothing is saved. Ctrl-C quits without printing the survey.
