@@ -8,7 +8,8 @@ import ./walk { Plan }
 import ./water_table
 
 pub data Survey {
-  // The cells that count, each with the number of steps from an entrance.
+  // The cells that count, each with its distance: the fewest steps that bring a person's head or
+  // feet into it from outside.
   walkable: Map<Spot, Int>,
   // The other cells of the cave: those with water in them, and dry ones that nobody can walk to.
   wet: Int,

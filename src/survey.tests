@@ -207,25 +207,37 @@ fn plain_gorge(land: Hill) -> Set<Spot> {
   found
 }
 
-// The spec's survey, done slowly: a person starts anywhere outdoors or in a gorge, and goes
-// anywhere that they fit without swimming.
-fn plain_survey(land: Hill, current: Flow) -> Set<Spot> {
+fn plain_outside(land: Hill) -> Set<Spot> {
   var outside = plain_gorge(land)
   outside.extend(land.cells.spots().filter(spot => land.cell(spot).kind is :outdoors))
-  var waiting = land.cells.spots().filter(feet => {
+  outside
+}
+
+// The spec's survey, done slowly: a person starts anywhere outdoors or in a gorge, and goes
+// anywhere that they fit without swimming. Each cell that counts has the step that first reached
+// it.
+fn plain_survey(land: Hill, current: Flow) -> Map<Spot, Int> {
+  outside = plain_outside(land)
+  var places = land.cells.spots().filter(feet => {
     is_outside = outside.has(feet) or outside.has(at(feet.x, feet.y - 1))
     is_outside and has_headroom(land, current, outside, feet)
   })
 
-  var visited = Set.of(waiting), counted = Set<Spot>()
-  while waiting.pop() is some(feet) {
-    for part in [feet, at(feet.x, feet.y - 1)] {
-      if not outside.has(part) and not has_water(current, part) { counted.add(part) }
+  var visited = Set.of(places), counted = Map<Spot, Int>(), steps = 0
+  while not places.is_empty() {
+    for feet in replace(edit places, []) {
+      for part in [feet, at(feet.x, feet.y - 1)] {
+        if not outside.has(part) and not has_water(current, part) and not counted.has(part) {
+          counted[part] = steps
+        }
+      }
+
+      for next in sides(feet) {
+        if has_headroom(land, current, outside, next) and visited.add(next) { places.push(next) }
+      }
     }
 
-    for next in sides(feet) {
-      if has_headroom(land, current, outside, next) and visited.add(next) { waiting.push(next) }
-    }
+    steps += 1
   }
 
   counted
@@ -252,9 +264,9 @@ fn has_water(current: Flow, spot: Spot) -> Bool {
 }
 
 // Compares every figure with one that's worked out from these walkable cells.
-fn expect_figures(land: Hill, current: Flow, walkable: Set<Spot>) {
+fn expect_figures(land: Hill, current: Flow, walkable: Map<Spot, Int>) {
   found = of(land, current)
-  expect Set.of(found.walkable.keys()) == walkable
+  expect found.walkable == walkable
 
   roofless = plain_gorge(land)
   spaces = land.cells.spots().filter(spot => is_space(land, spot) and not roofless.has(spot))
@@ -262,10 +274,10 @@ fn expect_figures(land: Hill, current: Flow, walkable: Set<Spot>) {
   expect found.wet == spaces.count(spot => has_water(current, spot))
   expect found.out_of_reach
     == spaces.count(spot => not has_water(current, spot) and not walkable.has(spot))
-  expect found.dripstones == walkable.count(spot => land.cell(spot).stone >= 100_000)
+  expect found.dripstones == walkable.count((spot, _) => land.cell(spot).stone >= 100_000)
 
   var top = land.cells.rows, bottom = 0, tallest = 0
-  for spot in walkable {
+  for spot, _ in walkable {
     (top, bottom) = (min(top, spot.y), max(bottom, spot.y + 1))
     var height = 0
     while walkable.has(at(spot.x, spot.y + height)) { height += 1 }

@@ -66,20 +66,29 @@ fn Plan.is_passable(self, spot: Spot) -> Bool {
   @dry.has(spot) or @outdoors.has(spot) or @shallow.has(spot)
 }
 
-// Returns every walkable cell, with the number of steps that it takes to get there.
+// Returns every walkable cell, with its distance.
 pub fn walkable_cells(plan: Plan) -> Map<Spot, Int> {
   claim every spot: Spot { result.has(spot) == is_walkable(plan, spot) }
 
   reached = explore(plan)
   var cells = Map<Spot, Int>()
   for spot in plan.dry {
-    // A cell counts if the person can have their feet in it, or their head.
-    under = spot.below()
-    prove covers(spot, spot) and covers(under, spot)  // These are the only two that cover it.
-    if (reached.get(spot) else reached.get(under)) is some(steps) { cells[spot] = steps }
+    if nearest_stand(reached, spot) is some(feet) { cells[spot] = reached[feet] }
   }
 
   cells
+}
+
+// Where the person's feet are when they first have their feet in this cell, or their head.
+fn nearest_stand(reached: Map<Spot, Int>, spot: Spot) -> Spot? {
+  under = spot.below()
+  prove covers(spot, spot) and covers(under, spot)  // These are the only two that cover it.
+  match (reached.get(spot), reached.get(under)) {
+    (some(by_feet), some(by_head)) => if by_head < by_feet { under } else { spot }
+    (some(_), none) => spot
+    (none, some(_)) => under
+    (none, none) => none
+  }
 }
 
 // Returns every place that the person's feet can get to, with the number of steps that it takes.

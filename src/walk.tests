@@ -71,3 +71,14 @@ test "steps are counted from the nearest entrance" {
   cells = walkable_cells(plan)
   expect [1, 2, 3, 4, 5].map(x => cells[Spot { x, y: 1 }]) == [1, 2, 3, 2, 1]
 }
+
+test "the head reaches a cell a step before the feet can climb into it" {
+  plan = Plan {
+    outdoors: Set.of([2, 3].map(y => Spot { x: 0, y })),
+    dry: Set.of([0, 1, 2, 3].map(y => Spot { x: 1, y })),
+    shallow: Set(),
+  }
+
+  cells = walkable_cells(plan)
+  expect [0, 1, 2, 3].map(y => cells[Spot { x: 1, y }]) == [3, 2, 1, 1]
+}
