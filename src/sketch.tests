@@ -32,8 +32,8 @@ fn cell_of(symbol: u8) -> Cell {
   }
 }
 
-// A hill with its water drawn in, and no river. # is rock, o is outdoors and . is dry and open. w
-// has a brook and is just half under water, and W is just over half.
+// A hill with its water drawn in, and no river. # is rock, o is outdoors, . is dry and open, and v
+// is that with a dripstone. w has a brook and is just half under water, and W is just over half.
 pub fn wet_hill_of(drawing: Str) -> (Hill, Flow) {
   lines = drawing.lines()
   (columns, rows) = (lines[0].size, lines.size)
@@ -42,6 +42,7 @@ pub fn wet_hill_of(drawing: Str) -> (Hill, Flow) {
     cells: grid.filled_by(columns, rows, spot => match marks.at(spot) {
       'o' => cell.outdoors
       'w' | 'W' => cell.hollow
+      'v' => Cell { kind: :stalactite, stone: cell.metre / 2 }
       else => cell_of(marks.at(spot))
     }),
     softness: grid.filled(columns, rows, 1.0),

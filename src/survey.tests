@@ -216,7 +216,7 @@ fn plain_outside(land: Hill) -> Set<Spot> {
 // The spec's survey, done slowly: a person starts anywhere outdoors or in a gorge, and goes
 // anywhere that they fit without swimming. Each cell that counts has the step that first reached
 // it.
-fn plain_survey(land: Hill, current: Flow) -> Map<Spot, Int> {
+pub fn plain_survey(land: Hill, current: Flow) -> Map<Spot, Int> {
   outside = plain_outside(land)
   var places = land.cells.spots().filter(feet => {
     is_outside = outside.has(feet) or outside.has(at(feet.x, feet.y - 1))
