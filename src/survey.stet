@@ -78,6 +78,10 @@ fn plan_of(land: Hill, current: Flow, roofless: Set<Spot>) -> (Plan, Int) {
   (plan, wet)
 }
 
+// The plan that the survey walks. A Survey doesn't keep it, since that's copied at every key and
+// tick.
+pub fn plan_for(land: Hill, current: Flow) -> Plan { plan_of(land, current, gorge.find(land)).0 }
+
 pub fn of(land: Hill, current: Flow) -> Survey {
   // It counts exactly the dry, open cells, other than gorge, that a person can walk or wade to.
   claim any plan: Plan {

@@ -207,7 +207,7 @@ fn plain_gorge(land: Hill) -> Set<Spot> {
   found
 }
 
-fn plain_outside(land: Hill) -> Set<Spot> {
+pub fn plain_outside(land: Hill) -> Set<Spot> {
   var outside = plain_gorge(land)
   outside.extend(land.cells.spots().filter(spot => land.cell(spot).kind is :outdoors))
   outside
@@ -243,7 +243,7 @@ pub fn plain_survey(land: Hill, current: Flow) -> Map<Spot, Int> {
   counted
 }
 
-fn has_headroom(land: Hill, current: Flow, outside: Set<Spot>, feet: Spot) -> Bool {
+pub fn has_headroom(land: Hill, current: Flow, outside: Set<Spot>, feet: Spot) -> Bool {
   [feet, at(feet.x, feet.y - 1)].all(part => {
     outside.has(part) or (is_space(land, part) and not is_flooded(current, part))
   })
@@ -313,7 +313,7 @@ test "it agrees with a plain survey in hills of any shape" {
 }
 
 // A hill with an uneven top, and any share of stone, dripstone and water under it.
-fn worn_hill(seed: Int) -> (Hill, Flow) {
+pub fn worn_hill(seed: Int) -> (Hill, Flow) {
   var rng = random.new(seed), drawing = ""
   (stony, watery) = (0.3 * rng.float(), 0.6 * rng.float())
   for y in 0..8 {

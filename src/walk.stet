@@ -79,6 +79,24 @@ pub fn walkable_cells(plan: Plan) -> Map<Spot, Int> {
   cells
 }
 
+// Returns where the feet are at each stop of a shortest route from an entrance to a walkable cell.
+pub fn route_to(plan: Plan, spot: Spot) -> List<Spot> {
+  reached = explore(plan)
+  var feet = nearest_stand(reached, spot) else panic("the cell is walkable")
+  var stops: List<Spot> = [feet]
+  while reached[feet] > 0 {
+    feet = step_back(reached, feet)
+    stops.push(feet)
+  }
+
+  stops.reversed()
+}
+
+fn step_back(reached: Map<Spot, Int>, feet: Spot) -> Spot {
+  feet.neighbors().first_where(other => reached.get(other) == reached[feet] - 1)
+    else panic("the search came from a neighbor")
+}
+
 // Where the person's feet are when they first have their feet in this cell, or their head.
 fn nearest_stand(reached: Map<Spot, Int>, spot: Spot) -> Spot? {
   under = spot.below()
