@@ -1,6 +1,7 @@
 // The state of a game, and what the player can do to it.
 import ./cave { Cave, Stream }
 import ./geology
+import ./marks { Marks, Subject }
 import ./survey { Survey }
 
 // The steps that pass in each tick of the clock.
@@ -20,6 +21,8 @@ pub type App {
   // This is made again after every change to the world.
   pub readonly findings: Survey,
   pub readonly mode: Mode = :growing,
+  // What the survey is pointing out.
+  pub readonly marked: Marks? = none,
   // The stream that the arrow keys move.
   pub selected: Stream = 0,
   pub readonly speed: Speed = :normal,
@@ -45,6 +48,7 @@ pub fn App.new(seed: u32, columns: Int, rows: Int) -> App {
 pub fn App.change_world(edit self, change: fn(edit Cave)) {
   change(edit @world)
   @findings = survey.of(@world.land, @world.current)
+  @marked = none
 }
 
 pub fn App.tick(edit self) {
@@ -65,4 +69,11 @@ pub fn App.toggle_speed(edit self) {
 }
 
 pub fn App.start_survey(edit self) { @mode = :surveying(0) }
-pub fn App.resume(edit self) { @mode = :growing }
+pub fn App.resume(edit self) { (@mode, @marked) = (:growing, none) }
+
+// Marks each subject in turn, and then nothing.
+pub fn App.mark_next(edit self) {
+  next = if @marked is some(shown) { Int(shown.subject) + 1 } else { 0 }
+  @marked =
+    Subject.all.get(next).map(subject => marks.of(subject, @world.land, @world.current, @findings))
+}

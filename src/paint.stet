@@ -21,6 +21,7 @@ pub const rubble = rgb(178, 118, 78)
 pub const calcite = rgb(255, 244, 214)
 pub const dusk = rgb(20, 20, 44)
 pub const lamplight = rgb(255, 214, 102)
+pub const mark = rgb(255, 64, 208)
 pub const stream = rgb(16, 76, 190)
 pub const still_water = rgb(26, 72, 150)
 pub const fresh_water = rgb(30, 170, 255)

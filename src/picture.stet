@@ -70,11 +70,33 @@ fn tile_at(game: App, top: Spot, has_color: Bool) -> Tile {
       or is_bedrock_or_rubble(game.world.land, top.x, top.y + 1)
   }
 
+  if marked_tile(game, top, has_color) is some(marked) { return marked }
   tile = colored_tile(game, top)
   if has_color {
     tile
   } else {
     Tile { ..tile, glyph: plain_glyph(game, top) else tile.glyph }
+  }
+}
+
+fn is_marked(game: App, spot: Spot) -> Bool { game.marked is some(shown) and shown.cells.has(spot) }
+
+// It's none if neither cell is marked. Nothing else is drawn in a mark's color, or with its shapes.
+fn marked_tile(game: App, top: Spot, has_color: Bool) -> Tile? {
+  bottom = top.below()
+  match (is_marked(game, top), is_marked(game, bottom)) {
+    (true, true) => Tile { glyph: 'X', ink: paint.darkness, paper: paint.mark }
+    (true, false) => Tile {
+      glyph: if has_color { '▀' } else { '*' },
+      ink: paint.mark,
+      paper: lit_paint(game, bottom),
+    }
+    (false, true) => Tile {
+      glyph: if has_color { '▄' } else { 'x' },
+      ink: paint.mark,
+      paper: lit_paint(game, top),
+    }
+    (false, false) => none
   }
 }
 

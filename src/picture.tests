@@ -148,3 +148,36 @@ test "without color, a block is stone, light can be seen, and nothing else looks
     }
   }
 }
+
+test "a mark shows just its own cells, and looks like nothing else, with or without color" {
+  var glyphs = Set<Char>()
+  for seed in 0..60 {
+    land = jumble(seed)
+    sink = water_table.find(land, 0).order.last() else panic("there's a river")
+    var game = game_in(land, sink, cave.Rain.all[seed % 5])
+    game.start_survey()
+    for _ in 0..4 {
+      game.tick()
+      game.mark_next()
+      cells = game.marked?.cells else panic("there are four subjects")
+      for top in land.cells.spots().filter(spot => spot.y % 2 == 0) {
+        halves = (cells.has(top), cells.has(at(top.x, top.y + 1)))
+        plain = tile_at(game, top, has_color: false).glyph
+        expect (plain is 'X' | '*', plain is 'X' | 'x') == halves
+        expect halves_in_mark_color(tile_at(game, top, has_color: true)) == halves
+        glyphs.add(plain)
+      }
+    }
+  }
+
+  expect "X*x".char_list().all(glyph => glyphs.has(glyph))
+}
+
+fn halves_in_mark_color(tile: Tile) -> (Bool, Bool) {
+  (ink, paper) = (tile.ink.color() == paint.mark.color(), tile.paper.color() == paint.mark.color())
+  match tile.glyph {
+    '▀' => (ink, paper)
+    '▄' => (paper, ink)
+    else => (paper, paper)
+  }
+}

@@ -4,6 +4,9 @@ import extra/tui { Run, Style }
 import ./advice
 import ./app { App }
 import ./cave
+import ./hall
+import ./marks { Marks }
+import ./measures
 import ./picture
 import ./survey { Survey }
 
@@ -19,7 +22,7 @@ const game_keys = [
   ("q", "quit"),
 ]
 
-const survey_keys = [("enter", "keep growing"), ("n", "new hill"), ("q", "quit")]
+const survey_keys = [("enter", "keep growing"), ("n", "new hill"), ("tab", "mark"), ("q", "quit")]
 
 const strong = Style { bold: true }
 const lit = Style { color: :yellow, bold: true }
@@ -56,7 +59,7 @@ fn show_on(edit game: App, screen: (Int, Int), has_color: Bool) {
     picture.draw(edit frame, game, has_color)
   })
 
-  if is_growing { advice_line(game) } else { ui.label(" {details(game.findings)}") }
+  if is_growing { advice_line(game) } else { ui.label(" {caption(game)}") }
   keys = if is_growing { game_keys[..] } else { survey_keys[..] }
   for runs in key_lines(keys, screen.0) { ui.styled_text(runs, wraps: false) }
 }
@@ -86,6 +89,7 @@ fn handle_game_keys(edit game: App) {
 
 fn handle_survey_keys(edit game: App, screen: (Int, Int)) {
   if ui.is_pressed(:enter) or ui.is_pressed(:escape) { game.resume() }
+  if ui.is_pressed(:tab) { game.mark_next() }
   if ui.is_pressed(:char('n')) { game = new_app(game.seed +% 1, screen) }
 }
 
@@ -102,6 +106,22 @@ fn details(found: Survey) -> Text {
   dripstones = found.dripstones.with_noun("dripstone", "dripstones")
   missed = "{found.wet} m² wet, {found.out_of_reach} m² cut off"
   "{found.depth} m deep, {found.tallest} m tall, {dripstones}. Left out: {missed}"
+}
+
+// The line under a survey's picture.
+fn caption(game: App) -> Text {
+  if game.marked is some(shown) { "Marked: {legend(shown)}" } else { details(game.findings) }
+}
+
+fn legend(shown: Marks) -> Text {
+  figure = shown.figure.with_commas()
+  match shown.subject {
+    :hall => "hall {figure} m², the largest room at least {hall.min_width} m wide and {hall.min_height} m tall"
+    :grotto =>
+      "grotto {figure}, the dripstones that are {measures.grotto_distance} m or more from outside"
+    :trek => "trek {figure} m, a shortest route from outside to the farthest cell"
+    :cut_off => "cut off {figure} m², the dry cells that nobody can walk to"
+  }
 }
 
 fn status_line(game: App) {

@@ -115,18 +115,20 @@ fn Player.grow_a_cave(edit self) {
 }
 
 // How many cells of the picture are in the surveyor's light.
-fn Player.lit_cells(edit self) -> Int {
+fn Player.lit_cells(edit self) -> Int { @cells_painted(paint.lamplight) }
+
+fn Player.cells_painted(edit self, wanted: paint.Paint) -> Int {
   frame = @session.render((edit provider) => with ui.View = edit provider {
     show(edit @game, has_color: true)
   })
 
-  light = paint.lamplight.color()
+  color = wanted.color()
   var cells = 0
   for run in frame.runs().flat_map(line => line) {
     for glyph in run.text.chars {
       if glyph is '▀' | '▄' {
-        cells += Int(run.style.color == light) + Int(run.style.background == light)
-      } else if run.style.background == light {
+        cells += Int(run.style.color == color) + Int(run.style.background == color)
+      } else if run.style.background == color {
         cells += 2
       }
     }
@@ -169,6 +171,40 @@ test "the survey's light spreads even if the game was paused, and Esc goes back"
   expect player.game.mode is :surveying(steps_lit) and steps_lit > 0
   _ = player.press("\x1b")
   expect player.wait(1).contains("paused") and player.game.mode is :growing
+}
+
+test "tab marks each subject in turn with its figure, and then nothing" {
+  set_time_limit(120s)
+  var player = Player.new()
+  player.grow_a_cave()
+  unmarked = player.press("\r")
+  (world, found) = (player.game.world, player.game.findings)
+  figures = measures.of(world.land, found)
+  for (subject, words) in [
+    (marks.Subject.hall, "hall {figures.hall} m²,"),
+    (:grotto, "grotto {figures.grotto},"),
+    (:trek, "trek {figures.trek} m,"),
+    (:cut_off, "cut off {found.out_of_reach} m²,"),
+  ] {
+    line = player.press("\t").lines()[22]
+    expect line.starts_with(" Marked: {words}") and not line.contains("…")
+    expect player.cells_painted(paint.mark)
+      == marks.of(subject, world.land, world.current, found).cells.size
+  }
+
+  expect figures.trek > 0 and found.out_of_reach > 0
+  expect player.press("\t") == unmarked and player.cells_painted(paint.mark) == 0
+}
+
+test "a figure of 0 is named too, and each survey opens unmarked" {
+  var player = Player.new()
+  expect player.press("\r").contains("tab mark")
+  for words in ["hall 0 m²,", "grotto 0,", "trek 0 m,", "cut off 0 m²,"] {
+    expect player.press("\t").contains("Marked: {words}")
+  }
+
+  expect player.press("\r").contains("◂1▸") and player.game.marked is none
+  expect not player.press("\r").contains("Marked") and player.press("\t").contains("Marked: hall")
 }
 
 test "each figure of the survey is given under its own name" {
@@ -267,7 +303,7 @@ test "an old cave, with rubble and pillars, can be shown and surveyed in any win
 
 test "a key that the game doesn't list changes nothing" {
   var player = Player.new()
-  (keys, listed) = each(("", "123\tvf \r\nq"), ("\r", "\r\nnq"))
+  (keys, listed) = each(("", "123\tvf \r\nq"), ("\r", "\t\r\nnq"))
   player.session.resize((50, 10))
   before = (player.press(keys), player.cave())
 
