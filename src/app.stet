@@ -1,7 +1,9 @@
 // The state of a game, and what the player can do to it.
 import ./cave { Cave, Stream }
+import ./commission { Commission, Standing }
 import ./geology
 import ./marks { Marks, Subject }
+import ./measures
 import ./survey { Survey }
 
 // The steps that pass in each tick of the clock.
@@ -20,6 +22,8 @@ pub type App {
   pub readonly world: Cave,
   // This is made again after every change to the world.
   pub readonly findings: Survey,
+  // It's none unless this cave began as a commission. A result stays here when play carries on.
+  pub readonly order: Commission? = none,
   pub readonly mode: Mode = :growing,
   // What the survey is pointing out.
   pub readonly marked: Marks? = none,
@@ -45,6 +49,17 @@ pub fn App.new(seed: u32, columns: Int, rows: Int) -> App {
   App { seed, world, findings }
 }
 
+// Its hill is the one that a window of 80 by 24 gives, so that players can compare results.
+pub fn App.new_commission(seed: u32) -> App {
+  App { ..App.new(seed, 80, 21), order: :unfinished, is_paused: true }
+}
+
+pub fn App.is_being_judged(self) -> Bool { @order is some(:unfinished) }
+
+pub fn App.standing(self) -> Standing {
+  Standing { year: @world.years, figures: measures.of(@world.land, @findings), rain: @world.rain }
+}
+
 pub fn App.change_world(edit self, change: fn(edit Cave)) {
   change(edit @world)
   @findings = survey.of(@world.land, @world.current)
@@ -57,7 +72,23 @@ pub fn App.tick(edit self) {
   } else if not @is_paused {
     @ticks += 1
     steps = @speed.steps
-    @change_world((edit world) => for _ in 0..steps { world.step() })
+    if @is_being_judged() {
+      for _ in 0..steps {
+        if @is_being_judged() { @step_and_judge() }
+      }
+    } else {
+      @change_world((edit world) => for _ in 0..steps { world.step() })
+    }
+  }
+}
+
+// A result stops time and opens the survey. The game is still paused when the player comes back.
+fn App.step_and_judge(edit self) {
+  @change_world((edit world) => world.step())
+  @order = commission.judge(@standing())
+  if not @is_being_judged() {
+    @is_paused = true
+    @start_survey()
   }
 }
 
