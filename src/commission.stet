@@ -5,10 +5,10 @@ import ./measures { Measures }
 pub const goals = Measures { hall: 200, grotto: 25, trek: 45 }
 
 // The best comes first.
-pub table Medal | last_year: Int {
-  gold          | 10_000
-  silver        | 15_000
-  bronze        | 20_000
+pub table Medal | title: Str | last_year: Int {
+  gold          | "Gold"     | 10_000
+  silver        | "Silver"   | 15_000
+  bronze        | "Bronze"   | 20_000
 }
 
 pub type Goal = hall | grotto | trek | rain

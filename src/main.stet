@@ -1,4 +1,4 @@
-// cave [--seed N]
+// cave [--seed N] [--commission]
 //
 // Runs the game on the terminal until the player quits, and then prints the survey.
 import cli
@@ -6,11 +6,13 @@ import io
 import screen_io { ScreenIo }
 import terminal
 import extra/term_ui as ui
+import ./app { App }
 import ./view
 
 // Steer rainwater into limestone, and grow a cave.
 data Options {
-  seed: u32?,  // play the hill with this number
+  seed: u32?,        // play the hill with this number
+  commission: Bool,  // grow a cave to order, against the clock
 }
 
 Options is cli.Cli { seed as "--seed N" }
@@ -23,10 +25,15 @@ const time_to_stop = 5s
 
 // Takes over the terminal, runs the view until it ends, and then puts the terminal back.
 // Returns how it ended, and the last survey.
-fn run_on_screen(seed: u32) -> (ui.Ending, Text) {
+fn run_on_screen(seed: u32, is_commission: Bool) -> (ui.Ending, Text) {
   var report = ""
   (ending, received) = terminal.full_screen(time_to_stop, screen => with ScreenIo = screen.io() {
-    var game = view.new_app(seed, screen.size())
+    var game = if is_commission {
+      App.new_commission(seed)
+    } else {
+      view.new_app(seed, screen.size())
+    }
+
     has_color = ScreenIo.palette() is not :plain | :no_color
     options = ui.Options { uses_mouse: false }
     how = ui.run(edit game, options, (edit draft, edit provider) => {
@@ -45,7 +52,7 @@ fn run_on_screen(seed: u32) -> (ui.Ending, Text) {
 fn main() -> u8 {
   options = cli.read<Options>("cave") catch e { return cli.report(e) }
   seed = options.seed else u32(Random.below(random_seeds))
-  (ending, report) = run_on_screen(seed) catch e {
+  (ending, report) = run_on_screen(seed, options.commission) catch e {
     return io.report(1, "cave: can't use the terminal: {e}")
   }
 

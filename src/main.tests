@@ -101,3 +101,11 @@ test "with NO_COLOR, only stone is drawn as blocks, and the river can still be s
     expect shown[spot.y / 2][spot.x] is not ' ' | '▀' | '▄' | '█'
   }
 }
+
+test "--commission starts one, paused" {
+  run_as_written()
+  Env.arguments = ["--commission", "--seed", "7"]
+  Stdin.after(1050ms, "q")
+  expect main() == 0 and Stdout.out.contains("Gold by year 10,000")
+  expect Stdout.out.contains("in hill 7 after 0 years")
+}

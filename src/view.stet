@@ -4,6 +4,7 @@ import extra/tui { Run, Style }
 import ./advice
 import ./app { App }
 import ./cave
+import ./commission_text
 import ./hall
 import ./marks { Marks }
 import ./measures
@@ -22,7 +23,13 @@ const game_keys = [
   ("q", "quit"),
 ]
 
-const survey_keys = [("enter", "keep growing"), ("n", "new hill"), ("tab", "mark"), ("q", "quit")]
+const survey_keys = [
+  ("enter", "keep growing"),
+  ("n", "new hill"),
+  ("tab", "mark"),
+  ("c", "commission"),
+  ("q", "quit"),
+]
 
 const strong = Style { bold: true }
 const lit = Style { color: :yellow, bold: true }
@@ -59,7 +66,14 @@ fn show_on(edit game: App, screen: (Int, Int), has_color: Bool) {
     picture.draw(edit frame, game, has_color)
   })
 
-  if is_growing { advice_line(game) } else { ui.label(" {caption(game)}") }
+  if not is_growing {
+    ui.label(" {caption(game)}")
+  } else if game.is_being_judged() {
+    ui.label(" {commission_text.progress(game.standing())}", style: strong)
+  } else {
+    advice_line(game)
+  }
+
   keys = if is_growing { game_keys[..] } else { survey_keys[..] }
   for runs in key_lines(keys, screen.0) { ui.styled_text(runs, wraps: false) }
 }
@@ -90,7 +104,11 @@ fn handle_game_keys(edit game: App) {
 fn handle_survey_keys(edit game: App, screen: (Int, Int)) {
   if ui.is_pressed(:enter) or ui.is_pressed(:escape) { game.resume() }
   if ui.is_pressed(:tab) { game.mark_next() }
-  if ui.is_pressed(:char('n')) { game = new_app(game.seed +% 1, screen) }
+  if ui.is_pressed(:char('c')) { game = App.new_commission(game.seed) }
+  if ui.is_pressed(:char('n')) {
+    next = game.seed +% 1
+    game = if game.order is none { new_app(next, screen) } else { App.new_commission(next) }
+  }
 }
 
 // The survey, as text to leave in the terminal.

@@ -49,8 +49,8 @@ test "a hill is shown cell for cell in the window that it was made for, over all
 // A game on a screen of 80 by 24.
 type Player { game: App, session: ui.Session }
 
-fn Player.new() -> Player {
-  var player = Player { game: new_app(1, (80, 24)), session: ui.Session.new((80, 24)) }
+fn Player.new(take game: App = new_app(1, (80, 24))) -> Player {
+  var player = Player { game, session: ui.Session.new((80, 24)) }
   _ = player.press("")
   player
 }
@@ -254,7 +254,24 @@ fn Player.cave(self) -> (Grid<Cell>, [Size; 3], cave.Rain, Int) {
 
 type Input = key(u8) | resize(u8, u8) | wait
 
-const every_key = ["1", "2", "3", "\t", left, right, up, down, "v", " ", "f", "\r", "n", "x", "é"]
+const every_key = [
+  "1",
+  "2",
+  "3",
+  "\t",
+  left,
+  right,
+  up,
+  down,
+  "v",
+  " ",
+  "f",
+  "\r",
+  "n",
+  "c",
+  "x",
+  "é",
+]
 
 test "no key or window breaks the game, and no window changes the cave" (
   size: (u8, u8),
@@ -303,7 +320,7 @@ test "an old cave, with rubble and pillars, can be shown and surveyed in any win
 
 test "a key that the game doesn't list changes nothing" {
   var player = Player.new()
-  (keys, listed) = each(("", "123\tvf \r\nq"), ("\r", "\t\r\nnq"))
+  (keys, listed) = each(("", "123\tvf \r\nq"), ("\r", "\t\r\nncq"))
   player.session.resize((50, 10))
   before = (player.press(keys), player.cave())
 
@@ -319,4 +336,53 @@ test "a hill is made to fit the window, within its limits" {
   (window, size) = each(((0, 0), (40, 28)), ((81, 25), (81, 44)), ((1000, 300), (400, 200)))
   cells = new_app(1, window).world.land.cells
   expect (cells.columns, cells.rows) == size
+}
+
+test "c starts a commission afresh in the same hill, as a window of 80 by 24 gives it" {
+  window = each((80, 24), (120, 40), (50, 16))
+  var player = Player { game: new_app(3, window), session: ui.Session.new(window) }
+  _ = player.press("vf" + right + up)
+  _ = player.wait(1)
+  expect player.press("c").contains("Year 50 ") and player.game.order is none
+  expect player.press("\r\tc").contains("Year 0       paused") and player.game.is_being_judged()
+  expect player.cave() == Player.new(new_app(3, (80, 24))).cave() and player.game.marked is none
+}
+
+test "a survey doesn't end a commission, and n starts one in the next hill" {
+  var player = Player.new(App.new_commission(1))
+  goals = " Hall 0/200 m²  Grotto 0/25  Trek 0/45 m  Gold by year 10,000"
+  expect player.press(" ").lines()[22] == goals and player.wait(2).contains("Year 20 ")
+  expect player.press("\r\r").lines()[22] == goals and player.wait(1).contains("Year 30 ")
+  player.session.resize((100, 30))
+  expect player.press("\rn").contains(goals) and player.game.is_paused
+  expect player.cave() == Player.new(new_app(2, (80, 24))).cave()
+}
+
+// Moves all three streams to the leftmost crack.
+fn all_left() -> Text {
+  ["1", "2", "3"].map(stream => stream + left.repeat(20)).join("")
+}
+
+// Lets time run to this year, or until a survey opens, and returns the screen.
+fn Player.run_to(edit self, year: Int) -> Text {
+  app.run_to(edit @game, year)
+  @press("")
+}
+
+test "a cave that's ready in light rain isn't won by a key, but ten years after it" {
+  set_time_limit(120s)
+  var player = Player.new(App.new_commission(7))
+  _ = player.press(all_left() + "1{right}2{right}3{right}" + up + up)
+  _ = player.run_to(6000)
+  _ = player.press("vvvv")
+  _ = player.run_to(7900)
+  _ = player.press(down.repeat(3))
+  expect player.run_to(8000).lines()[22]
+    == " Hall 230/200 m² ✓  Grotto 28/25 ✓  Trek 50/45 m ✓  The rain is too light"
+
+  _ = player.press(" " + up)
+  expect player.wait(3).contains("✓  Gold by year 10,000") and player.game.is_being_judged()
+  _ = player.press(" ")
+  _ = player.wait(3)
+  expect player.game.order is some(:won(:gold, judged)) and judged.year == 8010
 }

@@ -1,0 +1,36 @@
+import ./cave { Rain }
+import ./measures { Measures }
+
+fn standing(year: Int, hall: Int, grotto: Int, trek: Int, rain: Rain = :steady) -> Standing {
+  Standing { year, figures: Measures { hall, grotto, trek }, rain }
+}
+
+test "just the goals that are met are ticked" {
+  expect progress(standing(0, 200, 24, 44))
+    .starts_with("Hall 200/200 m² ✓  Grotto 24/25  Trek 44/45 m  G")
+  expect progress(standing(0, 199, 25, 44))
+    .starts_with("Hall 199/200 m²  Grotto 25/25 ✓  Trek 44/45 m  G")
+  expect progress(standing(0, 199, 24, 45))
+    .starts_with("Hall 199/200 m²  Grotto 24/25  Trek 45/45 m ✓  G")
+}
+
+test "the deadline is that of the best medal that can still be won" {
+  (year, words) = each(
+    (0, "Gold by year 10,000"),
+    (9990, "Gold by year 10,000"),
+    (10_000, "Silver by year 15,000"),
+    (14_990, "Silver by year 15,000"),
+    (15_000, "Bronze by year 20,000"),
+    (19_990, "Bronze by year 20,000"),
+  )
+  expect progress(standing(year, 0, 0, 0)).ends_with(words)
+  expect progress(standing(year, 0, 0, 0, each(Rain.drought, Rain.light)))
+    .ends_with("m  The rain is too light")
+}
+
+test "the line fits 80 columns, with its margin, even if each figure were every cell of the hill" {
+  cells = 80 * 42
+  expect progress(standing(each(0, 10_000, 15_000), cells, cells, cells, each(Rain.all)))
+      .char_count()
+    < 80
+}
