@@ -11,7 +11,12 @@ pub table Medal | title: Str | last_year: Int {
   bronze        | "Bronze"   | 20_000
 }
 
-pub type Goal = hall | grotto | trek | rain
+pub table Goal | words: Str {
+  hall         | "hall"
+  grotto       | "grotto"
+  trek         | "trek"
+  rain         | "steady rain"
+}
 
 // All that a cave is judged by.
 pub data Standing { year: Int, figures: Measures, rain: Rain }

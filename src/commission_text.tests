@@ -1,5 +1,4 @@
 import ./cave { Rain }
-import ./measures { Measures }
 
 fn standing(year: Int, hall: Int, grotto: Int, trek: Int, rain: Rain = :steady) -> Standing {
   Standing { year, figures: Measures { hall, grotto, trek }, rain }
@@ -33,4 +32,23 @@ test "the line fits 80 columns, with its margin, even if each figure were every 
   expect progress(standing(each(0, 10_000, 15_000), cells, cells, cells, each(Rain.all)))
       .char_count()
     < 80
+}
+
+test "a loss names just the goals that were missed when it was judged, and fits 80 columns" {
+  (judged, missed) = each(
+    (standing(20_000, 200, 24, 45), "grotto"),
+    (standing(20_000, 200, 25, 45, :light), "steady rain"),
+    (standing(20_000, 0, 0, 0, :drought), "hall, grotto, trek, steady rain"),
+  )
+  line = banner(:lost(judged), standing(25_000, 999, 99, 99))
+  expect line == "Commission lost in year 20,000. Missed: {missed}" and line.char_count() < 80
+}
+
+test "a result has the figures that were judged, and an unfinished one has them as they stand" {
+  (judged, now) = (standing(20_000, 1204, 31, 67), standing(19_990, 1, 2, 3))
+  figures = "in year 20,000: hall 1,204 m², grotto 31, trek 67 m"
+  expect summary(:won(:bronze, judged), now) == "Commission won, bronze, {figures}"
+  expect summary(:lost(judged), now) == "Commission lost {figures}"
+  expect summary(:unfinished, now)
+    == "Commission unfinished in year 19,990: hall 1 m², grotto 2, trek 3 m"
 }

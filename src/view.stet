@@ -64,6 +64,7 @@ fn show_on(edit game: App, screen: (Int, Int), has_color: Bool) {
   if is_growing { status_line(game) } else { ui.label(" {headline(game)}", style: lit) }
   ui.canvas(height: :fixed(picture_rows(screen)), (edit frame) => {
     picture.draw(edit frame, game, has_color)
+    if not is_growing { draw_banner(edit frame, game) }
   })
 
   if not is_growing {
@@ -76,6 +77,17 @@ fn show_on(edit game: App, screen: (Int, Int), has_color: Bool) {
 
   keys = if is_growing { game_keys[..] } else { survey_keys[..] }
   for runs in key_lines(keys, screen.0) { ui.styled_text(runs, wraps: false) }
+}
+
+// The top row of the picture is all sky, so the hill keeps its size and none of it is hidden.
+fn draw_banner(edit frame: tui.Frame, game: App) {
+  order = game.order else return
+  frame.put(
+    0,
+    0,
+    " {commission_text.banner(order, game.standing())}".pad_end(frame.columns),
+    strong,
+  )
 }
 
 fn handle_game_keys(edit game: App) {
@@ -112,7 +124,11 @@ fn handle_survey_keys(edit game: App, screen: (Int, Int)) {
 }
 
 // The survey, as text to leave in the terminal.
-pub fn report(game: App) -> Text { "{headline(game)}\n{details(game.findings)}" }
+pub fn report(game: App) -> Text {
+  lines = "{headline(game)}\n{details(game.findings)}"
+  order = game.order else return lines
+  "{lines}\n{commission_text.summary(order, game.standing())}"
+}
 
 fn headline(game: App) -> Text {
   found = game.findings

@@ -352,7 +352,8 @@ test "a survey doesn't end a commission, and n starts one in the next hill" {
   var player = Player.new(App.new_commission(1))
   goals = " Hall 0/200 m²  Grotto 0/25  Trek 0/45 m  Gold by year 10,000"
   expect player.press(" ").lines()[22] == goals and player.wait(2).contains("Year 20 ")
-  expect player.press("\r\r").lines()[22] == goals and player.wait(1).contains("Year 30 ")
+  expect player.press("\r").lines()[1] == goals
+  expect player.press("\r").lines()[22] == goals and player.wait(1).contains("Year 30 ")
   player.session.resize((100, 30))
   expect player.press("\rn").contains(goals) and player.game.is_paused
   expect player.cave() == Player.new(new_app(2, (80, 24))).cave()
@@ -385,4 +386,52 @@ test "a cave that's ready in light rain isn't won by a key, but ten years after 
   _ = player.press(" ")
   _ = player.wait(3)
   expect player.game.order is some(:won(:gold, judged)) and judged.year == 8010
+}
+
+test "a win opens the survey, and its result stays when play carries on" {
+  set_time_limit(120s)
+  (window, pace, back) = each(((80, 24), "", "\r"), ((120, 40), "f", "\x1b"))
+  var player = Player { game: App.new_commission(11), session: ui.Session.new(window) }
+  _ = player.press(all_left() + up + up + "vv" + pace)
+  _ = player.run_to(5000)
+  _ = player.press("vvvv")
+  _ = player.run_to(7500)
+  won = "Commission won, gold, in year 7,530: hall 200 m², grotto 39, trek 56 m"
+  shown = player.wait(5).lines()
+  expect shown[0].ends_with("583 m² to walk, in hill 11 after 7,530 years") and shown[1] == " {won}"
+
+  _ = player.press(back)
+  carried_on = player.wait(2)
+  expect carried_on.contains("Year 7,530   paused") and not carried_on.contains("Hall")
+  expect carried_on.contains(advice.for_cave(player.game.world, player.game.findings).words)
+  _ = player.run_to(21_000)
+  expect player.game.mode is :growing and player.press("\r").lines()[1] == " {won}"
+  expect report(player.game).lines()[2..] == [won]
+  expect player.press("n").contains("Hall 0/200") and player.game.seed == 12
+}
+
+test "a loss opens the survey with the goals missed, and c tries again" {
+  set_time_limit(120s)
+  var player = Player.new(App.new_commission(1))
+  expect player.run_to(30_000).lines()[1]
+    == " Commission lost in year 20,000. Missed: hall, grotto, trek"
+  expect report(player.game).lines()[2..]
+    == ["Commission lost in year 20,000: hall 84 m², grotto 1, trek 20 m"]
+  _ = player.press("cq")
+  expect player.session.has_quit()
+  expect report(player.game).lines()[2..]
+    == ["Commission unfinished in year 0: hall 0 m², grotto 0, trek 0 m"]
+}
+
+test "free play has the same figures by Tab, and no result" {
+  set_time_limit(120s)
+  var player = Player.new()
+  _ = player.press("f")
+  expect player.run_to(20_000).contains("Year 20,000")
+    and not player.press("\r").contains("Commission")
+  for words in ["hall 84 m²,", "grotto 1,", "trek 20 m,"] {
+    expect player.press("\t").contains("Marked: {words}")
+  }
+
+  expect report(player.game).lines().size == 2
 }
