@@ -24,6 +24,8 @@ pub type App {
   pub readonly findings: Survey,
   // It's none unless this cave began as a commission. A result stays here when play carries on.
   pub readonly order: Commission? = none,
+  // A commission explains itself until the first key.
+  pub is_briefing: Bool = false,
   pub readonly mode: Mode = :growing,
   // What the survey is pointing out.
   pub readonly marked: Marks? = none,
@@ -51,7 +53,7 @@ pub fn App.new(seed: u32, columns: Int, rows: Int) -> App {
 
 // Its hill is the one that a window of 80 by 24 gives, so that players can compare results.
 pub fn App.new_commission(seed: u32) -> App {
-  App { ..App.new(seed, 80, 21), order: :unfinished, is_paused: true }
+  App { ..App.new(seed, 80, 21), order: :unfinished, is_briefing: true, is_paused: true }
 }
 
 pub fn App.is_being_judged(self) -> Bool { @order is some(:unfinished) }

@@ -1,7 +1,22 @@
 // What the player is told about a commission.
 import ./cave
 import ./commission { Commission, Goal, Medal, Standing, goals }
-import ./measures { Measures }
+import ./hall
+import ./measures
+
+pub fn briefing() -> Text {
+  """
+    Grow a cave that has all of these at once, in steady rain or heavier:
+
+    - a hall of {goals.hall} m²: a dry rectangle at least {hall.min_width} m wide and {hall.min_height} m tall
+    - a grotto of {goals.grotto}: dripstones {measures.grotto_distance} m or more from outside
+    - a trek of {goals.trek} m: the walk from outside to the farthest dry cell
+
+    Only what a person can walk to counts. It's judged every {cave.years_per_step} years.
+    {Medal.all.map(deadline).join(". ")}.
+    After that, it's lost. Press space to start the clock.
+    """
+}
 
 // Each figure against its goal, and then what's pressing.
 pub fn progress(now: Standing) -> Text {
@@ -46,8 +61,7 @@ pub fn summary(order: Commission, now: Standing) -> Text {
 }
 
 fn year_and_figures(standing: Standing) -> Text {
-  Measures { hall, grotto, trek } = standing.figures
-  figures =
-    "hall {hall.with_commas()} m², grotto {grotto.with_commas()}, trek {trek.with_commas()} m"
-  "in year {standing.year.with_commas()}: {figures}"
+  figures = standing.figures
+  "in year {standing.year.with_commas()}: hall {figures.hall.with_commas()} m², "
+    + "grotto {figures.grotto.with_commas()}, trek {figures.trek.with_commas()} m"
 }

@@ -1,4 +1,5 @@
 import ./cave { Rain }
+import ./measures { Measures }
 
 fn standing(year: Int, hall: Int, grotto: Int, trek: Int, rain: Rain = :steady) -> Standing {
   Standing { year, figures: Measures { hall, grotto, trek }, rain }

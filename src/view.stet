@@ -52,6 +52,7 @@ pub fn show(edit game: App, has_color: Bool) {
 }
 
 fn show_on(edit game: App, screen: (Int, Int), has_color: Bool) {
+  if game.is_briefing { end_briefing_at_a_key(edit game) }
   match game.mode {
     :growing => handle_game_keys(edit game)
     :surveying(_) => handle_survey_keys(edit game, screen)
@@ -77,6 +78,22 @@ fn show_on(edit game: App, screen: (Int, Int), has_color: Bool) {
 
   keys = if is_growing { game_keys[..] } else { survey_keys[..] }
   for runs in key_lines(keys, screen.0) { ui.styled_text(runs, wraps: false) }
+  if game.is_briefing { show_briefing() }
+}
+
+// The key isn't taken, so it goes on to act as usual.
+fn end_briefing_at_a_key(edit game: App) {
+  ui.intercept_keys(event => {
+    if event is :key(_, _) { game.is_briefing = false }
+    false
+  })
+}
+
+fn show_briefing() {
+  ui.overlay(
+    :center,
+    () => ui.panel("Commission", padding: (1, 0), () => ui.text(commission_text.briefing())),
+  )
 }
 
 // The top row of the picture is all sky, so the hill keeps its size and none of it is hidden.

@@ -344,7 +344,8 @@ test "c starts a commission afresh in the same hill, as a window of 80 by 24 giv
   _ = player.press("vf" + right + up)
   _ = player.wait(1)
   expect player.press("c").contains("Year 50 ") and player.game.order is none
-  expect player.press("\r\tc").contains("Year 0       paused") and player.game.is_being_judged()
+  expect player.press("\r\tc").contains("hall of 200 m²")
+  expect player.press("1").contains("Year 0       paused") and player.game.is_being_judged()
   expect player.cave() == Player.new(new_app(3, (80, 24))).cave() and player.game.marked is none
 }
 
@@ -434,4 +435,37 @@ test "free play has the same figures by Tab, and no result" {
   }
 
   expect report(player.game).lines().size == 2
+}
+
+test "a commission explains its goals and medals until the first key, which acts as usual" {
+  var player = Player.new(App.new_commission(1))
+  if each(false, true) { _ = player.press("\rc") }
+  player.session.resize(each((80, 24), (120, 40)))
+  shown = player.wait(3)
+  for words in [
+    "in steady rain or heavier",
+    "hall of 200 m²",
+    "grotto of 25",
+    "trek of 45 m",
+    "Gold by year 10,000. Silver by year 15,000. Bronze by year 20,000.",
+  ] {
+    expect shown.contains(words)
+  }
+
+  (key, effect) = each((up, "heavy"), ("2", "◂2▸"), ("\r", "to walk, in hill"), ("x", "paused"))
+  after = player.press(key)
+  expect after.contains(effect) and not after.contains("hall of 200")
+}
+
+test "a commission's explanation, goals and survey can be shown in any window" {
+  var player = Player.new(App.new_commission(1))
+  before = player.cave()
+  for keys in ["", "x", "\r", "\t"] {
+    _ = player.press(keys)
+    for size in [(0, 0), (1, 1), (1, 300), (1000, 1), (2, 4), (39, 16), (500, 130)] {
+      player.session.resize(size)
+      _ = player.wait(1)
+      expect player.cave() == before and player.game.is_briefing == keys.is_empty()
+    }
+  }
 }
