@@ -7,6 +7,7 @@ stalactites or fall in. You finish with a survey of the passages that a person c
     stet build
     tmp/main              # a new hill
     tmp/main --seed 4     # the same hill each time, in a window of the same size
+    tmp/main --commission # grow a cave to order, against the clock
 
 It's best in a color terminal of at least 80 by 24. A larger window gives a larger hill.
 
@@ -18,7 +19,7 @@ It's best in a color terminal of at least 80 by 24. A larger window gives a larg
 | v | Lowers the valley by two metres, for good |
 | Space | Pauses |
 | f | Switches between 100 and 500 years a second |
-| Enter | Surveys the cave. From there, Enter or Esc goes back, and n starts a new hill |
+| Enter | Surveys the cave. From there, Enter or Esc goes back, Tab marks the picture, c starts a commission in this hill, and n starts a new hill |
 | q | Quits, and prints the survey |
 
 Bright blue water is fresh, green water is nearly saturated, and dark blue water is still. Cream is
@@ -38,6 +39,41 @@ and an open cell is *gorge* if it's one of seven or more side by side that all s
 narrower shaft is still cave. To the survey, gorge is outdoors, whether wet or dry: a person can
 cross it and step into the cave from it, but it's never lit, and it's in no figure. Dry gorge is
 drawn as sky. The rule has a limit: any stone overhead makes a roof, even a small hanging block.
+
+## Three measures
+A cell's *distance* is the fewest steps that bring the surveyor's head or feet into it, starting with
+head or feet outdoors or in a gorge. A step is one cell left, right, up or down, and may be waded.
+
+| Measure | What it is | A commission's goal |
+|-|-|-|
+| Hall | The area of the largest rectangle of counted cells that's at least 7 wide and 4 tall, or 0 | 200 m² |
+| Grotto | How many of the survey's dripstones are at a distance of 15 or more | 25 |
+| Trek | The greatest distance of a counted cell, or 0 | 45 m |
+
+In any survey, Tab marks in turn the hall, the grotto's dripstones, a shortest route from outside to
+the trek's farthest cell, the dry cells that are cut off, and then nothing. The line under the
+picture gives the figure. Marks are pink. Without color they're `X`, or `*` in the upper half of a
+character and `x` in the lower.
+
+## Commissions
+A commission asks for all three goals at once, in steady rain or heavier. Start one with
+`--commission`, or with c in any survey. Its hill is always the one that a window of 80 by 24 gives,
+stretched to fit, so you can compare results. It starts paused, and the line under the picture shows
+how far you've got. Surveying doesn't end it.
+
+The cave is judged each time ten years have passed, and never on a key. It's won the first time that
+all the goals hold: gold up to year 10,000, silver up to 15,000 and bronze up to 20,000. If year
+20,000 doesn't win it, it's lost. Either way, time stops and the survey opens with the result, which
+never changes. Enter or Esc then carries on as free play, c tries again, n starts a commission in
+the next hill, and q prints the result under the survey.
+
+Here is a game that wins. Run `tmp/main --commission --seed 11`.
+1. While it's still paused, move all three streams to the leftmost crack, press ↑ twice for a
+   monsoon, and press v twice.
+2. Press space. Pause in year 5,000, press v four times, and let time run again.
+3. The survey opens by itself, and says:
+
+       Commission won, gold, in year 7,530: hall 200 m², grotto 39, trek 56 m
 
 ## What's proved
 These hold for every step that finishes. That none crashes is only tested.
@@ -93,6 +129,9 @@ Besides what's named above:
   survey are compared with plain versions, in small hills of any shape. The survey is also compared
   all through a game, and with the cells that are lit on the screen. test/worn_away.stet surveys a
   hill after 300,000 years of monsoon.
+- The three measures and the marks are compared with plain versions too. Whole commissions are
+  played to gold, silver and a loss, and one ending is played with random speeds, pauses and surveys.
+- That a commission grows the same cave as free play, and what the screen says about it.
 - That more rain raises the water table, and grows dripstone faster.
 - Where rubble lands.
 - Making hills, the picture, the advice and the keys. A new hill is compared cell for cell with the
