@@ -93,8 +93,19 @@ These hold for every step that finishes. That none crashes is only tested.
 - **The survey is exact.** It counts a cell if and only if it's open, isn't gorge, is no more than
   half under water, has no brook, and a person two cells tall can walk or wade to it from outdoors
   or a gorge (src/survey.stet, src/gorge.stet, src/walk.stet). The game's survey is always of the
-  cave as it is now (src/app.stet). The other figures, the verdict, the text and the light are only
+  cave as it is now (src/app.stet). Its other figures, the verdict, the text and the light are only
   tested.
+- **The three measures are exact.** Each counted cell's distance is that of a route that can be
+  walked, and no shorter one reaches it (src/walk.stet, src/survey.stet). The hall, the grotto and
+  the trek follow from those cells as the table above says (src/hall.stet, src/measures.stet).
+- **The trek's route can be walked,** from outside to a farthest cell, and no shorter one reaches
+  that cell (src/marks.stet, src/walk.stet). Which cells are marked on the screen is only tested.
+- **A commission is judged by its rules.** A judgment wins it just when all the goals hold by year
+  20,000, with that year's medal, and otherwise loses it just when that year has come
+  (src/commission.stet). Each tick that moves time on ends with the cave judged, and a result pauses
+  the game and opens the survey. Only passing time changes a commission, and nothing changes a
+  result, until c or n starts a new cave (src/app.stet). That a fast tick judges every ten years on
+  the way is only tested.
 - **Without color, a block is stone.** A character of the hill is only `▀`, `▄` or `█` if one of its
   cells is bedrock or rubble (src/picture.stet). That NO_COLOR is noticed, and that water looks like
   nothing else, is only tested.

@@ -37,6 +37,10 @@ pub type App {
   pub readonly ticks: Size = 0,
 }
   claim @findings == survey.of(@world.land, @world.current)
+  // A result never changes, and free play never becomes a commission.
+  claim every method { (old @order) is some(:unfinished) or @order == old @order }
+  // No key decides a commission.
+  claim every method except [tick, step_and_judge] { @order == old @order }
 
 // The hill is made to fill a picture of this many characters. If that's outside the sizes that a
 // hill can have, the nearest size is stretched to fit.
@@ -69,6 +73,15 @@ pub fn App.change_world(edit self, change: fn(edit Cave)) {
 }
 
 pub fn App.tick(edit self) {
+  // If time passes in a commission, it has been judged on the cave as the tick leaves it.
+  claim if (old @order) is some(:unfinished) and @world.years != old @world.years {
+    @order == commission.judge(@standing())
+  }
+
+  claim if @order != old @order {
+    @world.years > old @world.years and @mode is :surveying(_) and @is_paused
+  }
+
   if @mode is :surveying(steps_lit) {
     @mode = :surveying(steps_lit + steps_lit_per_tick)
   } else if not @is_paused {
@@ -86,6 +99,10 @@ pub fn App.tick(edit self) {
 
 // A result stops time and opens the survey. The game is still paused when the player comes back.
 fn App.step_and_judge(edit self) {
+  proved require @order is some(:unfinished)
+  claim @world.years == old @world.years + 10 and @order == commission.judge(@standing())
+  claim @order is some(:unfinished) or (@mode is :surveying(_) and @is_paused)
+
   @change_world((edit world) => world.step())
   @order = commission.judge(@standing())
   if not @is_being_judged() {

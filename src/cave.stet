@@ -82,7 +82,7 @@ fn flow_of(land: Hill, streams: [Size; stream_count], rain: Rain) -> Flow {
 }
 
 pub fn Cave.step(edit self) {
-  claim @streams == old @streams and @rain == old @rain
+  claim @streams == old @streams and @rain == old @rain and @years == old @years + 10
   claim hill.closes_no_way(old @land, @land)
 
   // Dripstone only grows in the rain, and where it had drained.

@@ -36,7 +36,23 @@ pub fn Standing.meets(self, goal: Goal) -> Bool {
 // The best medal that a win in this year could earn.
 pub fn medal_in(year: Int) -> Medal? { Medal.all.first_where(medal => year <= medal.last_year) }
 
+pub spec fn goals_hold(now: Standing) -> Bool {
+  now.figures.hall >= 200
+    and now.figures.grotto >= 25
+    and now.figures.trek >= 45
+    and now.rain is :steady | :heavy | :monsoon
+}
+
 pub fn judge(now: Standing) -> Commission {
+  claim match result {
+    :won(:gold, judged) => judged == now and goals_hold(now) and now.year <= 10_000
+    :won(:silver, judged) => judged == now and goals_hold(now) and 10_000 < now.year <= 15_000
+    :won(:bronze, judged) => judged == now and goals_hold(now) and 15_000 < now.year <= 20_000
+    :lost(judged) =>
+      judged == now and (now.year > 20_000 or (now.year == 20_000 and not goals_hold(now)))
+    :unfinished => now.year < 20_000 and not goals_hold(now)
+  }
+
   if Goal.all.all(goal => now.meets(goal)) and medal_in(now.year) is some(medal) {
     :won(medal, now)
   } else if now.year >= Medal.bronze.last_year {

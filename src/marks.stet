@@ -27,6 +27,12 @@ pub fn of(subject: Subject, land: Hill, current: Flow, found: Survey) -> Marks {
 
 // It's empty if no cell counts.
 fn trek_route(land: Hill, current: Flow, found: Survey) -> List<Spot> {
+  claim if measures.farthest(found) is some(goal) {
+    any plan: walk.Plan {
+      survey.is_plan_of(plan, land, current) and walk.is_shortest_route(plan, result, goal)
+    }
+  }
+
   end = measures.farthest(found) else return []
   walk.route_to(survey.plan_for(land, current), end)
 }

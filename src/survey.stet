@@ -80,13 +80,19 @@ fn plan_of(land: Hill, current: Flow, roofless: Set<Spot>) -> (Plan, Int) {
 
 // The plan that the survey walks. A Survey doesn't keep it, since that's copied at every key and
 // tick.
-pub fn plan_for(land: Hill, current: Flow) -> Plan { plan_of(land, current, gorge.find(land)).0 }
+pub fn plan_for(land: Hill, current: Flow) -> Plan {
+  claim is_plan_of(result, land, current)
+
+  plan_of(land, current, gorge.find(land)).0
+}
 
 pub fn of(land: Hill, current: Flow) -> Survey {
-  // It counts exactly the dry, open cells, other than gorge, that a person can walk or wade to.
+  // It counts exactly the dry, open cells, other than gorge, that a person can walk or wade to, and
+  // gives each its distance.
   claim any plan: Plan {
     is_plan_of(plan, land, current)
-      and every spot: Spot { result.walkable.has(spot) == walk.is_walkable(plan, spot) }
+      and (every spot: Spot { result.walkable.has(spot) == walk.is_walkable(plan, spot) })
+      and every spot, steps in result.walkable { walk.is_distance(plan, spot, steps) }
   }
 
   claim every spot: Spot { result.gorge.has(spot) == gorge.is_gorge(land, spot) }

@@ -54,6 +54,29 @@ pub spec fn is_walkable(plan: Plan, spot: Spot) -> Bool {
   plan.dry.has(spot) and any feet: Spot { can_reach(plan, feet) and covers(feet, spot) }
 }
 
+// The route brings the person's head or feet into this cell.
+spec fn leads_into(plan: Plan, route: Route, spot: Spot) -> Bool {
+  route.stops.size > 0
+    and is_route(plan, route, route.stops[route.stops.size - 1])
+    and covers(route.stops[route.stops.size - 1], spot)
+}
+
+pub spec fn takes_at_least(plan: Plan, spot: Spot, steps: Int) -> Bool {
+  every route: Route {
+    if leads_into(plan, route, spot) { route.stops.size - 1 >= steps }
+  }
+}
+
+pub spec fn is_distance(plan: Plan, spot: Spot, steps: Int) -> Bool {
+  takes_at_least(plan, spot, steps) and any route: Route {
+    leads_into(plan, route, spot) and route.stops.size - 1 == steps
+  }
+}
+
+pub spec fn is_shortest_route(plan: Plan, stops: [Spot], spot: Spot) -> Bool {
+  leads_into(plan, Route { stops }, spot) and takes_at_least(plan, spot, stops.size - 1)
+}
+
 // The search.
 
 fn Plan.has_room(self, feet: Spot) -> Bool {
@@ -69,11 +92,17 @@ fn Plan.is_passable(self, spot: Spot) -> Bool {
 // Returns every walkable cell, with its distance.
 pub fn walkable_cells(plan: Plan) -> Map<Spot, Int> {
   claim every spot: Spot { result.has(spot) == is_walkable(plan, spot) }
+  claim every spot, steps in result { is_distance(plan, spot, steps) }
 
   reached = explore(plan)
   var cells = Map<Spot, Int>()
   for spot in plan.dry {
-    if nearest_stand(reached, spot) is some(feet) { cells[spot] = reached[feet] }
+    invariant every other, steps in cells { is_distance(plan, other, steps) }
+
+    if nearest_stand(reached, spot) is some(feet) {
+      proof nearest_is_distance(plan, reached, spot, feet)
+      cells[spot] = reached[feet]
+    }
   }
 
   cells
@@ -81,10 +110,19 @@ pub fn walkable_cells(plan: Plan) -> Map<Spot, Int> {
 
 // Returns where the feet are at each stop of a shortest route from an entrance to a walkable cell.
 pub fn route_to(plan: Plan, spot: Spot) -> List<Spot> {
+  claim is_shortest_route(plan, result, spot)
+
   reached = explore(plan)
   var feet = nearest_stand(reached, spot) else panic("the cell is walkable")
+  spec end = feet
+  proof nearest_is_distance(plan, reached, spot, end)
   var stops: List<Spot> = [feet]
   while reached[feet] > 0 {
+    invariant stops.size > 0 and stops[0] == end and stops[stops.size - 1] == feet
+    invariant reached.has(feet) and reached[feet] + stops.size - 1 == reached[end]
+    invariant every i in 0..stops.size { is_tall_enough(plan, stops[i]) }
+    invariant every i in 1..stops.size { is_step(stops[i], stops[i - 1]) }
+
     feet = step_back(reached, feet)
     stops.push(feet)
   }
@@ -93,12 +131,20 @@ pub fn route_to(plan: Plan, spot: Spot) -> List<Spot> {
 }
 
 fn step_back(reached: Map<Spot, Int>, feet: Spot) -> Spot {
+  claim is_step(result, feet) and reached.has(result) and reached[result] == reached[feet] - 1
+
   feet.neighbors().first_where(other => reached.get(other) == reached[feet] - 1)
     else panic("the search came from a neighbor")
 }
 
 // Where the person's feet are when they first have their feet in this cell, or their head.
 fn nearest_stand(reached: Map<Spot, Int>, spot: Spot) -> Spot? {
+  claim if result is some(feet) {
+    is_nearest(reached, spot, feet)
+  } else {
+    every feet, _ in reached { not covers(feet, spot) }
+  }
+
   under = spot.below()
   prove covers(spot, spot) and covers(under, spot)  // These are the only two that cover it.
   match (reached.get(spot), reached.get(under)) {
@@ -112,6 +158,7 @@ fn nearest_stand(reached: Map<Spot, Int>, spot: Spot) -> Spot? {
 // Returns every place that the person's feet can get to, with the number of steps that it takes.
 fn explore(plan: Plan) -> Map<Spot, Int> {
   claim every feet: Spot { result.has(feet) == can_reach(plan, feet) }
+  claim has_fewest_steps(plan, result)
 
   // A Map keeps its keys in the order that they were added, so it's also the queue.
   var reached = entrances(plan), done: Size = 0
@@ -122,6 +169,19 @@ fn explore(plan: Plan) -> Map<Spot, Int> {
     }
 
     invariant every i in 0..done { is_explored(plan, reached, reached.key_at(i)) }
+    invariant every feet, steps in reached { is_reached_in(plan, feet, steps) }
+    invariant every feet: Spot {
+      if is_entrance(plan, feet) { reached.get(feet) == 0 }
+    }
+
+    // The queue is in order of steps, and spans at most one.
+    invariant every i in 0..reached.size, j in i..reached.size {
+      reached.value_at(i) <= reached.value_at(j)
+    }
+
+    invariant every i in done..reached.size, j in i..reached.size {
+      reached.value_at(j) <= reached.value_at(i) + 1
+    }
 
     (feet, steps) = (reached.key_at(done), reached.value_at(done))
     step_from(plan, feet, steps, edit reached)
@@ -129,7 +189,7 @@ fn explore(plan: Plan) -> Map<Spot, Int> {
   }
 
   prove every feet: Spot, route: Route {
-    if is_route(plan, route, feet) { reached.has(feet) }
+    if is_route(plan, route, feet) { reached.has(feet) and reached[feet] <= route.stops.size - 1 }
   } by {
     if is_route(plan, route, feet) {
       route_stays_inside(plan, reached, route, feet, route.stops.size - 1)
@@ -142,10 +202,11 @@ fn explore(plan: Plan) -> Map<Spot, Int> {
 fn entrances(plan: Plan) -> Map<Spot, Int> {
   claim every feet: Spot { result.has(feet) == is_entrance(plan, feet) }
   claim every feet, _ in result { can_reach(plan, feet) }
+  claim every feet, steps in result { steps == 0 and is_reached_in(plan, feet, steps) }
 
   var found = Map<Spot, Int>()
   for spot in plan.outdoors {
-    invariant every feet, _ in found { is_entrance(plan, feet) }
+    invariant every feet, steps in found { steps == 0 and is_entrance(plan, feet) }
     invariant every feet: Spot {
       if is_entrance(plan, feet)
           and not _rest.has(feet)
@@ -163,16 +224,25 @@ fn entrances(plan: Plan) -> Map<Spot, Int> {
 }
 
 fn step_from(plan: Plan, feet: Spot, steps: Int, edit reached: Map<Spot, Int>) {
-  proved require can_reach(plan, feet)
+  proved require is_reached_in(plan, feet, steps) and reached.get(feet) == steps
+  proved require every _, other_steps in reached { other_steps <= steps + 1 }
   claim is_explored(plan, reached, feet)
   claim every other, _ in reached { (old reached).has(other) or can_reach(plan, other) }
-  claim every other, _ in old reached { reached.has(other) }
+  claim every other, had in old reached { reached.get(other) == had }
+  claim every other, got in reached {
+    (old reached).has(other) or (got == steps + 1 and is_reached_in(plan, other, got))
+  }
+
+  claim every i in 0..reached.size {
+    reached.value_at(i) == if i < old reached.size { (old reached).value_at(i) } else { steps + 1 }
+  }
+
   claim reached.size >= old reached.size
   claim every i in 0..old reached.size { reached.key_at(i) == (old reached).key_at(i) }
 
   for next in feet.neighbors() {
     if plan.has_room(next) and not reached.has(next) {
-      proof one_more_step(plan, feet, next)
+      proof one_more_step(plan, feet, steps, next)
       reached[next] = steps + 1
     }
   }
@@ -182,16 +252,44 @@ fn step_from(plan: Plan, feet: Spot, steps: Int, edit reached: Map<Spot, Int>) {
 
 spec fn is_explored(plan: Plan, reached: Map<Spot, Int>, feet: Spot) -> Bool {
   every next: Spot {
-    if is_step(feet, next) and is_tall_enough(plan, next) { reached.has(next) }
+    if is_step(feet, next) and is_tall_enough(plan, next) {
+      reached.has(next) and reached.has(feet) and reached[next] <= reached[feet] + 1
+    }
   }
 }
 
-proof fn one_more_step(plan: Plan, feet: Spot, next: Spot) {
-  require can_reach(plan, feet), is_step(feet, next), is_tall_enough(plan, next)
-  claim can_reach(plan, next)
+spec fn is_reached_in(plan: Plan, feet: Spot, steps: Int) -> Bool {
+  any route: Route {
+    is_route(plan, route, feet) and route.stops.size - 1 == steps
+  }
+}
+
+spec fn has_fewest_steps(plan: Plan, reached: Map<Spot, Int>) -> Bool {
+  (every feet, steps in reached { is_reached_in(plan, feet, steps) })
+    and every feet: Spot, route: Route {
+      if is_route(plan, route, feet) { reached.has(feet) and reached[feet] <= route.stops.size - 1 }
+    }
+}
+
+spec fn is_nearest(reached: Map<Spot, Int>, spot: Spot, feet: Spot) -> Bool {
+  reached.has(feet) and covers(feet, spot) and every other, steps in reached {
+    if covers(other, spot) { reached[feet] <= steps }
+  }
+}
+
+proof fn nearest_is_distance(plan: Plan, reached: Map<Spot, Int>, spot: Spot, feet: Spot) {
+  require has_fewest_steps(plan, reached), is_nearest(reached, spot, feet)
+  claim is_distance(plan, spot, reached[feet])
+}
+
+proof fn one_more_step(plan: Plan, feet: Spot, steps: Int, next: Spot) {
+  require is_reached_in(plan, feet, steps), is_step(feet, next), is_tall_enough(plan, next)
+  claim can_reach(plan, next) and is_reached_in(plan, next, steps + 1)
 
   prove every route: Route {
-    if is_route(plan, route, feet) { can_reach(plan, next) }
+    if is_route(plan, route, feet) and route.stops.size - 1 == steps {
+      is_reached_in(plan, next, steps + 1)
+    }
   } by {
     if is_route(plan, route, feet) {
       route_reaches(plan, Route { stops: route.stops + [next] }, next)
@@ -201,14 +299,14 @@ proof fn one_more_step(plan: Plan, feet: Spot, next: Spot) {
 
 proof fn route_reaches(plan: Plan, route: Route, end: Spot) {
   require is_route(plan, route, end)
-  claim can_reach(plan, end)
+  claim can_reach(plan, end) and is_reached_in(plan, end, route.stops.size - 1)
 }
 
 proof fn route_stays_inside(plan: Plan, reached: Map<Spot, Int>, route: Route, end: Spot, at: Int) {
   require is_route(plan, route, end), 0 <= at < route.stops.size
-  require reached.has(route.stops[0])
+  require reached.get(route.stops[0]) == 0
   require every feet, _ in reached { is_explored(plan, reached, feet) }
-  claim reached.has(route.stops[at])
+  claim reached.has(route.stops[at]) and reached[route.stops[at]] <= at
 
   if at > 0 { route_stays_inside(plan, reached, route, end, at - 1) }
 }
