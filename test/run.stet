@@ -15,7 +15,8 @@ fn wait_until(terminal: net.Conn, edit screen: tui.Pane, is_wanted: fn(Str) -> B
   }
 }
 
-// Plays until the first passages have opened, and then surveys them and quits.
+// Plays until the first passages have opened, surveys and marks them, and then begins a commission
+// and quits.
 fn play(columns: tui.Dimension, rows: tui.Dimension, has_color: Bool = true) {
   program = settings.program("PROGRAM") else panic("PROGRAM isn't set")
   options = exec.Start {
@@ -47,6 +48,21 @@ fn play(columns: tui.Dimension, rows: tui.Dimension, has_color: Bool = true) {
 
   terminal.add("v\r".bytes)
   wait_until(terminal, edit screen, text => text.contains("to walk, in hill"))
+  for subject in ["hall", "grotto", "trek", "cut off"] {
+    terminal.add("\t".bytes)
+    wait_until(terminal, edit screen, text => text.contains("Marked: {subject}"))
+  }
+
+  terminal.add("c".bytes)
+  wait_until(terminal, edit screen, text => text.contains("a hall of 200 m²"))
+  terminal.add("f ".bytes)
+  wait_until(
+    terminal,
+    edit screen,
+    text => text.contains("Gold by")
+      and text.contains("fast    Rain")
+      and not text.contains("Year 0 "),
+  )
   terminal.add("q".bytes)
 
   // Read to the end, since it can't end while the terminal's buffer is full.
@@ -55,7 +71,9 @@ fn play(columns: tui.Dimension, rows: tui.Dimension, has_color: Bool = true) {
   if not exec.wait_for_end(child) is :exited(0) { panic("it didn't end cleanly") }
 
   // The game outlives a panic and still exits with 0, but prints it on the way out.
-  if printed.contains("Panic") { panic("it printed {printed.utf8_lossy()}") }
+  if printed.contains("Panic") or not printed.contains("Commission unfinished in year") {
+    panic("it printed {printed.utf8_lossy()}")
+  }
 }
 
 fn main() {
