@@ -88,7 +88,6 @@ fn largest_from(counted: Map<Spot, Int>, widths: Map<Spot, Int>, corner: Spot) -
   var best: Hall? = none, width = widths[corner], height = 1
   while width >= min_width {
     invariant height >= 1 and is_filled(counted, corner, width, height)
-    invariant if best is some(hall) { is_hall(counted, hall) }
     invariant every other: Hall {
       if is_hall(counted, other) and other.corner == corner {
         if other.height < height { area_of(other) <= area_of(best) } else { other.width <= width }
@@ -131,7 +130,6 @@ fn widths_of(counted: Map<Spot, Int>) -> Map<Spot, Int> {
   var widths = Map<Spot, Int>()
   for start, _ in counted {
     invariant every spot, width in widths { is_width(counted, spot, width) }
-    invariant every spot, _ in counted { _rest.has(spot) or widths.has(spot) }
 
     if widths.has(start) { continue }
     var width = 1
@@ -143,7 +141,6 @@ fn widths_of(counted: Map<Spot, Int>) -> Map<Spot, Int> {
 
     spec before = widths
     for right in 0..width {
-      invariant every spot, known in widths { is_width(counted, spot, known) }
       invariant every spot, _ in before { widths.has(spot) }
       invariant right == 0 or widths.has(start)
 

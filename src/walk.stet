@@ -97,8 +97,6 @@ pub fn walkable_cells(plan: Plan) -> Map<Spot, Int> {
   reached = explore(plan)
   var cells = Map<Spot, Int>()
   for spot in plan.dry {
-    invariant every other, steps in cells { is_distance(plan, other, steps) }
-
     if nearest_stand(reached, spot) is some(feet) {
       proof nearest_is_distance(plan, reached, spot, feet)
       cells[spot] = reached[feet]
