@@ -149,4 +149,5 @@ Besides what's named above:
   screen, from 40 to 82 columns.
 - That no key or window crashes the game, and that resizing leaves the cave alone. The tests try
   random keys and windows, and an old cave in windows from 0 by 0 to 1,000 wide. test/run.stet plays
-  the built program, at 80 by 24 and at the largest size, where it also plays without color.
+  the built program, at 80 by 24 and at the largest size, where it also plays without color. It
+  shows each mark there, and begins a commission.

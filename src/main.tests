@@ -107,6 +107,7 @@ test "--commission starts one, paused, and q prints a third line" {
   Env.arguments = ["--commission", "--seed", "7"]
   Stdin.after(1050ms, "q")
   expect main() == 0 and Stdout.out.contains("Gold by year 10,000")
+  expect Stdout.out.contains("a hall of 200 m²")
   expect Stdout.out.contains("in hill 7 after 0 years")
   expect Stdout.out.ends_with(
     "cut off\nCommission unfinished in year 0: hall 0 m², grotto 0, trek 0 m\n"
