@@ -2,6 +2,8 @@
 import ./cell { Cell }
 import ./grid { Grid }
 import ./paint
+import ./reading
+import ./sketch { at }
 
 const up = "\x1b[A"
 const down = "\x1b[B"
@@ -117,11 +119,12 @@ fn Player.grow_a_cave(edit self) {
 // How many cells of the picture are in the surveyor's light.
 fn Player.lit_cells(edit self) -> Int { @cells_painted(paint.lamplight) }
 
-fn Player.cells_painted(edit self, wanted: paint.Paint) -> Int {
-  frame = @session.render((edit provider) => with ui.View = edit provider {
-    show(edit @game, has_color: true)
-  })
+fn Player.frame(edit self, has_color: Bool) -> tui.Frame {
+  @session.render((edit provider) => with ui.View = edit provider { show(edit @game, has_color) })
+}
 
+fn Player.cells_painted(edit self, wanted: paint.Paint) -> Int {
+  frame = @frame(has_color: true)
   color = wanted.color()
   var cells = 0
   for run in frame.runs().flat_map(line => line) {
@@ -467,5 +470,91 @@ test "a commission's explanation, goals and survey can be shown in any window" {
       _ = player.wait(1)
       expect player.cave() == before and player.game.is_briefing == keys.is_empty()
     }
+  }
+}
+
+// The color of each half character of the picture.
+fn Player.colors(edit self) -> Grid<tui.Color> {
+  frame = @frame(has_color: true)
+  reading.colors(frame, 1, picture_rows((frame.columns, frame.rows)))
+}
+
+// Each character of the screen, so that row 1 and column 1 are at(0, 0).
+fn Player.glyphs(edit self, has_color: Bool) -> Grid<Char> {
+  frame = @frame(has_color)
+  reading.glyphs(frame, 0, frame.rows)
+}
+
+// From the top down, each column of a new hill has sky, one band of grass or river, and stone.
+fn expect_a_new_hill(halves: Grid<tui.Color>) {
+  for x in 0..halves.columns {
+    column = List.filled_by(halves.rows, y => halves.at(at(x, y)))
+    ground = column.find_where(color => is_ground(color)) else panic("there's a hill")
+    expect column[ground..].all(color => is_ground(color))
+    expect bands(column, paint.grass) <= 1
+    if x == halves.columns - 1 { expect bands(column, paint.still_water) == 1 }
+  }
+}
+
+// Grass and stone have more red than blue, unlike sky and water. So does a stream's label.
+fn is_ground(color: tui.Color) -> Bool {
+  color is :rgb(red, _, blue) and red > blue and color != paint.lamplight.color()
+}
+
+fn bands(column: [tui.Color], wanted: paint.Paint) -> Int {
+  column.chunks_by(color => color == wanted.color()).count(band => band[0] == wanted.color())
+}
+
+test "a commission in a large window has one river, and no grass floats" {
+  window = each((120, 30), (120, 40))
+  var player = Player { game: App.new_commission(11), session: ui.Session.new(window) }
+  _ = player.press("1")
+  expect_a_new_hill(player.colors())
+}
+
+test "free play has one river after the window grows, and is as it was when it shrinks back" {
+  var player = Player.new(new_app(11, (80, 24)))
+  _ = player.press(" ")
+  before = player.frame(has_color: true).runs()
+  player.session.resize((120, 40))
+  expect_a_new_hill(player.colors())
+  player.session.resize((80, 24))
+  expect player.frame(has_color: true).runs() == before
+}
+
+// Wins hill 11 as README.md says, and lets the light finish spreading.
+fn winner(window: (Int, Int)) -> Player {
+  var player = Player { game: App.new_commission(11), session: ui.Session.new(window) }
+  _ = player.press(all_left() + up + up + "vv")
+  _ = player.run_to(5000)
+  _ = player.press("vvvv")
+  _ = player.run_to(20_000)
+  _ = player.wait(15)
+  player
+}
+
+test "a commission has the same result, and its light and marks the same pieces, in any window" {
+  set_time_limit(120s)
+  var player = winner(each((80, 24), (120, 30), (120, 40), (80, 45), (160, 45), (211, 57)))
+  expect player.press("").lines()[1]
+    == " Commission won, gold, in year 7,530: hall 200 m², grotto 39, trek 56 m"
+
+  var pieces: List<Int> = [reading.pieces(player.colors(), paint.lamplight.color())]
+  for _ in 0..4 {
+    _ = player.press("\t")
+    pieces.push(reading.pieces(player.colors(), paint.mark.color()))
+  }
+
+  expect pieces == [6, 1, 27, 1, 3]
+}
+
+test "at twice the size and without color, the hall's mark is a solid block" {
+  set_time_limit(120s)
+  var player = winner((160, 45))
+  _ = player.press("\t")
+  shown = player.glyphs(has_color: false)
+  for spot in shown.spots().filter(spot => 2 <= spot.y + 1 <= 43) {
+    expect (shown.at(spot) == 'X') == (7 <= spot.x + 1 <= 56 and 19 <= spot.y + 1 <= 26)
+    expect shown.at(spot) is not '*' | 'x'
   }
 }
