@@ -6,6 +6,7 @@ import ./cell
 import ./flow
 import ./grid { Spot }
 import ./hill { Hill }
+import ./layout { Layout }
 import ./paint { Paint }
 import ./water
 
@@ -18,10 +19,10 @@ const heavy_width = cell.metre / 10
 // made.
 pub fn draw(edit frame: Frame, game: App, has_color: Bool) {
   cells = game.world.land.cells
+  fit = layout.of((cells.columns, cells.rows), (frame.columns, frame.rows))
   for row in 0..frame.rows {
-    y = 2 * (row * (cells.rows / 2) / frame.rows)
     for column in 0..frame.columns {
-      tile = tile_at(game, Spot { x: column * cells.columns / frame.columns, y }, has_color)
+      tile = tile_at(game, fit.cell_at(column, 2 * row), has_color)
       style = Style { color: tile.ink.color(), background: tile.paper.color() }
       frame.put(column, row, "{tile.glyph}", style)
     }
@@ -31,16 +32,15 @@ pub fn draw(edit frame: Frame, game: App, has_color: Bool) {
 
   // The selected stream is drawn last, so that it's never hidden.
   for turn in 1..=cave.stream_count {
-    draw_stream(edit frame, game, (game.selected + turn) % cave.stream_count)
+    draw_stream(edit frame, game, fit, (game.selected + turn) % cave.stream_count)
   }
 }
 
 // Draws a stream as an arrow into its sink, under the numbers of all the streams that sink there.
-fn draw_stream(edit frame: Frame, game: App, stream: cave.Stream) {
+fn draw_stream(edit frame: Frame, game: App, fit: Layout, stream: cave.Stream) {
   world = game.world
   sink = world.sink_of(stream)
-  column = (sink.x * frame.columns).ceil_div(world.land.cells.columns)
-  row = (sink.y / 2 * frame.rows).ceil_div(world.land.cells.rows / 2)
+  (column, row) = (fit.across.start(sink.x), fit.down.start(sink.y) / 2)
   sky = sky_paint(world, sink.above()).color()
   frame.put(column, row - 1, "▼", Style { color: paint.stream.color(), background: sky })
 

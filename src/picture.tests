@@ -1,4 +1,5 @@
 import ./cell { Cell }
+import ./reading
 import ./sketch { at, hill_of, jumble }
 import ./water_table
 
@@ -179,5 +180,55 @@ fn halves_in_mark_color(tile: Tile) -> (Bool, Bool) {
     '▀' => (ink, paper)
     '▄' => (paper, ink)
     else => (paper, paper)
+  }
+}
+
+// A hill of any shape, which is 14 by 12 cells, in a survey whose light has finished spreading.
+fn surveyed_jumble(seed: Int) -> App {
+  land = jumble(seed)
+  sink = water_table.find(land, 0).order.last() else panic("there's a river")
+  var game = game_in(land, sink, cave.Rain.all[seed % 5])
+  game.start_survey()
+  for _ in 0..30 { game.tick() }
+  game
+}
+
+// The sizes of pictures that have room for a jumble.
+type Columns = Int where 14 <= it <= 60
+type Rows = Int where 6 <= it <= 30
+
+fn drawn(game: App, size: (Size, Size), has_color: Bool) -> Frame {
+  var frame = Frame.new(size)
+  draw(edit frame, game, has_color)
+  frame
+}
+
+// The cell that belongs in each half character, worked out without the game's own code.
+fn plain_blocks(land: Hill, columns: Size, rows: Size) -> grid.Grid<Spot> {
+  grid.filled_by(columns, 2 * rows, half => {
+    at(half.x * land.cells.columns / columns, half.y * land.cells.rows / (2 * rows))
+  })
+}
+
+test "light and marks cover just the blocks of their cells" (
+  seed: u16,
+  columns: Columns,
+  rows: Rows,
+) {
+  var game = surveyed_jumble(seed)
+  blocks = plain_blocks(game.world.land, columns, rows)
+  for _ in 0..5 {
+    marked = game.marked?.cells else Set<Spot>()
+    colors = reading.colors(drawn(game, (columns, rows), has_color: true), 0, rows)
+    glyphs = reading.glyphs(drawn(game, (columns, rows), has_color: false), 0, rows)
+    for half in blocks.spots() {
+      (spot, color, glyph) = (blocks.at(half), colors.at(half), glyphs.at(at(half.x, half.y / 2)))
+      expect (color == paint.mark.color()) == marked.has(spot)
+      expect (glyph == 'X' or glyph == ['*', 'x'][half.y % 2]) == marked.has(spot)
+      expect (color == paint.lamplight.color())
+        == (game.findings.walkable.has(spot) and not marked.has(spot))
+    }
+
+    game.mark_next()
   }
 }
