@@ -19,8 +19,11 @@ pub fn Layout.cell_at(self, column: Size, half_row: Size) -> Spot {
   Spot { x: @across.cell_at(column), y: @down.cell_at(half_row) }
 }
 
-// How many cells are repeated or left out together.
-fn Axis.group(self) -> Int { @places_per_character }
+// Cells are stretched one by one. Where there's no room for them all, they're left out a character
+// at a time, so that the two cells of a character are still neighbors.
+fn Axis.group(self) -> Int {
+  if @places >= @cells { 1 } else { @places_per_character }
+}
 
 fn Axis.cell_at(self, place: Size) -> Int {
   group = @group()

@@ -1,4 +1,5 @@
-// Draws the cross-section. Each character shows two cells, one above the other.
+// Draws the cross-section. Each half of a character shows a cell. Those are neighbors, one above
+// the other, or in a stretched picture they may be the same cell.
 import extra/tui { Frame, Style }
 import ./app { App }
 import ./cave
@@ -22,7 +23,8 @@ pub fn draw(edit frame: Frame, game: App, has_color: Bool) {
   fit = layout.of((cells.columns, cells.rows), (frame.columns, frame.rows))
   for row in 0..frame.rows {
     for column in 0..frame.columns {
-      tile = tile_at(game, fit.cell_at(column, 2 * row), has_color)
+      (top, bottom) = (fit.cell_at(column, 2 * row), fit.cell_at(column, 2 * row + 1))
+      tile = tile_at(game, top, bottom, has_color)
       style = Style { color: tile.ink.color(), background: tile.paper.color() }
       frame.put(column, row, "{tile.glyph}", style)
     }
@@ -59,31 +61,29 @@ fn draw_stream(edit frame: Frame, game: App, fit: Layout, stream: cave.Stream) {
   frame.put(column - 1, max(row - 2, 0), label, style)
 }
 
-spec fn is_bedrock_or_rubble(land: Hill, x: Int, y: Int) -> Bool {
-  land.cell(Spot { x, y }).kind is :rock | :crack | :rubble
+spec fn is_bedrock_or_rubble(land: Hill, spot: Spot) -> Bool {
+  land.cell(spot).kind is :rock | :crack | :rubble
 }
 
-fn tile_at(game: App, top: Spot, has_color: Bool) -> Tile {
+fn tile_at(game: App, top: Spot, bottom: Spot, has_color: Bool) -> Tile {
   // Without color, a block always means stone.
   claim if not has_color and result.glyph is '▀' | '▄' | '█' {
-    is_bedrock_or_rubble(game.world.land, top.x, top.y)
-      or is_bedrock_or_rubble(game.world.land, top.x, top.y + 1)
+    is_bedrock_or_rubble(game.world.land, top) or is_bedrock_or_rubble(game.world.land, bottom)
   }
 
-  if marked_tile(game, top, has_color) is some(marked) { return marked }
-  tile = colored_tile(game, top)
+  if marked_tile(game, top, bottom, has_color) is some(marked) { return marked }
+  tile = colored_tile(game, top, bottom)
   if has_color {
     tile
   } else {
-    Tile { ..tile, glyph: plain_glyph(game, top) else tile.glyph }
+    Tile { ..tile, glyph: plain_glyph(game, top, bottom) else tile.glyph }
   }
 }
 
 fn is_marked(game: App, spot: Spot) -> Bool { game.marked is some(shown) and shown.cells.has(spot) }
 
 // It's none if neither cell is marked. Nothing else is drawn in a mark's color, or with its shapes.
-fn marked_tile(game: App, top: Spot, has_color: Bool) -> Tile? {
-  bottom = top.below()
+fn marked_tile(game: App, top: Spot, bottom: Spot, has_color: Bool) -> Tile? {
   match (is_marked(game, top), is_marked(game, bottom)) {
     (true, true) => Tile { glyph: 'X', ink: paint.darkness, paper: paint.mark }
     (true, false) => Tile {
@@ -101,14 +101,14 @@ fn marked_tile(game: App, top: Spot, has_color: Bool) -> Tile? {
 }
 
 // The stone is always the ink, so that it's still drawn on a terminal without colors.
-fn colored_tile(game: App, top: Spot) -> Tile {
+fn colored_tile(game: App, top: Spot, bottom: Spot) -> Tile {
   land = game.world.land
-  (upper, lower) = (lit_paint(game, top), lit_paint(game, top.below()))
-  match (is_stone(land, top), is_stone(land, top.below())) {
-    (true, true) => stone_tile(game, top, upper, lower)
+  (upper, lower) = (lit_paint(game, top), lit_paint(game, bottom))
+  match (is_stone(land, top), is_stone(land, bottom)) {
+    (true, true) => stone_tile(game, top, bottom, upper, lower)
     (true, false) => Tile { glyph: '▀', ink: upper, paper: lower }
     (false, true) => Tile { glyph: '▄', ink: lower, paper: upper }
-    (false, false) => space_tile(game, top, upper, lower)
+    (false, false) => space_tile(game, top, bottom, upper, lower)
   }
 }
 
@@ -123,15 +123,15 @@ fn half_at(game: App, spot: Spot) -> Half {
 }
 
 // Without color, water and light need shapes of their own. It's none if the usual one will do.
-fn plain_glyph(game: App, top: Spot) -> Char? {
-  match (half_at(game, top), half_at(game, top.below())) {
+fn plain_glyph(game: App, top: Spot, bottom: Spot) -> Char? {
+  match (half_at(game, top), half_at(game, bottom)) {
     (:water, :water) => '≈'
     (:water, :other) | (:other, :water) => '~'
     (:water, :light) | (:light, :water) => ';'
     (:water, :stone) => '≃'
     (:stone, :water) => '≂'
-    (:light, :other) => dripstone_glyph(game.world.land, top) else '˙'
-    (:other, :light) => dripstone_glyph(game.world.land, top) else '.'
+    (:light, :other) => dripstone_glyph(game.world.land, top, bottom) else '˙'
+    (:other, :light) => dripstone_glyph(game.world.land, top, bottom) else '.'
     else => none
   }
 }
@@ -227,19 +227,19 @@ fn water_paint(game: App, spot: Spot) -> Paint {
 }
 
 // Two cells of air, water or dripstone.
-fn space_tile(game: App, top: Spot, upper: Paint, lower: Paint) -> Tile {
-  match (is_lit(game, top), is_lit(game, top.below())) {
+fn space_tile(game: App, top: Spot, bottom: Spot, upper: Paint, lower: Paint) -> Tile {
+  match (is_lit(game, top), is_lit(game, bottom)) {
     (true, true) => {
-      glyph = dripstone_glyph(game.world.land, top) else '·'
+      glyph = dripstone_glyph(game.world.land, top, bottom) else '·'
       return Tile { glyph, ink: paint.rubble, paper: lower }
     }
     (true, false) | (false, true) => return Tile { glyph: '▀', ink: upper, paper: lower }
     (false, false) => {}
   }
 
-  if dripstone_glyph(game.world.land, top) is some(glyph) {
-    behind = space_paint(game, top.below())
-    is_in_gorge = game.findings.gorge.has(top) or game.findings.gorge.has(top.below())
+  if dripstone_glyph(game.world.land, top, bottom) is some(glyph) {
+    behind = space_paint(game, bottom)
+    is_in_gorge = game.findings.gorge.has(top) or game.findings.gorge.has(bottom)
     return Tile {
       glyph,
       ink: paint.calcite,
@@ -247,11 +247,11 @@ fn space_tile(game: App, top: Spot, upper: Paint, lower: Paint) -> Tile {
     }
   }
 
-  match (shows_water(game.world, top), shows_water(game.world, top.below())) {
+  match (shows_water(game.world, top), shows_water(game.world, bottom)) {
     (true, true) => Tile { glyph: '≈', ink: upper.toward(paint.foam, 0.15), paper: lower }
     (true, false) => Tile { glyph: '▀', ink: upper, paper: lower }
     (false, true) => Tile { glyph: '▄', ink: lower, paper: upper }
-    _ if game.mode is :growing and has_raindrop(game, top) => Tile {
+    _ if game.mode is :growing and has_raindrop(game, top, bottom) => Tile {
       glyph: '╎',
       ink: paint.raindrop,
       paper: lower,
@@ -260,30 +260,42 @@ fn space_tile(game: App, top: Spot, upper: Paint, lower: Paint) -> Tile {
   }
 }
 
-// It's none if there's too little dripstone in these two cells to see.
-fn dripstone_glyph(land: Hill, top: Spot) -> Char? {
-  pair = [land.cell(top), land.cell(top.below())]
-  hanging = pair.sum(part => if part.kind is :stalactite { Int(part.stone) } else { 0 })
-  standing = pair.sum(part => if part.kind is :stalagmite { Int(part.stone) } else { 0 })
+// It's none if there's too little dripstone in this character to see.
+fn dripstone_glyph(land: Hill, top: Spot, bottom: Spot) -> Char? {
+  if top != bottom {
+    return glyph_for_dripstone([land.cell(top), land.cell(bottom)])
+  }
+
+  // A stretched cell counts once, so that its dripstone looks no larger. But a pillar takes two
+  // cells, so it's found with the one that shares its character at the hill's own size.
+  partner = if top.y % 2 == 0 { top.below() } else { top.above() }
+  if glyph_for_dripstone([land.cell(top), land.cell(partner)]) == pillar { return pillar }
+  glyph_for_dripstone([land.cell(top)])
+}
+
+const pillar: Char = '┃'
+
+fn glyph_for_dripstone(cells: [cell.Cell]) -> Char? {
+  hanging = cells.sum(part => if part.kind is :stalactite { Int(part.stone) } else { 0 })
+  standing = cells.sum(part => if part.kind is :stalagmite { Int(part.stone) } else { 0 })
   match (hanging + standing) / cell.visible_dripstone {
     0 => none
     1..=4 => if hanging > standing { '▾' } else { '▴' }
     5..=16 => if hanging > standing { '▼' } else { '▲' }
-    else => '┃'
+    else => pillar
   }
 }
 
 // The drops are scattered by a hash of where they were when the game began.
-fn has_raindrop(game: App, top: Spot) -> Bool {
+fn has_raindrop(game: App, top: Spot, bottom: Spot) -> Bool {
   scatter = u64.wrap(top.x * 7919 + top.y / 2 - game.ticks) *% 0x9e37_79b9_7f4a_7c15
   chance = ((scatter ^ (scatter >> 29)) *% 0xbf58_476d_1ce4_e5b9) >> 58
-  chance < 2 * game.world.rain.amount and is_open_air(game, top.below())
+  chance < 2 * game.world.rain.amount and is_open_air(game, bottom)
 }
 
 // Draws the cracks in two cells of stone as lines, toward each side that water could leave by.
-fn stone_tile(game: App, top: Spot, upper: Paint, lower: Paint) -> Tile {
+fn stone_tile(game: App, top: Spot, bottom: Spot, upper: Paint, lower: Paint) -> Tile {
   land = game.world.land
-  bottom = top.below()
   wider = if land.width(top) > land.width(bottom) { top } else { bottom }
   if land.cell(wider).kind is :rubble { return Tile { glyph: '▀', ink: upper, paper: lower } }
   if land.width(wider) == 0 {

@@ -19,6 +19,11 @@ fn game_in(land: Hill, sink: Spot, rain: cave.Rain) -> App {
   game
 }
 
+// The character that shows this cell and the one below it, at the hill's own size.
+fn own_tile(game: App, top: Spot, has_color: Bool) -> Tile {
+  tile_at(game, top, top.below(), has_color)
+}
+
 // The picture of a pit that's 9 m deep, in a monsoon. It leaves out the floor, which has grass only
 // if it was always outdoors.
 fn pit_tiles(filling: Str, is_surveying: Bool) -> List<Tile> {
@@ -32,7 +37,7 @@ fn pit_tiles(filling: Str, is_surveying: Bool) -> List<Tile> {
 
   land.cells.spots()
     .filter(top => top.y % 2 == 0 and top.y < 10)
-    .map(top => tile_at(game, top, has_color: true))
+    .map(top => own_tile(game, top, has_color: true))
 }
 
 test "a gorge is drawn just as the outdoors is, with its rain, and a shaft isn't" {
@@ -49,7 +54,7 @@ test "a gorge is still sky where it shares a character with a shaft or a stalagm
 
   // The cell under it has the daylight that reaches a metre down any sinkhole.
   mouth = paint.darkness.toward(sky_paint(game.world, at(1, 3)), 0.8)
-  expect tile_at(game, at(each(1, 4), 2), has_color: true).paper == mouth
+  expect own_tile(game, at(each(1, 4), 2), has_color: true).paper == mouth
 }
 
 test "the sky behind a stalagmite in a gorge darkens for the survey, as the rest does" {
@@ -57,7 +62,7 @@ test "the sky behind a stalagmite in a gorge darkens for the survey, as the rest
   land.cells.at(at(4, 3)) = Cell { kind: :stalagmite, stone: cell.metre / 4 }
   var game = game_in(land, at(9, 1), :drought)
   if each(false, true) { game.start_survey() }
-  [beside, behind] = [3, 4].map(x => tile_at(game, at(x, 2), has_color: true)) else never
+  [beside, behind] = [3, 4].map(x => own_tile(game, at(x, 2), has_color: true)) else never
   expect behind.glyph == '▴' and behind.paper == beside.paper
 }
 
@@ -88,7 +93,7 @@ test "stalactites point down, and stalagmites up" {
   )
   var land = hill_of(".#\n.~")
   land.cells.at(at(0, 0)) = filling
-  expect dripstone_glyph(land, at(0, 0)) == glyph
+  expect dripstone_glyph(land, at(0, 0), at(0, 1)) == glyph
 }
 
 test "each stream's arrow is just above its sink" {
@@ -132,7 +137,7 @@ fn add_characters(game: App, edit seen: Set<(Char, Contents)>) {
       has_light: pair.any(spot => is_lit(game, spot)),
     }
 
-    seen.add((tile_at(game, top, has_color: false).glyph, contents))
+    seen.add((own_tile(game, top, has_color: false).glyph, contents))
   }
 }
 
@@ -163,9 +168,9 @@ test "a mark shows just its own cells, and looks like nothing else, with or with
       cells = game.marked?.cells else panic("there are four subjects")
       for top in land.cells.spots().filter(spot => spot.y % 2 == 0) {
         halves = (cells.has(top), cells.has(at(top.x, top.y + 1)))
-        plain = tile_at(game, top, has_color: false).glyph
+        plain = own_tile(game, top, has_color: false).glyph
         expect (plain is 'X' | '*', plain is 'X' | 'x') == halves
-        expect halves_in_mark_color(tile_at(game, top, has_color: true)) == halves
+        expect halves_in_mark_color(own_tile(game, top, has_color: true)) == halves
         glyphs.add(plain)
       }
     }
@@ -230,5 +235,23 @@ test "light and marks cover just the blocks of their cells" (
     }
 
     game.mark_next()
+  }
+}
+
+test "a stretched stain stays unseen, a dripstone keeps its size, and a pillar stays one" {
+  (upper, lower, symbols) = each(
+    (60_000, 0, ["  ", "  "]),
+    (400_000, 0, ["▾▾", "  "]),
+    (cell.most_dripstone, 0, ["▼▼", "  "]),
+    (cell.most_dripstone, 200_000, ["▼▼", "▴▴"]),
+    (cell.most_dripstone, cell.most_dripstone, ["┃┃", "┃┃"]),
+  )
+  var land = hill_of("     \n###1#\n#.#1#\n#.#1#\n###1#\n###1~")
+  land.cells.at(at(1, 2)) = Cell { kind: :stalactite, stone: upper }
+  land.cells.at(at(1, 3)) = Cell { kind: :stalagmite, stone: lower }
+  game = game_in(land, at(3, 1), :drought)
+  glyphs = reading.glyphs(drawn(game, (10, 6), has_color: each(true, false)), 0, 6)
+  for row, wanted in symbols {
+    expect "{glyphs.at(at(2, 2 + row))}{glyphs.at(at(3, 2 + row))}" == wanted
   }
 }
