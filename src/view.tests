@@ -558,3 +558,16 @@ test "at twice the size and without color, the hall's mark is a solid block" {
     expect shown.at(spot) is not '*' | 'x'
   }
 }
+
+test "at twice the size, a stream's crack is one line under its arrow, and crosses one level line" {
+  var player = Player { game: App.new_commission(11), session: ui.Session.new((160, 45)) }
+  _ = player.press("1")
+  shown = player.glyphs(has_color: each(true, false))
+  sink = player.game.world.sink_of(2)
+  arrow = at(2 * sink.x, sink.y)
+  expect shown.at(arrow.above()) == '3' and shown.at(arrow) == '▼'
+  for y in arrow.y + 1..=20 {
+    line = [-1, 0, 1, 2].map(by => "{shown.at(at(arrow.x + by, y))}").join("")
+    expect line.replace("▀", "█") == if y + 1 == 21 { "─┼──" } else { "█│██" }
+  }
+}
