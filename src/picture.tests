@@ -1,6 +1,7 @@
+import random
 import ./cell { Cell }
 import ./reading
-import ./sketch { at, hill_of, jumble }
+import ./sketch { at, hill_of, jumble, sides }
 import ./water_table
 
 // A game with a cave in it, part of which is still flooded.
@@ -253,5 +254,118 @@ test "a stretched stain stays unseen, a dripstone keeps its size, and a pillar s
   glyphs = reading.glyphs(drawn(game, (10, 6), has_color: each(true, false)), 0, 6)
   for row, wanted in symbols {
     expect "{glyphs.at(at(2, 2 + row))}{glyphs.at(at(3, 2 + row))}" == wanted
+  }
+}
+
+// The sides by which a character's line leaves it, as the glyph looks.
+fn arms(glyph: Char) -> List<(Int, Int)> {
+  [
+    ("╵│╯┤╰├┴┼╹┃┛┫┗┣┻╋", (0, -1)),
+    ("╷│╮┤╭├┬┼╻┃┓┫┏┣┳╋", (0, 1)),
+    ("╴╯╮┤─┴┬┼╸┛┓┫━┻┳╋", (-1, 0)),
+    ("╶╰╭├─┴┬┼╺┗┏┣━┻┳╋", (1, 0)),
+  ].filter_map(((glyphs, side)) => if glyphs.contains("{glyph}") { side } else { none })
+}
+
+fn is_line(glyph: Char) -> Bool { glyph is '·' | '•' or not arms(glyph).is_empty() }
+
+// Says which spots each spot is joined to.
+type Network = Map<Spot, List<Spot>>
+
+// Numbers each spot by its piece, from 1.
+fn pieces_of(network: Network) -> Map<Spot, Int> {
+  var pieces = Map<Spot, Int>(), count = 0
+  for start, _ in network {
+    count += Int(not pieces.has(start))
+    var edge: List<Spot> = [start]
+    while edge.pop() is some(spot) {
+      if pieces.has(spot) { continue }
+      pieces[spot] = count
+      edge.extend(network.get(spot) else panic("a line leads to nothing at {spot}"))
+    }
+  }
+
+  pieces
+}
+
+fn loops_in(network: Network) -> Int {
+  joins = network.values().sum(others => others.size) / 2
+  joins - network.size + (pieces_of(network).values().max() else 0)
+}
+
+// A hill with cracks of any shape and width, which are sealed in rock.
+fn cracked_game(seed: Int) -> App {
+  var rng = random.new(seed)
+  var land = hill_of(" ".repeat(14) + "\n" + "#############~\n".repeat(11))
+  share = 0.7 * rng.float()
+  for spot in land.cells.spots().filter(spot => spot.x < 12 and spot.y > 1) {
+    if rng.chance(share) { land.cells.at(spot) = cell.crack(rng.between(8000, 200_000)) }
+  }
+
+  var game = game_in(land, at(13, 1), :drought)
+  game.start_survey()
+  game
+}
+
+test "the lines have the shape of the cracks, with no break, double, rung or false join" (
+  seed: u16,
+  columns: Columns,
+  rows: Rows,
+  has_color: Bool,
+) {
+  game = cracked_game(seed)
+  land = game.world.land
+  cracked = land.cells.spots().filter(spot => land.cell(spot).kind is :crack)
+  cracks: Network = Map.of(cracked, spot => (spot, sides(spot).filter(other => cracked.has(other))))
+
+  glyphs = reading.glyphs(drawn(game, (columns, rows), has_color), 0, rows)
+  lines: Network = Map.of(
+    glyphs.spots().filter(spot => is_line(glyphs.at(spot))),
+    spot => (spot, arms(glyphs.at(spot)).map(((x, y)) => at(spot.x + x, spot.y + y))),
+  )
+
+  // Each arm is met by another.
+  for spot, others in lines {
+    expect others.all(other => lines.get(other) is some(back) and back.has(spot))
+  }
+
+  // Each crack has a line in its block, and each piece of line stands for one piece of crack.
+  blocks = plain_blocks(land, columns, rows)
+  (crack_pieces, line_pieces) = (pieces_of(cracks), pieces_of(lines))
+  var shown = Set<Spot>(), matches = Set<(Int, Int)>()
+  for spot, piece in line_pieces {
+    here = [0, 1].map(half => blocks.at(at(spot.x, 2 * spot.y + half))).filter(c => cracks.has(c))
+    expect not here.is_empty()
+    shown.extend(here)
+    matches.extend(here.map(crack => (crack_pieces.get(crack) else panic("it's a crack"), piece)))
+  }
+
+  expect shown.size == cracks.size
+  expect matches.size == Set.of(crack_pieces.values()).size
+  expect matches.size == Set.of(line_pieces.values()).size
+
+  // Two rows of cracks that share a character are drawn as one line, which can hide a loop.
+  expect loops_in(lines) <= loops_in(cracks)
+}
+
+test "a stream's arrow is just above the line of its crack, however large the picture" (
+  seed: u8,
+  extra_columns: u8,
+  extra_rows: u8,
+) {
+  game = App.new(seed, 40, 14)
+  (columns, rows) = (40 + Int(extra_columns), 14 + Int(extra_rows) / 4)
+  glyphs = reading.glyphs(drawn(game, (columns, rows), has_color: true), 0, rows)
+  blocks = plain_blocks(game.world.land, columns, rows)
+  arrows = glyphs.spots().filter(spot => glyphs.at(spot) == '▼').sorted_by(arrow => arrow.x)
+  expect arrows.size == 3
+  for stream, arrow in arrows {
+    expect [2, 3].any(
+      half => blocks.at(at(arrow.x, 2 * arrow.y + half)) == game.world.sink_of(stream)
+    )
+
+    // The line doesn't show in a character that's half sky.
+    mouth = at(arrow.x, arrow.y + if glyphs.at(arrow.below()) == '▄' { 2 } else { 1 })
+    expect arms(glyphs.at(mouth)).has((0, -1))
   }
 }
