@@ -15,8 +15,13 @@ pub fn of(cells: (Size, Size), characters: (Size, Size)) -> Layout {
   }
 }
 
-pub fn Layout.cell_at(self, column: Size, half_row: Size) -> Spot {
-  Spot { x: @across.cell_at(column), y: @down.cell_at(half_row) }
+// Half a character. It shows the cell at `spot`, and is this many columns to the right of the
+// middle of that cell's block, and this many half rows down from it.
+pub data Patch { spot: Spot, right: Int = 0, down: Int = 0 }
+
+pub fn Layout.patch_at(self, column: Size, half_row: Size) -> Patch {
+  spot = Spot { x: @across.cell_at(column), y: @down.cell_at(half_row) }
+  Patch { spot, right: column - @across.middle(spot.x), down: half_row - @down.middle(spot.y) }
 }
 
 // Cells are stretched one by one. Where there's no room for them all, they're left out a character
@@ -34,6 +39,12 @@ fn Axis.cell_at(self, place: Size) -> Int {
 pub fn Axis.start(self, cell: Int) -> Int {
   group = @group()
   group * (cell / group * @places).ceil_div(@cells) + cell % group
+}
+
+// If a block has a whole character to itself, its middle is in one.
+pub fn Axis.middle(self, cell: Int) -> Int {
+  start = @start(cell)
+  if @places <= @cells { start } else { (start + @start(cell + 1) - 1) / 2 }
 }
 
 // Where there's room, each cell is one unbroken block. The blocks fill the picture in order, and
@@ -56,7 +67,7 @@ spec fn has_room(fit: Layout) -> Bool {
 spec fn shows(fit: Layout, place: Spot, cell: Spot) -> Bool {
   0 <= place.x < fit.across.places
     and 0 <= place.y < fit.down.places
-    and fit.cell_at(place.x, place.y) == cell
+    and fit.patch_at(place.x, place.y).spot == cell
 }
 
 // The picture never joins two cells that are apart in the cave.

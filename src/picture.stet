@@ -7,7 +7,7 @@ import ./cell
 import ./flow
 import ./grid { Spot }
 import ./hill { Hill }
-import ./layout { Layout }
+import ./layout { Layout, Patch }
 import ./paint { Paint }
 import ./water
 
@@ -23,7 +23,7 @@ pub fn draw(edit frame: Frame, game: App, has_color: Bool) {
   fit = layout.of((cells.columns, cells.rows), (frame.columns, frame.rows))
   for row in 0..frame.rows {
     for column in 0..frame.columns {
-      (top, bottom) = (fit.cell_at(column, 2 * row), fit.cell_at(column, 2 * row + 1))
+      (top, bottom) = (fit.patch_at(column, 2 * row), fit.patch_at(column, 2 * row + 1))
       tile = tile_at(game, top, bottom, has_color)
       style = Style { color: tile.ink.color(), background: tile.paper.color() }
       frame.put(column, row, "{tile.glyph}", style)
@@ -42,7 +42,7 @@ pub fn draw(edit frame: Frame, game: App, has_color: Bool) {
 fn draw_stream(edit frame: Frame, game: App, fit: Layout, stream: cave.Stream) {
   world = game.world
   sink = world.sink_of(stream)
-  (column, row) = (fit.across.start(sink.x), fit.down.start(sink.y) / 2)
+  (column, row) = (fit.across.middle(sink.x), fit.down.start(sink.y) / 2)
   sky = sky_paint(world, sink.above()).color()
   frame.put(column, row - 1, "▼", Style { color: paint.stream.color(), background: sky })
 
@@ -65,18 +65,19 @@ spec fn is_bedrock_or_rubble(land: Hill, spot: Spot) -> Bool {
   land.cell(spot).kind is :rock | :crack | :rubble
 }
 
-fn tile_at(game: App, top: Spot, bottom: Spot, has_color: Bool) -> Tile {
+fn tile_at(game: App, top: Patch, bottom: Patch, has_color: Bool) -> Tile {
   // Without color, a block always means stone.
   claim if not has_color and result.glyph is '▀' | '▄' | '█' {
-    is_bedrock_or_rubble(game.world.land, top) or is_bedrock_or_rubble(game.world.land, bottom)
+    is_bedrock_or_rubble(game.world.land, top.spot)
+      or is_bedrock_or_rubble(game.world.land, bottom.spot)
   }
 
-  if marked_tile(game, top, bottom, has_color) is some(marked) { return marked }
+  if marked_tile(game, top.spot, bottom.spot, has_color) is some(marked) { return marked }
   tile = colored_tile(game, top, bottom)
   if has_color {
     tile
   } else {
-    Tile { ..tile, glyph: plain_glyph(game, top, bottom) else tile.glyph }
+    Tile { ..tile, glyph: plain_glyph(game, top.spot, bottom.spot) else tile.glyph }
   }
 }
 
@@ -101,14 +102,14 @@ fn marked_tile(game: App, top: Spot, bottom: Spot, has_color: Bool) -> Tile? {
 }
 
 // The stone is always the ink, so that it's still drawn on a terminal without colors.
-fn colored_tile(game: App, top: Spot, bottom: Spot) -> Tile {
+fn colored_tile(game: App, top: Patch, bottom: Patch) -> Tile {
   land = game.world.land
-  (upper, lower) = (lit_paint(game, top), lit_paint(game, bottom))
-  match (is_stone(land, top), is_stone(land, bottom)) {
+  (upper, lower) = (lit_paint(game, top.spot), lit_paint(game, bottom.spot))
+  match (is_stone(land, top.spot), is_stone(land, bottom.spot)) {
     (true, true) => stone_tile(game, top, bottom, upper, lower)
     (true, false) => Tile { glyph: '▀', ink: upper, paper: lower }
     (false, true) => Tile { glyph: '▄', ink: lower, paper: upper }
-    (false, false) => space_tile(game, top, bottom, upper, lower)
+    (false, false) => space_tile(game, top.spot, bottom.spot, upper, lower)
   }
 }
 
@@ -293,25 +294,45 @@ fn has_raindrop(game: App, top: Spot, bottom: Spot) -> Bool {
   chance < 2 * game.world.rain.amount and is_open_air(game, bottom)
 }
 
-// Draws the cracks in two cells of stone as lines, toward each side that water could leave by.
-fn stone_tile(game: App, top: Spot, bottom: Spot, upper: Paint, lower: Paint) -> Tile {
+// Draws the cracks in a character of stone as lines, toward each side that water could leave by.
+fn stone_tile(game: App, top: Patch, bottom: Patch, upper: Paint, lower: Paint) -> Tile {
   land = game.world.land
-  wider = if land.width(top) > land.width(bottom) { top } else { bottom }
-  if land.cell(wider).kind is :rubble { return Tile { glyph: '▀', ink: upper, paper: lower } }
-  if land.width(wider) == 0 {
+  wider = if shown_width(land, top) > shown_width(land, bottom) { top } else { bottom }
+  width = shown_width(land, wider)
+  if land.cell(wider.spot).kind is :rubble { return Tile { glyph: '▀', ink: upper, paper: lower } }
+  if width == 0 {
     return Tile { glyph: if upper == paint.grass { '▀' } else { '█' }, ink: upper, paper: lower }
   }
 
-  up = is_linked(land, top, 0, -1)
-  down = is_linked(land, bottom, 0, 1)
-  left = is_linked(land, top, -1, 0) or is_linked(land, bottom, -1, 0)
-  right = is_linked(land, top, 1, 0) or is_linked(land, bottom, 1, 0)
-  lines = if land.width(wider) >= heavy_width { heavy_lines } else { light_lines }
+  up = line_leaves(land, top, 0, -1)
+  down = line_leaves(land, bottom, 0, 1)
+  left = line_leaves(land, top, -1, 0) or line_leaves(land, bottom, -1, 0)
+  right = line_leaves(land, top, 1, 0) or line_leaves(land, bottom, 1, 0)
+  lines = if width >= heavy_width { heavy_lines } else { light_lines }
+  is_wet = shows_water(game.world, wider.spot)
   Tile {
     glyph: lines[Int(up) + 2 * Int(down) + 4 * Int(left) + 8 * Int(right)],
-    ink: if shows_water(game.world, wider) { water_paint(game, wider) } else { paint.dry_crack },
+    ink: if is_wet { water_paint(game, wider.spot) } else { paint.dry_crack },
     paper: upper.toward(lower, 0.5),
   }
+}
+
+// Away from its line, a crack's block is solid. Rubble fills all of its own.
+fn shown_width(land: Hill, patch: Patch) -> cell.Stone {
+  is_solid = land.cell(patch.spot).kind is :crack and not is_on_line(land, patch)
+  if is_solid { 0 } else { land.width(patch.spot) }
+}
+
+// A crack's line runs straight from the middle of its block toward each cell that it's linked to.
+// Blocks that are side by side have their middles in line, so the lines meet.
+fn is_on_line(land: Hill, patch: Patch) -> Bool {
+  (patch.right == 0 or patch.down == 0)
+    and is_linked(land, patch.spot, patch.right.sign(), patch.down.sign())
+}
+
+fn line_leaves(land: Hill, patch: Patch, right: Int, down: Int) -> Bool {
+  next = Patch { ..patch, right: patch.right + right, down: patch.down + down }
+  is_on_line(land, patch) and is_on_line(land, next)
 }
 
 fn is_linked(land: Hill, spot: Spot, right: Int, down: Int) -> Bool {
