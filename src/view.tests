@@ -571,3 +571,13 @@ test "at twice the size, a stream's crack is one line under its arrow, and cross
     expect line.replace("▀", "█") == if y + 1 == 21 { "─┼──" } else { "█│██" }
   }
 }
+
+test "without color, no sky shows through the grass of a large picture" {
+  window = each((120, 30), (120, 40), (211, 57))
+  var player = Player { game: App.new_commission(11), session: ui.Session.new(window) }
+  _ = player.press("1")
+
+  // A new hill has no overhang, so nothing is stone above and air below.
+  shown = player.glyphs(has_color: false)
+  expect shown.spots().all(spot => shown.at(spot) != '▀')
+}
