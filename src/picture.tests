@@ -369,3 +369,74 @@ test "a stream's arrow is just above the line of its crack, however large the pi
     expect arms(glyphs.at(mouth)).has((0, -1))
   }
 }
+
+test "each half of an enlarged picture shows what's in its own cell, with or without color" (
+  seed: u16,
+  columns: Columns,
+  rows: Rows,
+  is_growing: Bool,
+) {
+  // At its own size, grass and rubble are half blocks even without color.
+  if (columns, rows) == (14, 6) { return }
+
+  var game = surveyed_jumble(seed)
+  if is_growing { game.resume() }
+  (land, current) = (game.world.land, game.world.current)
+  blocks = plain_blocks(land, columns, rows)
+  colors = reading.colors(drawn(game, (columns, rows), has_color: true), 0, rows)
+  glyphs = reading.glyphs(drawn(game, (columns, rows), has_color: false), 0, rows)
+  arrow = glyphs.spots().first_where(spot => glyphs.at(spot) == '◂')
+  for place in glyphs.spots() {
+    // The streams' numbers and their arrow cover the picture.
+    if arrow is some(label) and 0 <= place.x - label.x < 5 and 0 <= place.y - label.y < 2 {
+      continue
+    }
+
+    halves = [0, 1].map(half => at(place.x, 2 * place.y + half))
+    contents = halves
+      .map(half => {
+        spot = blocks.at(half)
+        here = land.cell(spot)
+        if here.kind is :rock | :crack | :rubble { return "#" }
+        if not is_growing and game.findings.walkable.has(spot) { return "L" }
+        if (land.is_river(spot) or current.is_wet(spot)) and not here.is_filled() {
+          "~"
+        } else {
+          "."
+        }
+      })
+      .join("")
+
+    glyph = glyphs.at(place)
+    expect meanings(glyph).has(contents)
+    expect if glyph is '▾' | '▴' | '▼' | '▲' {
+      halves.any(half => land.cell(blocks.at(half)).is_dripstone())
+    }
+
+    if glyph is '▀' | '▄' | '█' {
+      for half in halves {
+        expect colors.at(half) == lit_paint(game, blocks.at(half)).color()
+      }
+    }
+  }
+}
+
+// What a symbol may stand for without color, top half first. # is stone, ~ is water, L is light and
+// . is anything else.
+table meanings(glyph: Char) -> List<Text> {
+  '█'                      => ["##"]
+  '▀'                      => ["#.", "#L"]
+  '▄'                      => [".#", "L#"]
+  '≈'                      => ["~~"]
+  '~'                      => ["~.", ".~"]
+  '≂'                      => ["#~"]
+  '≃'                      => ["~#"]
+  ';'                      => ["~L", "L~"]
+  '˙'                      => ["L."]
+  '.'                      => [".L"]
+  '·'                      => ["LL", "##"]
+  ' ' or '╎'               => [".."]
+  '▾' or '▴' or '▼' or '▲' => ["..", "L.", ".L", "LL"]
+  '┃'                      => ["..", "L.", ".L", "LL", "##"]
+  else                     => ["##"]
+}
