@@ -15,6 +15,10 @@ pub fn of(cells: (Size, Size), characters: (Size, Size)) -> Layout {
   }
 }
 
+pub fn Layout.is_enlarged(self) -> Bool {
+  @across.places > @across.cells or @down.places > @down.cells
+}
+
 // Half a character. It shows the cell at `spot`, and is this many columns to the right of the
 // middle of that cell's block, and this many half rows down from it.
 pub data Patch { spot: Spot, right: Int = 0, down: Int = 0 }

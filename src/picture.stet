@@ -13,6 +13,9 @@ import ./water
 
 data Tile { glyph: Char, ink: Paint, paper: Paint }
 
+// How the whole picture is drawn.
+data Look { has_color: Bool, is_enlarged: Bool }
+
 // A crack this wide is drawn with a heavy line.
 const heavy_width = cell.metre / 10
 
@@ -21,10 +24,11 @@ const heavy_width = cell.metre / 10
 pub fn draw(edit frame: Frame, game: App, has_color: Bool) {
   cells = game.world.land.cells
   fit = layout.of((cells.columns, cells.rows), (frame.columns, frame.rows))
+  look = Look { has_color, is_enlarged: fit.is_enlarged() }
   for row in 0..frame.rows {
     for column in 0..frame.columns {
       (top, bottom) = (fit.patch_at(column, 2 * row), fit.patch_at(column, 2 * row + 1))
-      tile = tile_at(game, top, bottom, has_color)
+      tile = tile_at(game, top, bottom, look)
       style = Style { color: tile.ink.color(), background: tile.paper.color() }
       frame.put(column, row, "{tile.glyph}", style)
     }
@@ -65,16 +69,16 @@ spec fn is_bedrock_or_rubble(land: Hill, spot: Spot) -> Bool {
   land.cell(spot).kind is :rock | :crack | :rubble
 }
 
-fn tile_at(game: App, top: Patch, bottom: Patch, has_color: Bool) -> Tile {
+fn tile_at(game: App, top: Patch, bottom: Patch, look: Look) -> Tile {
   // Without color, a block always means stone.
-  claim if not has_color and result.glyph is '▀' | '▄' | '█' {
+  claim if not look.has_color and result.glyph is '▀' | '▄' | '█' {
     is_bedrock_or_rubble(game.world.land, top.spot)
       or is_bedrock_or_rubble(game.world.land, bottom.spot)
   }
 
-  if marked_tile(game, top.spot, bottom.spot, has_color) is some(marked) { return marked }
-  tile = colored_tile(game, top, bottom)
-  if has_color {
+  if marked_tile(game, top.spot, bottom.spot, look.has_color) is some(marked) { return marked }
+  tile = colored_tile(game, top, bottom, look)
+  if look.has_color {
     tile
   } else {
     Tile { ..tile, glyph: plain_glyph(game, top.spot, bottom.spot) else tile.glyph }
@@ -102,11 +106,11 @@ fn marked_tile(game: App, top: Spot, bottom: Spot, has_color: Bool) -> Tile? {
 }
 
 // The stone is always the ink, so that it's still drawn on a terminal without colors.
-fn colored_tile(game: App, top: Patch, bottom: Patch) -> Tile {
+fn colored_tile(game: App, top: Patch, bottom: Patch, look: Look) -> Tile {
   land = game.world.land
   (upper, lower) = (lit_paint(game, top.spot), lit_paint(game, bottom.spot))
   match (is_stone(land, top.spot), is_stone(land, bottom.spot)) {
-    (true, true) => stone_tile(game, top, bottom, upper, lower)
+    (true, true) => stone_tile(game, top, bottom, upper, lower, look)
     (true, false) => Tile { glyph: '▀', ink: upper, paper: lower }
     (false, true) => Tile { glyph: '▄', ink: lower, paper: upper }
     (false, false) => space_tile(game, top.spot, bottom.spot, upper, lower)
@@ -295,13 +299,27 @@ fn has_raindrop(game: App, top: Spot, bottom: Spot) -> Bool {
 }
 
 // Draws the cracks in a character of stone as lines, toward each side that water could leave by.
-fn stone_tile(game: App, top: Patch, bottom: Patch, upper: Paint, lower: Paint) -> Tile {
+fn stone_tile(
+  game: App,
+  top: Patch,
+  bottom: Patch,
+  upper: Paint,
+  lower: Paint,
+  look: Look,
+) -> Tile {
   land = game.world.land
   wider = if shown_width(land, top) > shown_width(land, bottom) { top } else { bottom }
   width = shown_width(land, wider)
-  if land.cell(wider.spot).kind is :rubble { return Tile { glyph: '▀', ink: upper, paper: lower } }
-  if width == 0 {
-    return Tile { glyph: if upper == paint.grass { '▀' } else { '█' }, ink: upper, paper: lower }
+  is_rubble = land.cell(wider.spot).kind is :rubble
+  if is_rubble or width == 0 {
+    // Without color, half blocks would open gaps in an enlarged cell.
+    is_split = if look.is_enlarged {
+      look.has_color and upper != lower
+    } else {
+      is_rubble or upper == paint.grass
+    }
+
+    return Tile { glyph: if is_split { '▀' } else { '█' }, ink: upper, paper: lower }
   }
 
   up = line_leaves(land, top, 0, -1)

@@ -22,7 +22,8 @@ fn game_in(land: Hill, sink: Spot, rain: cave.Rain) -> App {
 
 // The character that shows this cell and the one below it, at the hill's own size.
 fn own_tile(game: App, top: Spot, has_color: Bool) -> Tile {
-  tile_at(game, Patch { spot: top }, Patch { spot: top.below() }, has_color)
+  look = Look { has_color, is_enlarged: false }
+  tile_at(game, Patch { spot: top }, Patch { spot: top.below() }, look)
 }
 
 // The picture of a pit that's 9 m deep, in a monsoon. It leaves out the floor, which has grass only

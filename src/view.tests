@@ -568,7 +568,7 @@ test "at twice the size, a stream's crack is one line under its arrow, and cross
   expect shown.at(arrow.above()) == '3' and shown.at(arrow) == '▼'
   for y in arrow.y + 1..=20 {
     line = [-1, 0, 1, 2].map(by => "{shown.at(at(arrow.x + by, y))}").join("")
-    expect line.replace("▀", "█") == if y + 1 == 21 { "─┼──" } else { "█│██" }
+    expect line == if y + 1 == 21 { "─┼──" } else { "█│██" }
   }
 }
 
