@@ -382,34 +382,19 @@ test "each half of an enlarged picture shows what's in its own cell, with or wit
 
   var game = surveyed_jumble(seed)
   if is_growing { game.resume() }
-  (land, current) = (game.world.land, game.world.current)
+  land = game.world.land
   blocks = plain_blocks(land, columns, rows)
   colors = reading.colors(drawn(game, (columns, rows), has_color: true), 0, rows)
   glyphs = reading.glyphs(drawn(game, (columns, rows), has_color: false), 0, rows)
-  arrow = glyphs.spots().first_where(spot => glyphs.at(spot) == '◂')
+  sink = blocks.spots().first_where(half => blocks.at(half) == game.world.sink_of(0))
+  label_row = max((sink else panic("every cell is shown")).y / 2 - 2, 0)
   for place in glyphs.spots() {
-    // The streams' numbers and their arrow cover the picture.
-    if arrow is some(label) and 0 <= place.x - label.x < 5 and 0 <= place.y - label.y < 2 {
-      continue
-    }
+    // The streams' numbers and their arrow cover part of these two rows.
+    if is_growing and 0 <= place.y - label_row < 2 { continue }
 
     halves = [0, 1].map(half => at(place.x, 2 * place.y + half))
-    contents = halves
-      .map(half => {
-        spot = blocks.at(half)
-        here = land.cell(spot)
-        if here.kind is :rock | :crack | :rubble { return "#" }
-        if not is_growing and game.findings.walkable.has(spot) { return "L" }
-        if (land.is_river(spot) or current.is_wet(spot)) and not here.is_filled() {
-          "~"
-        } else {
-          "."
-        }
-      })
-      .join("")
-
     glyph = glyphs.at(place)
-    expect meanings(glyph).has(contents)
+    expect meanings(glyph).has(halves.map(half => meaning_of(game, blocks.at(half))).join(""))
     expect if glyph is '▾' | '▴' | '▼' | '▲' {
       halves.any(half => land.cell(blocks.at(half)).is_dripstone())
     }
@@ -422,8 +407,16 @@ test "each half of an enlarged picture shows what's in its own cell, with or wit
   }
 }
 
-// What a symbol may stand for without color, top half first. # is stone, ~ is water, L is light and
-// . is anything else.
+// # is stone, L is light, ~ is water and . is anything else.
+fn meaning_of(game: App, spot: Spot) -> Text {
+  (land, current) = (game.world.land, game.world.current)
+  here = land.cell(spot)
+  if here.kind is :rock | :crack | :rubble { return "#" }
+  if game.mode is :surveying(_) and game.findings.walkable.has(spot) { return "L" }
+  if (land.is_river(spot) or current.is_wet(spot)) and not here.is_filled() { "~" } else { "." }
+}
+
+// What a symbol may stand for without color, top half first.
 table meanings(glyph: Char) -> List<Text> {
   '█'                      => ["##"]
   '▀'                      => ["#.", "#L"]
@@ -440,4 +433,12 @@ table meanings(glyph: Char) -> List<Text> {
   '▾' or '▴' or '▼' or '▲' => ["..", "L.", ".L", "LL"]
   '┃'                      => ["..", "L.", ".L", "LL", "##"]
   else                     => ["##"]
+}
+
+test "at its own size, grass and rubble are half blocks, and two rows of cracks are one line" {
+  var land = hill_of("       \n       \n##1####\n##11###\n#..1###\n#..111~")
+  land.cells.at(at(1, 4)) = Cell { kind: :rubble, stone: cell.metre / 2 }
+  land.cells.at(at(1, 5)) = land.cells.at(at(1, 4))
+  var game = game_in(land, at(2, 2), :drought)
+  expect drawn(game, (7, 3), has_color: true).text().lines()[1..] == ["▀▀├╮▀▀█", "█▀ ┴──▀"]
 }
