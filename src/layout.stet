@@ -24,6 +24,9 @@ pub fn Layout.is_enlarged(self) -> Bool {
 pub data Patch { spot: Spot, right: Int = 0, down: Int = 0 }
 
 pub fn Layout.patch_at(self, column: Size, half_row: Size) -> Patch {
+  claim if has_room(@across) { is_in_cell(@across, column, result.spot.x) }
+  claim if has_room(@down) { is_in_cell(@down, half_row, result.spot.y) }
+
   spot = Spot { x: @across.cell_at(column), y: @down.cell_at(half_row) }
   Patch { spot, right: column - @across.middle(spot.x), down: half_row - @down.middle(spot.y) }
 }
@@ -35,12 +38,16 @@ fn Axis.group(self) -> Int {
 }
 
 fn Axis.cell_at(self, place: Size) -> Int {
+  claim if has_room(self) { is_in_cell(self, place, result) }
+
   group = @group()
   group * (place / group * @cells / @places) + place % group
 }
 
 // The first place that shows this cell. If the cell is left out, it's that of a later one.
 pub fn Axis.start(self, cell: Int) -> Int {
+  claim if has_room(self) { is_first_place(self, result, cell) }
+
   group = @group()
   group * (cell / group * @places).ceil_div(@cells) + cell % group
 }
@@ -51,32 +58,42 @@ pub fn Axis.middle(self, cell: Int) -> Int {
   if @places <= @cells { start } else { (start + @start(cell + 1) - 1) / 2 }
 }
 
-// Where there's room, each cell is one unbroken block. The blocks fill the picture in order, and
-// differ in size by at most one place.
+spec fn has_room(axis: Axis) -> Bool { 0 < axis.cells <= axis.places }
+
+// A place belongs to the cell that its near edge falls in, when the two are scaled to one length.
+spec fn is_in_cell(axis: Axis, place: Int, cell: Int) -> Bool {
+  cell * axis.places <= place * axis.cells < (cell + 1) * axis.places
+}
+
+spec fn is_first_place(axis: Axis, place: Int, cell: Int) -> Bool {
+  (place - 1) * axis.cells < cell * axis.places <= place * axis.cells
+}
+
+// Where there's room, each cell is one unbroken block. Blocks end where the next ones start, so
+// cells that touch in the cave touch in the picture.
 pub proof fn each_cell_is_one_block(axis: Axis, cell: Size, place: Size) {
-  require cell < axis.cells <= axis.places and place < axis.places
-  claim (axis.cell_at(place) == cell) == (axis.start(cell) <= place < axis.start(cell + 1))
-  claim axis.start(0) == 0 and axis.start(axis.cells) == axis.places
-  claim 1
-    <= axis.places / axis.cells
-    <= axis.start(cell + 1) - axis.start(cell)
-    <= axis.places / axis.cells + 1
+  require has_room(axis)
+  claim if axis.cell_at(place) returns shown
+      and axis.start(cell) returns start
+      and axis.start(cell + 1) returns end {
+    (shown == cell) == (start <= place < end)
+  }
 }
 
-spec fn has_room(fit: Layout) -> Bool {
-  0 < fit.across.cells <= fit.across.places and 0 < fit.down.cells <= fit.down.places
-}
-
-// Places are given as spots of the picture, in columns and half rows.
-spec fn shows(fit: Layout, place: Spot, cell: Spot) -> Bool {
-  0 <= place.x < fit.across.places
-    and 0 <= place.y < fit.down.places
-    and fit.patch_at(place.x, place.y).spot == cell
+// The blocks fill the picture. None is empty, and they differ by at most one place.
+pub proof fn blocks_are_even(axis: Axis, cell: Size) {
+  require has_room(axis)
+  claim if axis.start(0) returns start { start == 0 }
+  claim if axis.start(axis.cells) returns end { end == axis.places }
+  claim if axis.start(cell) returns start and axis.start(cell + 1) returns end {
+    1 <= axis.places / axis.cells <= end - start <= axis.places / axis.cells + 1
+  }
 }
 
 // The picture never joins two cells that are apart in the cave.
-pub proof fn joins_only_neighbors(fit: Layout, here: Spot, there: Spot, a: Spot, b: Spot) {
-  require has_room(fit) and grid.are_neighbors(here, there)
-  require shows(fit, here, a) and shows(fit, there, b)
-  claim a == b or grid.are_neighbors(a, b)
+pub proof fn skips_no_cell(axis: Axis, place: Size) {
+  require has_room(axis) and place + 1 < axis.places
+  claim if axis.cell_at(place) returns here and axis.cell_at(place + 1) returns next {
+    next == here or next == here + 1
+  }
 }
