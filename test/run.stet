@@ -55,6 +55,16 @@ fn play(columns: tui.Dimension, rows: tui.Dimension, has_color: Bool = true) {
 
   terminal.add("c".bytes)
   wait_until(terminal, edit screen, text => text.contains("a hall of 200 m²"))
+  if not has_color {
+    // However far a new hill is stretched, none of its stone has air under it.
+    terminal.add("1".bytes)
+    wait_until(
+      terminal,
+      edit screen,
+      text => not text.contains("a hall of") and text.contains("≈≈≈") and not text.contains("▀"),
+    )
+  }
+
   terminal.add("f ".bytes)
   wait_until(
     terminal,
