@@ -442,3 +442,21 @@ test "at its own size, grass and rubble are half blocks, and two rows of cracks 
   var game = game_in(land, at(2, 2), :drought)
   expect drawn(game, (7, 3), has_color: true).text().lines()[1..] == ["▀▀├╮▀▀█", "█▀ ┴──▀"]
 }
+
+test "an enlarged crack is still one line where it runs between heaps of rubble" {
+  (columns, rows, has_color) = (each(8, 14, 20), each(3..=9), each(true, false))
+  var land = hill_of("       \n#######\n#######\n111111~\n#######\n#######")
+  for spot in [at(1, 2), at(2, 2), at(2, 4), at(3, 4)] {
+    land.cells.at(spot) = Cell { kind: :rubble, stone: cell.metre / 2 }
+  }
+
+  var game = game_in(land, at(0, 3), :drought)
+  game.start_survey()
+  glyphs = reading.glyphs(drawn(game, (columns, rows), has_color), 0, rows)
+  level = glyphs.spots().filter(spot => arms(glyphs.at(spot)).has((1, 0)))
+  blocks = plain_blocks(land, columns, rows)
+  expect level.all(spot => spot.y == level[0].y) and blocks.at(at(level[0].x, 0)).x == 0
+  for x in level[0].x..columns {
+    expect level.has(at(x, level[0].y)) == (blocks.at(at(x, 0)).x < 6)
+  }
+}
