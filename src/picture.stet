@@ -308,8 +308,8 @@ fn stone_tile(
   look: Look,
 ) -> Tile {
   land = game.world.land
-  wider = if shown_width(land, top) > shown_width(land, bottom) { top } else { bottom }
-  width = shown_width(land, wider)
+  (top_width, bottom_width) = (shown_width(land, top, look), shown_width(land, bottom, look))
+  (wider, width) = if top_width > bottom_width { (top, top_width) } else { (bottom, bottom_width) }
   is_rubble = land.cell(wider.spot).kind is :rubble
   if is_rubble or width == 0 {
     // Without color, half blocks would open gaps in an enlarged cell.
@@ -322,10 +322,10 @@ fn stone_tile(
     return Tile { glyph: if is_split { '▀' } else { '█' }, ink: upper, paper: lower }
   }
 
-  up = line_leaves(land, top, 0, -1)
-  down = line_leaves(land, bottom, 0, 1)
-  left = line_leaves(land, top, -1, 0) or line_leaves(land, bottom, -1, 0)
-  right = line_leaves(land, top, 1, 0) or line_leaves(land, bottom, 1, 0)
+  up = line_leaves(land, top, 0, -1, look)
+  down = line_leaves(land, bottom, 0, 1, look)
+  left = line_leaves(land, top, -1, 0, look) or line_leaves(land, bottom, -1, 0, look)
+  right = line_leaves(land, top, 1, 0, look) or line_leaves(land, bottom, 1, 0, look)
   lines = if width >= heavy_width { heavy_lines } else { light_lines }
   is_wet = shows_water(game.world, wider.spot)
   Tile {
@@ -335,10 +335,16 @@ fn stone_tile(
   }
 }
 
-// Away from its line, a crack's block is solid. Rubble fills all of its own.
-fn shown_width(land: Hill, patch: Patch) -> cell.Stone {
-  is_solid = land.cell(patch.spot).kind is :crack and not is_on_line(land, patch)
-  if is_solid { 0 } else { land.width(patch.spot) }
+// Away from its line, a crack's block is solid. So is enlarged rubble, which would otherwise hide
+// the line of a crack that shares its character.
+fn shown_width(land: Hill, patch: Patch, look: Look) -> cell.Stone {
+  is_shown = if land.cell(patch.spot).kind is :crack {
+    is_on_line(land, patch)
+  } else {
+    not look.is_enlarged
+  }
+
+  if is_shown { land.width(patch.spot) } else { 0 }
 }
 
 // A crack's line runs straight from the middle of its block toward each cell that it's linked to.
@@ -348,9 +354,9 @@ fn is_on_line(land: Hill, patch: Patch) -> Bool {
     and is_linked(land, patch.spot, patch.right.sign(), patch.down.sign())
 }
 
-fn line_leaves(land: Hill, patch: Patch, right: Int, down: Int) -> Bool {
+fn line_leaves(land: Hill, patch: Patch, right: Int, down: Int, look: Look) -> Bool {
   next = Patch { ..patch, right: patch.right + right, down: patch.down + down }
-  is_on_line(land, patch) and is_on_line(land, next)
+  shown_width(land, patch, look) > 0 and is_on_line(land, next)
 }
 
 fn is_linked(land: Hill, spot: Spot, right: Int, down: Int) -> Bool {
