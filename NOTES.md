@@ -12,12 +12,15 @@ None.
 4. The survey counts exactly the dry, open cells, other than gorge, that a person can walk or wade
    to from outdoors, and lights just those.
 5. Dripstone grows, and roofs fall, only in chambers that have drained.
-6. No key or window size crashes the game, and resizing the window never changes my cave.
+6. No key or window size crashes the game, and resizing the window never changes my cave, or a
+   commission's result.
 7. A commission is won in exactly the first judged year in which its goals hold. Speed, pauses,
    surveys and the window's size never change the result, and nor does anything that comes after it.
 8. The hall, the grotto and the trek are exact. The marked route can be walked, and no shorter one
    reaches that cell.
 9. The same controls in the same years grow the same cave, commission or not.
+10. In a window that's at least as large as the hill, the picture shows every cell once. Cells touch
+    on the screen just when they touch in the cave.
 
 ## Other rules
 - A cell is a metre square, and a person needs two metres of headroom all the way, so a crawl one
@@ -53,6 +56,13 @@ None.
   character with stone shows just the stone. A mark hides whatever shares its character.
 - In free play, a hill is made to fit the window, from 40 by 28 cells up to 400 by 200. Outside
   those sizes, or after the window changes, the picture is stretched.
+- A stretched crack is one line through the middle of its cells. It doesn't show in a character
+  that's half open. Rubble in the same character can hide it only if the picture isn't enlarged.
+- A stream's arrow is in the last whole character of sky over its crack's line.
+- The symbol for a dripstone or a raindrop may repeat within its block. Stretching makes no
+  dripstone's symbol larger by counting it twice, and a pillar is still drawn as one.
+- Without color, grass and rubble are `▀` at the hill's own size, but `█` in an enlarged picture,
+  where half blocks would look like gaps.
 - Free play ends when the player asks for the survey. It has no time limit, and they can go back
   from the survey and carry on.
 - A commission's line gives the deadline of the best medal that can still be won. So in year 10,000,

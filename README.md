@@ -9,7 +9,9 @@ stalactites or fall in. You finish with a survey of the passages that a person c
     tmp/main --seed 4     # the same hill each time, in a window of the same size
     tmp/main --commission # grow a cave to order, against the clock
 
-It's best in a color terminal of at least 80 by 24. A larger window gives a larger hill.
+It's best in a color terminal of at least 80 by 24. A larger window gives a larger hill. If you
+enlarge the window later, you see the same cave, with each cell as a block of whole columns and half
+rows. Where the window is narrower or shorter than the hill, some cells are left out.
 
 | Key | What it does |
 |-|-|
@@ -106,6 +108,10 @@ These hold for every step that finishes. That none crashes is only tested.
   the game and opens the survey. Only passing time changes a commission, and nothing changes a
   result, until c or n starts a new cave (src/app.stet). That a fast tick judges every ten years on
   the way is only tested.
+- **Stretching gives each cell one block.** In each direction that has room for the hill, a cell
+  gets one unbroken run of columns or half rows. The runs fill the picture in the cells' order, and
+  differ in length by at most one (src/layout.stet). That the picture is drawn by this layout, with
+  its light, marks and cracks, is only tested.
 - **Without color, a block is stone.** A character of the hill is only `▀`, `▄` or `█` if one of its
   cells is bedrock or rubble (src/picture.stet). That NO_COLOR is noticed, and that water looks like
   nothing else, is only tested.
@@ -147,6 +153,9 @@ Besides what's named above:
 - Where rubble lands.
 - Making hills, the picture, the advice and the keys. A new hill is compared cell for cell with the
   screen, from 40 to 82 columns.
+- An enlarged picture. Hills of any shape are drawn at many sizes, with and without color, and each
+  half character is compared with its cell. The lines are compared with the cracks, and the arrows
+  with the lines. A commission is won in six sizes of window.
 - That no key or window crashes the game, and that resizing leaves the cave alone. The tests try
   random keys and windows, and an old cave in windows from 0 by 0 to 1,000 wide. test/run.stet plays
   the built program, at 80 by 24 and at the largest size, where it also plays without color. It

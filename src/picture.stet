@@ -19,8 +19,7 @@ data Look { has_color: Bool, is_enlarged: Bool }
 // A crack this wide is drawn with a heavy line.
 const heavy_width = cell.metre / 10
 
-// The picture is stretched to fill the frame, in case the window has changed since the hill was
-// made.
+// The picture is stretched to fill the frame, which needn't be the one that the hill was made for.
 pub fn draw(edit frame: Frame, game: App, has_color: Bool) {
   cells = game.world.land.cells
   fit = layout.of((cells.columns, cells.rows), (frame.columns, frame.rows))
