@@ -19,16 +19,26 @@ pub fn Layout.is_enlarged(self) -> Bool {
   @across.places > @across.cells or @down.places > @down.cells
 }
 
+// The cell that a place shows, and how many places it is past the middle of that cell's block.
+pub data Position { cell: Int, past_middle: Int }
+
+pub fn Axis.locate(self, place: Size) -> Position {
+  claim result.cell == @cell_at(place)
+
+  cell = @cell_at(place)
+  Position { cell, past_middle: place - @middle(cell) }
+}
+
 // Half a character. It shows the cell at `spot`, and is this many columns to the right of the
 // middle of that cell's block, and this many half rows down from it.
 pub data Patch { spot: Spot, right: Int = 0, down: Int = 0 }
 
-pub fn Layout.patch_at(self, column: Size, half_row: Size) -> Patch {
-  claim if has_room(@across) { is_in_cell(@across, column, result.spot.x) }
-  claim if has_room(@down) { is_in_cell(@down, half_row, result.spot.y) }
-
-  spot = Spot { x: @across.cell_at(column), y: @down.cell_at(half_row) }
-  Patch { spot, right: column - @across.middle(spot.x), down: half_row - @down.middle(spot.y) }
+pub fn patch(across: Position, down: Position) -> Patch {
+  Patch {
+    spot: Spot { x: across.cell, y: down.cell },
+    right: across.past_middle,
+    down: down.past_middle,
+  }
 }
 
 // Cells are stretched one by one. Where there's no room for them all, they're left out a character

@@ -24,10 +24,11 @@ pub fn draw(edit frame: Frame, game: App, has_color: Bool) {
   cells = game.world.land.cells
   fit = layout.of((cells.columns, cells.rows), (frame.columns, frame.rows))
   look = Look { has_color, is_enlarged: fit.is_enlarged() }
+  columns = List.filled_by(frame.columns, column => fit.across.locate(column))
   for row in 0..frame.rows {
-    for column in 0..frame.columns {
-      (top, bottom) = (fit.patch_at(column, 2 * row), fit.patch_at(column, 2 * row + 1))
-      tile = tile_at(game, top, bottom, look)
+    (upper, lower) = (fit.down.locate(2 * row), fit.down.locate(2 * row + 1))
+    for column, across in columns {
+      tile = tile_at(game, layout.patch(across, upper), layout.patch(across, lower), look)
       style = Style { color: tile.ink.color(), background: tile.paper.color() }
       frame.put(column, row, "{tile.glyph}", style)
     }
