@@ -1,7 +1,9 @@
 # Notes
 
 ## Open questions about the spec
-None.
+- Should u take back a commission's result? It's meant to take "the whole game" back, but rule 7 says
+  that nothing after a result changes it. So for now u takes the cave and the year back, the result
+  stays, and play goes on as free play. To be judged again, start afresh with c.
 
 ## Rules that must always hold
 1. Water divides among connected cracks by their width and the drop along them. It never climbs to
@@ -21,6 +23,9 @@ None.
 9. The same controls in the same years grow the same cave, commission or not.
 10. In a window that's at least as large as the hill, the picture shows every cell once. Cells touch
     on the screen just when they touch in the cave.
+11. After u, the cave grows exactly as if that v, and everything since, had never happened.
+12. A seed gives the same hill in the same window, whatever the list of keys says. Without u, the
+    same hill and controls give the cave that they gave before there was a u.
 
 ## Other rules
 - A cell is a metre square, and a person needs two metres of headroom all the way, so a crawl one
@@ -52,6 +57,12 @@ None.
 - Larger hanging blocks stay, since the rock behind the cut holds them.
 - Several streams can share a sink.
 - The valley stops falling just above the bottom of the picture.
+- u goes back to just before the last v that lowered the valley, and pauses. It keeps the speed and
+  the chosen stream. Each such v is one step, back to this cave's first, and there's no redo. With
+  nothing to take back, or in the survey, it does nothing.
+- u doesn't bring back a commission's explanation, or rewind the raindrops and ripples.
+- The list of keys takes one row from 76 columns, and two from 40. Under 10 columns, its end may be
+  cut off.
 - Without color, water hides any dripstone in the same character, and a lit cell that shares its
   character with stone shows just the stone. A mark hides whatever shares its character.
 - In free play, a hill is made to fit the window, from 40 by 28 cells up to 400 by 200. Outside
