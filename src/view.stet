@@ -31,6 +31,11 @@ const survey_keys = [
   ("q", "quit"),
 ]
 
+// The keys get as many rows as this text takes. That decides the size of a new hill, so rewording
+// it would change which hill a seed gives.
+const room_for_keys =
+  " 1-3 ←→ stream  ↑↓ rain  v valley  space pause  f fast  enter survey  q quit "
+
 const strong = Style { bold: true }
 const lit = Style { color: :yellow, bold: true }
 
@@ -42,7 +47,7 @@ pub fn new_app(seed: u32, screen: (Int, Int)) -> App {
 // The picture has all but a row of text above it, one below it and the keys. It keeps that size in
 // the survey, which has fewer keys.
 fn picture_rows(screen: (Int, Int)) -> Size {
-  max(screen.1 - 2 - key_lines(game_keys, screen.0).size, 0)
+  max(screen.1 - 2 - tui.wrap([Run { text: room_for_keys }], screen.0).size, 0)
 }
 
 // This runs again after every key or timer, so change the state only inside a handler, such as

@@ -341,6 +341,23 @@ test "a hill is made to fit the window, within its limits" {
   expect (cells.columns, cells.rows) == size
 }
 
+// The rows that a hill leaves for the keys, in windows of 0 to 19 columns.
+const narrow_key_rows = [56, 56, 31, 23, 18, 15, 13, 11, 10, 10, 10, 9, 8, 7, 6, 6, 6, 5, 5, 5]
+
+test "a window of any width gives the size of hill that it always has" {
+  columns = each(0..=82)
+  key_rows = match columns {
+    0..=19 => narrow_key_rows[columns]
+    20..=25 => 4
+    26..=39 => 3
+    40..=75 => 2
+    else => 1
+  }
+
+  cells = new_app(1, (columns, 22 + key_rows)).world.land.cells
+  expect (cells.columns, cells.rows) == (max(columns, 40), 40)
+}
+
 test "c starts a commission afresh in the same hill, as a window of 80 by 24 gives it" {
   window = each((80, 24), (120, 40), (50, 16))
   var player = Player { game: new_app(3, window), session: ui.Session.new(window) }
