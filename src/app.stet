@@ -22,6 +22,9 @@ pub type App {
   pub readonly world: Cave,
   // This is made again after every change to the world.
   pub readonly findings: Survey,
+  // The world just before each lowering of the valley, oldest first. They're frozen because the
+  // screen copies the whole game for every key and tick.
+  pub readonly before_lowerings: List<Frozen<Cave>> = [],
   // It's none unless this cave began as a commission. A result stays here when play carries on.
   pub readonly order: Commission? = none,
   // A commission explains itself until the first key.
@@ -70,6 +73,19 @@ pub fn App.change_world(edit self, change: fn(edit Cave)) {
   change(edit @world)
   @findings = survey.of(@world.land, @world.current)
   @marked = none
+}
+
+pub fn App.lower_valley(edit self) {
+  if not @world.land.can_lower_valley() { return }
+  @before_lowerings.push(Frozen.of(@world))
+  @change_world((edit world) => world.lower_valley())
+}
+
+// Goes back to just before the valley was last lowered, and pauses. A commission's result stays.
+pub fn App.undo_lowering(edit self) {
+  earlier = @before_lowerings.pop() else return
+  @change_world((edit world) => { world = earlier.value })
+  @is_paused = true
 }
 
 pub fn App.tick(edit self) {

@@ -18,17 +18,17 @@ fn App.choose_rain(edit self, rain: cave.Rain) {
   @change_world((edit world) => world.change_rain(Int(rain) - Int(world.rain)))
 }
 
-fn App.lower_valley(edit self, times: Int) {
-  for _ in 0..times { @change_world((edit world) => world.lower_valley()) }
+fn App.lower_often(edit self, times: Int) {
+  for _ in 0..times { @lower_valley() }
 }
 
 // Plays hill 11 as far as its last key, which wins it in year 7,530.
 fn App.play_for_gold(edit self) {
   @steer_to(0)
   @choose_rain(:monsoon)
-  @lower_valley(2)
+  @lower_often(2)
   run_to(edit self, 5000)
-  @lower_valley(4)
+  @lower_often(4)
 }
 
 const golden = Standing {
@@ -65,9 +65,9 @@ test "a later win is silver" {
   game.steer_to(0)
   game.choose_rain(:heavy)
   run_to(edit game, 5000)
-  game.lower_valley(4)
+  game.lower_often(4)
   run_to(edit game, 11_000)
-  game.lower_valley(2)
+  game.lower_often(2)
   run_to(edit game, 20_000)
   figures = Measures { hall: 204, grotto: 31, trek: 67 }
   expect game.order == :won(:silver, Standing { year: 13_200, figures, rain: :heavy })

@@ -129,7 +129,8 @@ fn handle_game_keys(edit game: App) {
 
   if ui.is_pressed(:up) { game.change_world((edit world) => world.change_rain(1)) }
   if ui.is_pressed(:down) { game.change_world((edit world) => world.change_rain(-1)) }
-  if ui.is_pressed(:char('v')) { game.change_world((edit world) => world.lower_valley()) }
+  if ui.is_pressed(:char('v')) { game.lower_valley() }
+  if ui.is_pressed(:char('u')) { game.undo_lowering() }
   if ui.is_pressed(:char(' ')) { game.toggle_pause() }
   if ui.is_pressed(:char('f')) { game.toggle_speed() }
   if ui.is_pressed(:enter) { game.start_survey() }
