@@ -18,7 +18,8 @@ rows. Where the window is narrower or shorter than the hill, some cells are left
 | 1, 2, 3 or Tab | Chooses a stream |
 | ← → | Moves that stream to the next crack |
 | ↑ ↓ | Changes the rain, from drought to monsoon |
-| v | Lowers the valley by two metres, for good |
+| v | Lowers the valley by two metres |
+| u | Goes back to just before the last v that lowered the valley, and pauses |
 | Space | Pauses |
 | f | Switches between 100 and 500 years a second |
 | Enter | Surveys the cave. From there, Enter or Esc goes back, Tab marks the picture, c starts a commission in this hill, and n starts a new hill |
@@ -35,6 +36,10 @@ For a first cave, press f and wait until a passage two lines tall crosses the hi
 or four times to start another level, and do the same again. The surveyor wades through brooks and
 waterfalls, and is stopped by a cell that's more than half under water. But only dry cells count, so
 stop the rain just before the survey.
+
+If you lowered the valley too soon, press u. The year, the hill, the rain and the streams go back to
+how they were, and the speed and the chosen stream stay. Each u goes back one more v, as far as this
+cave's first. There's no redo, and u does nothing in the survey.
 
 Don't wear the roof away. A cell *sees the sky* if it and every cell above it are open or outdoors,
 and an open cell is *gorge* if it's one of seven or more side by side that all see the sky. A
@@ -68,6 +73,9 @@ all the goals hold: gold up to year 10,000, silver up to 15,000 and bronze up to
 20,000 doesn't win it, it's lost. Either way, time stops and the survey opens with the result, which
 never changes. Enter or Esc then carries on as free play, c tries again, n starts a commission in
 the next hill, and q prints the result under the survey.
+
+Until then, u costs nothing and gives you the years back. After a result it still takes the cave
+back, but the result stays, and the cave isn't judged again.
 
 Here is a game that wins. Run `tmp/main --commission --seed 11`.
 1. While it's still paused, move all three streams to the leftmost crack, press ↑ twice for a

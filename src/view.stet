@@ -14,9 +14,10 @@ import ./survey { Survey }
 const tick = 100ms
 
 const game_keys = [
-  ("1-3 ←→", "stream"),
+  ("1-3 ←→", "steer"),
   ("↑↓", "rain"),
   ("v", "valley"),
+  ("u", "undo"),
   ("space", "pause"),
   ("f", "fast"),
   ("enter", "survey"),
@@ -81,8 +82,8 @@ fn show_on(edit game: App, screen: (Int, Int), has_color: Bool) {
     advice_line(game)
   }
 
-  keys = if is_growing { game_keys[..] } else { survey_keys[..] }
-  for runs in key_lines(keys, screen.0) { ui.styled_text(runs, wraps: false) }
+  (keys, gap) = if is_growing { (game_keys[..], "") } else { (survey_keys[..], " ") }
+  for runs in key_lines(keys, gap, screen.0) { ui.styled_text(runs, wraps: false) }
   if game.is_briefing { show_briefing() }
 }
 
@@ -202,12 +203,12 @@ fn advice_line(game: App) {
   ui.label(" {advice.for_cave(game.world, game.findings).words}", style: Style { italic: true })
 }
 
-// Lists the keys in as many rows as it takes.
-fn key_lines(keys: [(Str, Str)], columns: Int) -> List<List<Run>> {
+// Lists the keys in as many rows as it takes. Each has a space before it, and the gap after it.
+fn key_lines(keys: [(Str, Str)], gap: Str, columns: Int) -> List<List<Run>> {
   var runs = List<Run>()
   for (key, action) in keys {
     runs.push(Run { text: " {key} ", style: strong })
-    runs.push(Run { text: "{action} ", style: Style { dim: true } })
+    runs.push(Run { text: "{action}{gap}", style: Style { dim: true } })
   }
 
   tui.wrap(runs, columns)

@@ -48,6 +48,20 @@ test "a hill is shown cell for cell in the window that it was made for, over all
   }
 }
 
+test "the keys are one row at 80 columns" {
+  var player = Player.new()
+  expect player.press("").lines()[23..]
+    == [" 1-3 ←→ steer ↑↓ rain v valley u undo space pause f fast enter survey q quit"]
+  expect player.press("\r").lines()[23..]
+    == [" enter keep growing  n new hill  tab mark  c commission  q quit"]
+}
+
+test "the keys fit under the picture in a window of 10 columns or more" {
+  var player = Player.new()
+  player.session.resize((each(10..=82), 24))
+  expect player.press("").trim_end().ends_with("quit")
+}
+
 // A game on a screen of 80 by 24.
 type Player { game: App, session: ui.Session }
 
@@ -324,7 +338,7 @@ test "an old cave, with rubble and pillars, can be shown and surveyed in any win
 
 test "a key that the game doesn't list changes nothing" {
   var player = Player.new()
-  (keys, listed) = each(("", "123\tvf \r\nq"), ("\r", "\t\r\nncq"))
+  (keys, listed) = each(("", "123\tvuf \r\nq"), ("\r", "\t\r\nncq"))
   player.session.resize((50, 10))
   before = (player.press(keys), player.cave())
 
@@ -357,6 +371,10 @@ test "a window of any width gives the size of hill that it always has" {
 
   cells = new_app(1, (columns, 22 + key_rows)).world.land.cells
   expect (cells.columns, cells.rows) == (max(columns, 40), 40)
+}
+
+test "free play at 80 by 24 has the same hill as a commission" {
+  expect new_app(11, (80, 24)).world.land == App.new_commission(11).world.land
 }
 
 test "c starts a commission afresh in the same hill, as a window of 80 by 24 gives it" {
