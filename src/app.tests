@@ -1,4 +1,5 @@
 import random
+import ./hill { Hill }
 import ./measures { Measures }
 
 // Lets time run to this year, or until a survey opens.
@@ -114,4 +115,72 @@ test "whatever the speed, pauses and surveys, it's won in the first year that me
 
     expect game.order == :won(:gold, free.standing()) and game.world.land == free.world.land
   }
+}
+
+type Control = lower | rain(Int) | steer(cave.Stream, Int) | century
+
+fn apply(edit world: Cave, control: Control) {
+  match control {
+    :lower => world.lower_valley()
+    :rain(by) => world.change_rain(by)
+    :steer(stream, by) => world.move_stream(stream, by)
+    :century => for _ in 0..10 { world.step() }
+  }
+}
+
+// The plain version of u, which forgets the last v that moved the river, and all that came after.
+fn forget_a_lowering(edit controls: List<Control>, start: Cave) {
+  var world = copy start, kept = controls.size
+  for at, control in controls {
+    river_row = world.land.river_row
+    apply(edit world, control)
+    if world.land.river_row != river_row { kept = at }
+  }
+
+  controls.truncate(kept)
+}
+
+fn parts_of(world: Cave) -> (Hill, [Size; 3], cave.Rain, Int, Size) {
+  (world.land, world.streams, world.rain, world.years, world.roof_falls)
+}
+
+test "after any controls, the cave is the one that grows without those that u took back" {
+  set_time_limit(120s)
+
+  // This cave has chambers wide enough for their roofs to fall, which they do by chance.
+  var first = App.new(2, 40, 14), roof_falls = 0
+  first.steer_to(0)
+  first.choose_rain(:monsoon)
+  run_to(edit first, 5000)
+  for seed in 0..12 {
+    var game = copy first, controls = List<Control>(), rng = random.new(seed)
+    for _ in 0..40 {
+      by = 2 * rng.below(2) - 1
+      control: Control = match rng.below(10) {
+        0 | 1 => {
+          game.undo_lowering()
+          forget_a_lowering(edit controls, first.world)
+          continue
+        }
+        2..=4 => :lower
+        5 => :rain(by)
+        6 => :steer(rng.below(3), by)
+        else => :century
+      }
+
+      controls.push(control)
+      if control is :lower {
+        game.lower_valley()
+      } else {
+        game.change_world((edit world) => apply(edit world, control))
+      }
+    }
+
+    var plain = copy first.world
+    for control in controls { apply(edit plain, control) }
+    expect parts_of(game.world) == parts_of(plain)
+    roof_falls += plain.roof_falls - first.world.roof_falls
+  }
+
+  expect roof_falls > 0
 }
