@@ -116,6 +116,11 @@ These hold for every step that finishes. That none crashes is only tested.
   the game and opens the survey. Only passing time changes a commission, and nothing changes a
   result, until c or n starts a new cave (src/app.stet). That a fast tick judges every ten years on
   the way is only tested.
+- **u goes back exactly.** A v keeps the cave as it was just when the river falls, and nothing but v
+  and u changes what's kept for this cave. u restores the last one in every part, even the chances
+  that decide which roofs will fall. It pauses, and keeps the speed and the chosen stream. With
+  nothing kept, it changes nothing (src/app.stet). That u is ignored in the survey, and that c and n
+  leave nothing to take back, is only tested.
 - **Stretching gives each cell one block.** In each direction that has room for the hill, a cell
   gets one unbroken run of columns or half rows. The runs fill the picture in the cells' order, and
   differ in length by at most one (src/layout.stet). That the picture is drawn by this layout, with
@@ -135,9 +140,9 @@ These hold for every step that finishes. That none crashes is only tested.
   tested.
 - **No step closes a way that water had,** and nor does lowering the valley (src/cave.stet,
   src/hill.stet).
-- **Your settings stay as you left them.** No step or other control changes the rain or moves a
-  stream, and neither of those controls changes the stone (src/cave.stet). Which key works which
-  control is only tested.
+- **Your settings stay as you left them,** until u takes them back. No step or other control changes
+  the rain or moves a stream, and neither of those controls changes the stone (src/cave.stet). Which
+  key works which control is only tested.
 
 The claims share a few small lookups with the code, such as `Hill.cell` and `WaterTable.level`, and
 the size of a stream.
@@ -157,6 +162,7 @@ Besides what's named above:
 - The three measures and the marks are compared with plain versions too. Whole commissions are
   played to gold, silver and a loss, and one ending is played with random speeds, pauses and surveys.
 - That a commission grows the same cave as free play, and what the screen says about it.
+- Games with random controls and u are compared with a replay that leaves out what was taken back.
 - That more rain raises the water table, and grows dripstone faster.
 - Where rubble lands.
 - Making hills, the picture, the advice and the keys. A new hill is compared cell for cell with the

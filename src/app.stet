@@ -44,6 +44,10 @@ pub type App {
   claim every method { (old @order) is some(:unfinished) or @order == old @order }
   // No key decides a commission.
   claim every method except [tick, step_and_judge] { @order == old @order }
+  // Nothing that happens in between disturbs what there is to go back to.
+  claim every method except [lower_valley, undo_lowering] {
+    identical(@before_lowerings, old @before_lowerings)
+  }
 
 // The hill is made to fill a picture of this many characters. If that's outside the sizes that a
 // hill can have, the nearest size is stretched to fit.
@@ -76,6 +80,13 @@ pub fn App.change_world(edit self, change: fn(edit Cave)) {
 }
 
 pub fn App.lower_valley(edit self) {
+  // It's one step to take back if the river fell, and otherwise none.
+  claim if @world.land.river_row == old @world.land.river_row {
+    identical(self, old self)
+  } else {
+    identical(@before_lowerings, old @before_lowerings + [Frozen.of(old @world)])
+  }
+
   if not @world.land.can_lower_valley() { return }
   @before_lowerings.push(Frozen.of(@world))
   @change_world((edit world) => world.lower_valley())
@@ -83,9 +94,33 @@ pub fn App.lower_valley(edit self) {
 
 // Goes back to just before the valley was last lowered, and pauses. A commission's result stays.
 pub fn App.undo_lowering(edit self) {
+  spec steps = old @before_lowerings
+  claim if steps.is_empty() {
+    identical(self, old self)
+  } else {
+    identical(@world, steps[steps.size - 1].value)
+      and identical(@before_lowerings, steps[..steps.size - 1])
+      and @is_paused
+  }
+
+  claim @speed == old @speed and @selected == old @selected
+
   earlier = @before_lowerings.pop() else return
   @change_world((edit world) => { world = earlier.value })
   @is_paused = true
+}
+
+// Whatever is done to the world after the valley is lowered, undoing leaves no trace of either.
+pub fn undoing_leaves_no_trace(take game: App, meddle: fn(edit Cave)) -> ProofOnly<Bool> {
+  claim result
+
+  spec before = game.world
+  can_lower = game.world.land.can_lower_valley()
+  game.lower_valley()
+  game.change_world(meddle)
+  game.tick()
+  game.undo_lowering()
+  proof_only(if can_lower { identical(game.world, before) })
 }
 
 pub fn App.tick(edit self) {

@@ -73,6 +73,7 @@ pub spec fn closes_no_way(before: Hill, after: Hill) -> Bool {
 
 pub fn Hill.lower_valley(edit self) {
   claim closes_no_way(old self, self)
+  claim @river_row == old @river_row + if (old self).can_lower_valley() { 2 } else { 0 }
 
   if not @can_lower_valley() { return }
   for _ in 0..valley_step {
