@@ -39,7 +39,8 @@ stop the rain just before the survey.
 
 If you lowered the valley too soon, press u. The year, the hill, the rain and the streams go back to
 how they were, and the speed and the chosen stream stay. Each u goes back one more v, as far as this
-cave's first. There's no redo, and u does nothing in the survey.
+cave's first. There's no redo, and u does nothing in the survey. Each step keeps a copy of the cave,
+so the largest hill takes about 370 MB of memory with its valley at the lowest.
 
 Don't wear the roof away. A cell *sees the sky* if it and every cell above it are open or outdoors,
 and an open cell is *gorge* if it's one of seven or more side by side that all see the sky. A
@@ -173,4 +174,5 @@ Besides what's named above:
 - That no key or window crashes the game, and that resizing leaves the cave alone. The tests try
   random keys and windows, and an old cave in windows from 0 by 0 to 1,000 wide. test/run.stet plays
   the built program, at 80 by 24 and at the largest size, where it also plays without color. It
-  shows each mark there, and begins a commission.
+  shows each mark there, and begins a commission. test/undo.stet lowers the largest valley all the
+  way, and takes it all back.

@@ -1,38 +1,11 @@
 // Types into the built program, PROGRAM, on a terminal of its own, and checks what it draws.
-import exec
-import net
-import settings
-import tasks
 import extra/tui
-
-// Plays the program's output on `screen`, which is a terminal emulator, until its text is wanted.
-fn wait_until(terminal: net.Conn, edit screen: tui.Pane, is_wanted: fn(Str) -> Bool) {
-  deadline = Clock.monotonic() + 60s
-  while not is_wanted(screen.frame(0).text()) {
-    output = tasks.limit_waits(10s, () => terminal.next()) catch _ { none }
-    if Clock.monotonic() > deadline { panic("it still shows {screen.frame(0).text()}") }
-    _ = screen.push(output else panic("it stopped at {screen.frame(0).text()}"))
-  }
-}
+import ./driver { wait_until }
 
 // Plays until the first passages have opened, surveys and marks them, and then begins a commission
 // and quits.
 fn play(columns: tui.Dimension, rows: tui.Dimension, has_color: Bool = true) {
-  program = settings.program("PROGRAM") else panic("PROGRAM isn't set")
-  options = exec.Start {
-    input: :terminal,
-    output: :terminal,
-    error: :terminal,
-    rows,
-    columns,
-    settings: [
-      exec.EnvVar { name: "TERM", value: "xterm-256color" },
-      exec.EnvVar { name: "NO_COLOR", value: if has_color { "" } else { "1" } },
-    ],
-    input_permit: exec.any_input(),
-  }
-
-  :started(child) = exec.start(program, options) else panic("it didn't start")
+  child = driver.start(columns, rows, has_color)
   terminal = Exec.stream(child, :input) else panic("it has no terminal")
   var screen = tui.Pane.new(columns, rows, 0)
   wait_until(terminal, edit screen, text => text.contains("Walkable"))
@@ -73,15 +46,8 @@ fn play(columns: tui.Dimension, rows: tui.Dimension, has_color: Bool = true) {
       and text.contains("fast    Rain")
       and not text.contains("Year 0 "),
   )
-  terminal.add("q".bytes)
-
-  // Read to the end, since it can't end while the terminal's buffer is full.
-  var printed = List<u8>()
-  while tasks.limit_waits(10s, () => terminal.next()) is some(output) { printed.extend(output) }
-  if not exec.wait_for_end(child) is :exited(0) { panic("it didn't end cleanly") }
-
-  // The game outlives a panic and still exits with 0, but prints it on the way out.
-  if printed.contains("Panic") or not printed.contains("Commission unfinished in year") {
+  printed = driver.quit(child, terminal)
+  if not printed.contains("Commission unfinished in year") {
     panic("it printed {printed.utf8_lossy()}")
   }
 }
