@@ -117,11 +117,11 @@ These hold for every step that finishes. That none crashes is only tested.
   the game and opens the survey. Only passing time changes a commission, and nothing changes a
   result, until c or n starts a new cave (src/app.stet). That a fast tick judges every ten years on
   the way is only tested.
-- **u goes back exactly.** A v keeps the cave as it was just when the river falls, and nothing but v
-  and u changes what's kept for this cave. u restores the last one in every part, even the chances
-  that decide which roofs will fall. It pauses, and keeps the speed and the chosen stream. With
-  nothing kept, it changes nothing (src/app.stet). That u is ignored in the survey, and that c and n
-  leave nothing to take back, is only tested.
+- **u goes back exactly.** A v that lowers the river keeps the cave as it was, and one that doesn't
+  changes nothing. No step or other control disturbs what's kept. u restores the last kept cave in
+  every part, even the chances that decide which roofs will fall. It pauses, and leaves the speed and
+  the chosen stream alone. With nothing kept, it changes nothing (src/app.stet). That u is ignored in
+  the survey, and that c and n leave nothing to take back, is only tested.
 - **Stretching gives each cell one block.** In each direction that has room for the hill, a cell
   gets one unbroken run of columns or half rows. The runs fill the picture in the cells' order, and
   differ in length by at most one (src/layout.stet). That the picture is drawn by this layout, with
