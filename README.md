@@ -87,66 +87,71 @@ Here is a game that wins. Run `tmp/main --commission --seed 11`.
        Commission won, gold, in year 7,530: hall 200 m², grotto 39, trek 56 m
 
 ## What's proved
-These hold for every step that finishes. That none crashes is only tested.
+Time passes in *steps* of ten years. These rules hold for every step or control that finishes. That
+none crashes is only tested. So is which key works which control, and so is what the screen shows,
+apart from the last two rules.
 
 - **Water divides by width and drop.** When a cell passes its water on, each neighbor gets its share
   by its width squared times the fall in the water level, to within one unit. None climbs, or goes
   into solid rock or the sky (src/flow.stet). The water table reaches just the cells that are joined
   to the river (src/water_table.stet). How high it stands in them is only tested.
 - **Each branch of a fork gets water that's as fresh as the rest,** to within one unit of what it
-  can still dissolve (src/flow.stet, src/water.stet). This and the shares above are proved of each
-  cell's turn. That nothing stirs the water between turns is only tested.
-- **No water is lost or made.** After any step or key, what reaches the river is the rain in the
+  can still dissolve (src/flow.stet, src/water.stet). This rule and the one above are proved for one
+  cell at a time. That nothing else moves or mixes the water is only tested.
+- **No water is lost or made.** After any step or control, what reaches the river is the rain in the
   sinks and the three streams. It carries just the stone that's dissolving (src/cave.stet).
 - **Saturated water dissolves nothing,** and no water takes more than it can hold. Other water
   takes some of any stone that it touches (src/water.stet, src/erosion.stet). Which stone it
   touches, and how fast that wears, is only tested.
-- **The survey is exact.** It counts a cell if and only if it's open, isn't gorge, is no more than
-  half under water, has no brook, and a person two cells tall can walk or wade to it from outdoors
-  or a gorge (src/survey.stet, src/gorge.stet, src/walk.stet). The game's survey is always of the
-  cave as it is now (src/app.stet). Its other figures, the verdict, the text and the light are only
-  tested.
+- **The survey counts exactly the right cells.** A cell counts if and only if it's open, isn't gorge,
+  is no more than half under water, has no brook, and a person two cells tall can walk or wade to it
+  from outdoors or a gorge (src/survey.stet, src/gorge.stet, src/walk.stet). The survey is always of
+  the cave as it is now (src/app.stet). Its other figures and its verdict are only tested.
 - **The three measures are exact.** Each counted cell's distance is that of a route that can be
   walked, and no shorter one reaches it (src/walk.stet, src/survey.stet). The hall, the grotto and
   the trek follow from those cells as the table above says (src/hall.stet, src/measures.stet).
 - **The trek's route can be walked,** from outside to a farthest cell, and no shorter one reaches
-  that cell (src/marks.stet, src/walk.stet). Which cells are marked on the screen is only tested.
-- **A commission is judged by its rules.** A judgment wins it just when all the goals hold by year
-  20,000, with that year's medal, and otherwise loses it just when that year has come
-  (src/commission.stet). Each tick that moves time on ends with the cave judged, and a result pauses
-  the game and opens the survey. Only passing time changes a commission, and nothing changes a
-  result, until c or n starts a new cave (src/app.stet). That a fast tick judges every ten years on
-  the way is only tested.
-- **u goes back exactly.** A v that lowers the river keeps the cave as it was, and one that doesn't
-  changes nothing. No step or other control disturbs what's kept. u restores the last kept cave in
-  every part, even the chances that decide which roofs will fall. It pauses, and leaves the speed and
-  the chosen stream alone. With nothing kept, it changes nothing (src/app.stet). That u is ignored in
-  the survey, and that c and n leave nothing to take back, is only tested.
-- **Stretching gives each cell one block.** In each direction that has room for the hill, a cell
-  gets one unbroken run of columns or half rows. The runs fill the picture in the cells' order, and
-  differ in length by at most one (src/layout.stet). That the picture is drawn by this layout, with
-  its light, marks and cracks, is only tested.
-- **Without color, a block is stone.** A character of the hill is only `▀`, `▄` or `█` if one of its
-  cells is bedrock or rubble (src/picture.stet). That NO_COLOR is noticed, and that water looks like
-  nothing else, is only tested.
+  that cell (src/marks.stet, src/walk.stet).
+- **A commission is judged by its rules.** Given a year, the rain and the three measures, the judge
+  awards that year's medal just when all the goals hold by year 20,000. Otherwise it's lost just when
+  that year has come (src/commission.stet). That the judge is given the cave's real year, rain and
+  measures is only tested.
+- **Only passing time decides a commission.** It's judged each time the clock moves on. A result
+  pauses the game, opens the survey, and stays until c or n starts a new cave (src/app.stet). At the
+  fast speed the clock moves 50 years at once, and that the years in between are judged is only
+  tested.
+- **u puts the cave back exactly.** A v that lowers the river first saves a copy of the cave, and one
+  that doesn't changes nothing. Only u removes a copy, and nothing alters one. u restores the latest
+  in every part, even the chances that decide which roofs will fall. It pauses, and leaves the speed,
+  the chosen stream and any commission's result alone. With no copy, it changes nothing
+  (src/app.stet). That u is ignored in the survey, and that c and n start with no copies, is only
+  tested.
 - **Dripstone only grows where it has drained,** and never in a drought, in a gap one metre high or
   in one with a brook (src/dripstone.stet, src/cave.stet).
 - **No dripstone is left hanging in a chamber.** After a step, each stalactite hangs from bedrock or
   more stalactite, and no stalagmite is over a hollow or a stalactite (src/dripstone.stet,
-  src/cave.stet). That old growth never stays by sticking to new, and that none breaks off while
-  it's held, is only tested.
-- **A roof only falls where it has drained.** The cell under it is dry, and either so is a whole
+  src/cave.stet). That new growth never holds up dripstone that should have broken off, and that
+  none breaks off while it's held, is only tested.
+- **A roof only falls where it has drained.** The cell under it is dry. Also, either it's over a dry
   chamber of 7 m by 3 m, or it touches no other bedrock (src/collapse.stet). For roofs and
   dripstone, "drained" is as the step began. That dripstone does grow and roofs do fall is only
   tested.
-- **No step closes a way that water had,** and nor does lowering the valley (src/cave.stet,
-  src/hill.stet).
-- **Your settings stay as you left them,** until u takes them back. No step or other control changes
-  the rain or moves a stream, and neither of those controls changes the stone (src/cave.stet). Which
-  key works which control is only tested.
+- **Water's ways stay open.** No step seals a cell that water could pass through, and nor does
+  lowering the valley (src/cave.stet, src/hill.stet).
+- **The rain and the streams stay as you left them,** until u takes them back. A step, or lowering
+  the valley, changes neither. Changing the rain moves no stream, moving a stream doesn't change the
+  rain, and neither changes the stone (src/cave.stet). That moving one stream leaves the other two,
+  and that the other controls, such as pausing and surveying, leave the cave alone, is only tested.
+- **Stretching gives each cell one block.** In each direction that has room for the hill, a cell
+  gets one unbroken run of columns or half rows. The runs fill the picture in the cells' order, and
+  differ in length by at most one (src/layout.stet). That the picture is drawn by this layout is
+  only tested.
+- **Without color, a block is stone.** A character of the hill is only `▀`, `▄` or `█` if one of its
+  cells is bedrock or rubble (src/picture.stet). That NO_COLOR is noticed, and that water looks like
+  nothing else, is only tested.
 
-The claims share a few small lookups with the code, such as `Hill.cell` and `WaterTable.level`, and
-the size of a stream.
+The claims share a few small lookups with the code, such as `Hill.cell`, `WaterTable.level` and the
+size of a stream, so the proofs wouldn't catch a mistake in one of those.
 
 ## What's checked as it runs
 A step or a key panics if a sink has no way to the river, if water has no way down from a cell, or
