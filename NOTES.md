@@ -1,9 +1,7 @@
 # Notes
 
 ## Open questions about the spec
-- Should u take back a commission's result? It's meant to take "the whole game" back, but rule 7 says
-  that nothing after a result changes it. So for now u takes the cave and the year back, the result
-  stays, and play goes on as free play. To be judged again, start afresh with c.
+None.
 
 ## Rules that must always hold
 1. Water divides among connected cracks by their width and the drop along them. It never climbs to
@@ -26,6 +24,8 @@
 11. After u, the cave grows exactly as if that v, and everything since, had never happened.
 12. A seed gives the same hill in the same window, whatever the list of keys says. Without u, the
     same hill and controls give the cave that they gave before there was a u.
+13. u never takes back a commission's result. It takes the cave and the year back, and play goes on
+    as free play.
 
 ## Other rules
 - A cell is a metre square, and a person needs two metres of headroom all the way, so a crawl one
@@ -55,7 +55,8 @@
   it, nor any dripstone that fills a cell. A single cell of rock that's left hanging right over a
   drained, open cell falls at once, unless a full stalactite hangs from it.
 - Larger hanging blocks stay, since the rock behind the cut holds them.
-- Several streams can share a sink.
+- Several streams can share a sink. A stream begins where its crack once did, even if the stone
+  there has gone.
 - The valley stops falling just above the bottom of the picture.
 - u goes back to just before the last v that lowered the valley, and pauses. It keeps the speed and
   the chosen stream. Each such v is one step, back to this cave's first, and there's no redo. With
