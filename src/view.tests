@@ -749,3 +749,31 @@ test "after a loss, u takes the cave back, but the result stays" {
   expect player.press("\ru").contains("Year 0       paused")
   expect player.press("\r").lines()[1] == lost
 }
+
+// Whether the character in this column and row, counting from 1, is one of dripstone's.
+fn shows_dripstone(shown: Grid<Char>, column: Int, row: Int) -> Bool {
+  shown.at(at(column - 1, row - 1)) is '▼' | '▲' | '┃' | '╥' | '╨' | '║'
+}
+
+test "without color, pillars that block a passage can be seen" {
+  set_time_limit(120s)
+  var player = Player.new(App.new_commission(4))
+  _ = player.run_to(5000)
+  _ = player.press("vvvv")
+  lost = player.run_to(20_000)
+  expect lost.contains("478 m² to walk") and lost.contains("17 m² cut off")
+  for keys in ["", "\r"] {
+    _ = player.wait(15)
+    _ = player.press(keys)
+    player.session.resize((80, 24))
+    shown = player.glyphs(has_color: false)
+    expect [20, 21, 22, 25, 26, 31, 64].all(column => shows_dripstone(shown, column, 12))
+    expect [20, 22, 26, 31].all(column => shows_dripstone(shown, column, 13))
+
+    player.session.resize((160, 45))
+    large = player.glyphs(has_color: false)
+    for column in [20, 22, 26, 31] {
+      expect shows_dripstone(large, 2 * column, 23) and shows_dripstone(large, 2 * column, 24)
+    }
+  }
+}
