@@ -69,11 +69,23 @@ spec fn is_bedrock_or_rubble(land: Hill, spot: Spot) -> Bool {
   land.cell(spot).kind is :rock | :crack | :rubble
 }
 
+spec fn is_full_of_dripstone(land: Hill, spot: Spot) -> Bool {
+  land.cell(spot).kind is :stalactite | :stalagmite and not cell.is_open_space(land.cell(spot))
+}
+
 fn tile_at(game: App, top: Patch, bottom: Patch, look: Look) -> Tile {
   // Without color, a block always means stone.
   claim if not look.has_color and result.glyph is '▀' | '▄' | '█' {
     is_bedrock_or_rubble(game.world.land, top.spot)
       or is_bedrock_or_rubble(game.world.land, bottom.spot)
+  }
+
+  // Without color, only a mark hides a cell that dripstone fills.
+  spec pair = [top.spot, bottom.spot]
+  claim if not look.has_color
+      and pair.any(spot => is_full_of_dripstone(game.world.land, spot))
+      and not pair.any(spot => is_marked(game, spot)) {
+    result.glyph is '▼' | '▲' | '║' | '╥' | '╨' | '▽' | '△'
   }
 
   if marked_tile(game, top.spot, bottom.spot, look.has_color) is some(marked) { return marked }

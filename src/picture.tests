@@ -407,32 +407,56 @@ test "each half of an enlarged picture shows what's in its own cell, with or wit
   }
 }
 
-// # is stone, L is light, ~ is water and . is anything else.
+test "without color, a cell that dripstone fills looks like nothing else, at any size" (
+  seed: u16,
+  columns: Columns,
+  rows: Rows,
+  is_stretched: Bool,
+) {
+  game = surveyed_jumble(seed)
+  land = game.world.land
+  size = if is_stretched { (columns, rows) } else { (14, 6) }
+  blocks = plain_blocks(land, size.0, size.1)
+  glyphs = reading.glyphs(drawn(game, size, has_color: false), 0, size.1)
+  for place in glyphs.spots() {
+    pair = [0, 1].map(half => land.cell(blocks.at(at(place.x, 2 * place.y + half))))
+    is_dripstone_shape = glyphs.at(place) is '▼' | '▲' | '║' | '╥' | '╨' | '▽' | '△'
+    expect if pair.any(part => part.is_filled()) { is_dripstone_shape }
+    expect if is_dripstone_shape { pair.any(part => part.is_dripstone()) }
+  }
+}
+
+// # is stone, D is dripstone that fills its cell, L is light, ~ is water and . is anything else.
 fn meaning_of(game: App, spot: Spot) -> Text {
   (land, current) = (game.world.land, game.world.current)
   here = land.cell(spot)
   if here.kind is :rock | :crack | :rubble { return "#" }
+  if here.is_filled() { return "D" }
   if game.mode is :surveying(_) and game.findings.walkable.has(spot) { return "L" }
-  if (land.is_river(spot) or current.is_wet(spot)) and not here.is_filled() { "~" } else { "." }
+  if land.is_river(spot) or current.is_wet(spot) { "~" } else { "." }
 }
 
 // What a symbol may stand for without color, top half first.
 table meanings(glyph: Char) -> List<Text> {
-  '█'                      => ["##"]
-  '▀'                      => ["#.", "#L"]
-  '▄'                      => [".#", "L#"]
-  '≈'                      => ["~~"]
-  '~'                      => ["~.", ".~"]
-  '≂'                      => ["#~"]
-  '≃'                      => ["~#"]
-  ';'                      => ["~L", "L~"]
-  '˙'                      => ["L."]
-  '.'                      => [".L"]
-  '·'                      => ["LL", "##"]
-  ' ' or '╎'               => [".."]
-  '▾' or '▴' or '▼' or '▲' => ["..", "L.", ".L", "LL"]
-  '┃'                      => ["..", "L.", ".L", "LL", "##"]
-  else                     => ["##"]
+  '█'               => ["##"]
+  '▀'               => ["#.", "#L"]
+  '▄'               => [".#", "L#"]
+  '≈'               => ["~~"]
+  '~'               => ["~.", ".~"]
+  '≂'               => ["#~"]
+  '≃'               => ["~#"]
+  ';'               => ["~L", "L~"]
+  '˙'               => ["L."]
+  '.'               => [".L"]
+  '·'               => ["LL", "##"]
+  ' ' or '╎'        => [".."]
+  '▾' or '▴'        => ["..", "L.", ".L", "LL"]
+  '▼' or '▲' or '║' => ["..", "L.", ".L", "LL", "D.", ".D", "DL", "LD", "DD"]
+  '╥'               => ["#D"]
+  '╨'               => ["D#"]
+  '▽'               => ["D~"]
+  '△'               => ["~D"]
+  else              => ["##"]
 }
 
 test "at its own size, grass and rubble are half blocks, and two rows of cracks are one line" {
