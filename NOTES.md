@@ -26,6 +26,8 @@ None.
     same hill and controls give the cave that they gave before there was a u.
 13. u never takes back a commission's result. It takes the cave and the year back, and play goes on
     as free play.
+14. Without color, a cell that dripstone fills never looks empty, or like stone or water, whatever
+    shares its character, except a mark.
 
 ## Other rules
 - A cell is a metre square, and a person needs two metres of headroom all the way, so a crawl one
@@ -64,8 +66,6 @@ None.
 - u doesn't bring back a commission's explanation, or rewind the raindrops and ripples.
 - The list of keys takes one row from 76 columns, and two from 40. Under 10 columns, its end may be
   cut off.
-- Without color, water hides any dripstone in the same character, and a lit cell that shares its
-  character with stone shows just the stone. A mark hides whatever shares its character.
 - In free play, a hill is made to fit the window, from 40 by 28 cells up to 400 by 200. Outside
   those sizes, or after the window changes, the picture is stretched.
 - A stretched crack is one line through the middle of its cells. It doesn't show in a character

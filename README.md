@@ -30,7 +30,11 @@ dripstone, rust is rubble, and the survey lights what it counts in yellow.
 
 Without color, as with NO_COLOR=1, the blocks `▀▄█` are always stone. Water is `≈`, or `~` in half a
 character, `≂` under stone and `≃` over it. The survey's light is dots, and `;` is half lit and half
-water.
+water. Dripstone is `▾▴` while it's small, then `▼▲`, and a pillar is `║`. Where it fills its cell,
+it's `╥` under stone, `╨` over stone, `▽` over water and `△` under it, and otherwise `▼`, `▲` or `║`.
+
+Some things can still be hidden without color. Stone or water hides dripstone in the same character
+until that fills its cell, and stone hides the light. A mark hides whatever shares its character.
 
 For a first cave, press f and wait until a passage two lines tall crosses the hill. Press v three
 or four times to start another level, and do the same again. The surveyor wades through brooks and
@@ -89,7 +93,7 @@ Here is a game that wins. Run `tmp/main --commission --seed 11`.
 ## What's proved
 Time passes in *steps* of ten years. These rules hold for every step or control that finishes. That
 none crashes is only tested. So is which key works which control, and so is what the screen shows,
-apart from the last two rules.
+apart from the last three rules.
 
 - **Water divides by width and drop.** When a cell passes its water on, each neighbor gets its share
   by its width squared times the fall in the water level, to within one unit. None climbs, or goes
@@ -146,6 +150,9 @@ apart from the last two rules.
   gets one unbroken run of columns or half rows. The runs fill the picture in the cells' order, and
   differ in length by at most one (src/layout.stet). That the picture is drawn by this layout is
   only tested.
+- **Without color, full dripstone shows.** A character with a cell that dripstone fills has one of
+  the shapes `▼▲║╥╨▽△`, unless one of its cells is marked (src/picture.stet). Which shape it has, and
+  that no other cell has them, is only tested.
 - **Without color, a block is stone.** A character of the hill is only `▀`, `▄` or `█` if one of its
   cells is bedrock or rubble (src/picture.stet). That NO_COLOR is noticed, and that water looks like
   nothing else, is only tested.

@@ -129,28 +129,41 @@ fn colored_tile(game: App, top: Patch, bottom: Patch, look: Look) -> Tile {
   }
 }
 
-// What a cell shows on a terminal without colors. Dripstone that fills its cell is `other`.
-type Half = stone | water | light | other
+// What a cell shows on a terminal without colors. A `filled` cell is full of dripstone.
+type Half = stone | filled | water | light | other
 
 fn half_at(game: App, spot: Spot) -> Half {
   land = game.world.land
   if is_stone(land, spot) { return :stone }
+  if land.cell(spot).is_filled() { return :filled }
   if is_lit(game, spot) { return :light }
-  if shows_water(game.world, spot) and not land.cell(spot).is_filled() { :water } else { :other }
+  if shows_water(game.world, spot) { :water } else { :other }
 }
 
-// Without color, water and light need shapes of their own. It's none if the usual one will do.
+// Without color, water, light and full dripstone need shapes of their own. It's none if the usual
+// one will do.
 fn plain_glyph(game: App, top: Spot, bottom: Spot) -> Char? {
+  land = game.world.land
   match (half_at(game, top), half_at(game, bottom)) {
     (:water, :water) => '≈'
     (:water, :other) | (:other, :water) => '~'
     (:water, :light) | (:light, :water) => ';'
     (:water, :stone) => '≃'
     (:stone, :water) => '≂'
-    (:light, :other) => dripstone_glyph(game.world.land, top, bottom) else '˙'
-    (:other, :light) => dripstone_glyph(game.world.land, top, bottom) else '.'
-    else => none
+    (:stone, :filled) => '╥'
+    (:filled, :stone) => '╨'
+    (:filled, :water) => '▽'
+    (:water, :filled) => '△'
+    (:stone, _) | (_, :stone) => none
+    (:light, :other) => plain_dripstone_glyph(land, top, bottom) else '˙'
+    (:other, :light) => plain_dripstone_glyph(land, top, bottom) else '.'
+    else => plain_dripstone_glyph(land, top, bottom)
   }
+}
+
+// Only its color tells the usual pillar from a wide crack in stone.
+fn plain_dripstone_glyph(land: Hill, top: Spot, bottom: Spot) -> Char? {
+  dripstone_glyph(land, top, bottom).map(glyph => if glyph == pillar { '║' } else { glyph })
 }
 
 fn is_stone(land: Hill, spot: Spot) -> Bool { land.cell(spot).kind is :rock | :crack | :rubble }

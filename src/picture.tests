@@ -252,9 +252,11 @@ test "a stretched stain stays unseen, a dripstone keeps its size, and a pillar s
   land.cells.at(at(1, 2)) = Cell { kind: :stalactite, stone: upper }
   land.cells.at(at(1, 3)) = Cell { kind: :stalagmite, stone: lower }
   game = game_in(land, at(3, 1), :drought)
-  glyphs = reading.glyphs(drawn(game, (10, 6), has_color: each(true, false)), 0, 6)
+  (has_color, pillar_shape) = each((true, "┃"), (false, "║"))
+  glyphs = reading.glyphs(drawn(game, (10, 6), has_color), 0, 6)
   for row, wanted in symbols {
-    expect "{glyphs.at(at(2, 2 + row))}{glyphs.at(at(3, 2 + row))}" == wanted
+    shown = "{glyphs.at(at(2, 2 + row))}{glyphs.at(at(3, 2 + row))}"
+    expect shown == wanted.replace("┃", pillar_shape)
   }
 }
 

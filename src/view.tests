@@ -752,7 +752,7 @@ test "after a loss, u takes the cave back, but the result stays" {
 
 // Whether the character in this column and row, counting from 1, is one of dripstone's.
 fn shows_dripstone(shown: Grid<Char>, column: Int, row: Int) -> Bool {
-  shown.at(at(column - 1, row - 1)) is '▼' | '▲' | '┃' | '╥' | '╨' | '║'
+  shown.at(at(column - 1, row - 1)) is '▼' | '▲' | '╥' | '╨' | '║'
 }
 
 test "without color, pillars that block a passage can be seen" {
