@@ -41,3 +41,14 @@ pub fn pieces(halves: Grid<Color>, color: Color) -> Int {
 
   count
 }
+
+// The numbers in some text, as they're written. One that runs into … keeps that, since a reader
+// can't tell whether it's whole.
+pub fn numbers(text: Str) -> List<Text> {
+  var spaced = ""
+  for glyph in text.chars {
+    spaced.push_char(if glyph is '0'..='9' | ',' | '…' { glyph } else { ' ' })
+  }
+
+  spaced.words().filter(word => word[0].is_digit()).map(word => copy word.trim_suffix(","))
+}

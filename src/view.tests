@@ -777,3 +777,40 @@ test "without color, pillars that block a passage can be seen" {
     }
   }
 }
+
+fn Player.lines_in(edit self, window: (Int, Int)) -> List<Text> {
+  @session.resize(window)
+  @press("").lines().map(line => copy line)
+}
+
+test "a win's figures are all there at 60 columns, and none is cut in a narrower window" {
+  set_time_limit(120s)
+  var player = winner((80, 24))
+  (before, printed) = (player.frame(has_color: true).runs(), report(player.game))
+  result = player.lines_in((60, 24))[1]
+  expect result.contains("gold") and reading.numbers(result) == ["7,530", "200", "39", "56"]
+
+  whole = reading.numbers(printed)
+  for columns in 10..80 {
+    lines = player.lines_in((columns, 24))
+    expect reading.numbers(lines.join("\n")).all(number => whole.has(number))
+    expect lines[1].ends_with("…") or reading.numbers(lines[1]) == ["7,530", "200", "39", "56"]
+  }
+
+  _ = player.lines_in((80, 24))
+  expect player.frame(has_color: true).runs() == before
+  _ = player.lines_in((45, 24))
+  _ = player.press("q")
+  expect player.session.has_quit() and report(player.game) == printed
+  expect printed.ends_with("Commission won, gold, in year 7,530: hall 200 m², grotto 39, trek 56 m")
+}
+
+test "at 60 columns, the top line and a commission's line give every figure" {
+  var player = Player { game: App.new_commission(11), session: ui.Session.new((60, 24)) }
+  goals = " Hall 0/200  Grotto 0/25  Trek 0/45  Gold by 10,000"
+  lines = player.press("1").lines()
+  expect lines[0] == " Year 0       paused  Rain ●●○○ steady   Walkable 0 m²"
+  expect lines[21] == goals and player.press("\r").lines()[1] == goals
+  expect player.press("\r" + down).lines()[21]
+    == " Hall 0/200  Grotto 0/25  Trek 0/45  Rain too light"
+}
