@@ -814,3 +814,73 @@ test "at 60 columns, the top line and a commission's line give every figure" {
   expect player.press("\r" + down).lines()[21]
     == " Hall 0/200  Grotto 0/25  Trek 0/45  Rain too light"
 }
+
+// The top line, the line under the picture, and a survey's banner, where there are rows for them.
+fn Player.words_in(edit self, window: (Int, Int)) -> List<Text> {
+  (lines, height) = (@lines_in(window), picture_rows(window))
+  var rows: List<Int> = [0, 1 + height]
+  if @game.mode is :surveying(_) and @game.order is not none and height > 0 { rows.push(1) }
+  rows.filter(row => row < window.1).map(row => lines.get(row) else "")
+}
+
+// Each line is compared with the same one in a window that has room for it.
+fn Player.expect_whole_numbers(edit self) {
+  wide = @words_in((200, 12))
+  for columns in 1..=82 {
+    for rows in [1, 2, 3, 13] {
+      for index, line in @words_in((columns, rows)) {
+        (shown, whole) = (reading.numbers(line), reading.numbers(wide[index]))
+        expect shown.all(number => whole.has(number))
+        if line.ends_with("…") { continue }
+        expect line == wide[index] or not wide[index].starts_with(line)
+
+        // The top line may leave out the size of the cave, which is its second figure.
+        is_without_cave = line.contains("Walkable") and shown == [whole[0], whole[2]]
+        expect shown.sorted() == whole.sorted() or is_without_cave
+      }
+    }
+  }
+}
+
+test "no window shows part of a number, and a line that's cut short says so" {
+  set_time_limit(120s)
+  var player = match each(0..4) {
+    0 => winner((80, 24))
+    1 => halfway()
+    2 => Player.new(App.new_commission(4_294_967_295))
+    else => Player.new(App.new_commission(4))
+  }
+
+  if player.game.seed == 4 { _ = player.run_to(20_000) }
+  player.game.resume()
+  for keys in ["x", down.repeat(3), "\r", "\t", "\t", "\t", "\t"] {
+    _ = player.press(keys)
+    player.expect_whole_numbers()
+  }
+}
+
+test "a commission's explanation covers a line wholly or not at all, and breaks no number" {
+  set_time_limit(120s)
+  var player = Player.new(App.new_commission(11)), without = Player.new(App.new_commission(11))
+  _ = without.press("x")
+  whole = reading.numbers(commission_text.briefing())
+  (narrowest, widest, tallest) = each((2, 12, 130), (13, 72, 20), (73, 78, 14), (126, 126, 14))
+  for columns in narrowest..=widest {
+    for rows in 1..=tallest {
+      (lines, behind) = (player.lines_in((columns, rows)), without.lines_in((columns, rows)))
+      var to_come = copy whole
+      for row, line in lines {
+        if behind.get(row) == line { continue }
+        is_all_box = "╭│╰".char_list().has(line.char_list()[0]) and line.char_count() == columns
+        expect is_all_box or 1 <= row <= picture_rows((columns, rows))
+        if not is_all_box or columns > 72 { continue }
+
+        // Its numbers come in their order, though some may be left out.
+        for number in reading.numbers(line) {
+          expect to_come.has(number)
+          to_come.remove_range(0, (to_come.find(number) else never) + 1)
+        }
+      }
+    }
+  }
+}
