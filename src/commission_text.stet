@@ -3,6 +3,7 @@ import ./cave
 import ./commission { Commission, Goal, Medal, Standing, goals }
 import ./hall
 import ./measures
+import ./wording { Length }
 
 pub fn briefing() -> Text {
   """
@@ -13,23 +14,28 @@ pub fn briefing() -> Text {
     - a trek of {goals.trek} m: the walk from outside to the farthest dry cell
 
     Only what a person can walk to counts. It's judged every {cave.years_per_step} years.
-    {Medal.all.map(deadline).join(". ")}.
+    {Medal.all.map(medal => deadline(medal, :usual)).join(". ")}.
     After that, it's lost. Press space to start the clock.
     """
 }
 
 // Each figure against its goal, and then what's pressing.
-pub fn progress(now: Standing) -> Text {
+pub fn progress(now: Standing, length: Length = :usual) -> Text {
+  (area, metres, tick) = if length is :usual { (" m²", " m", " ✓") } else { ("", "", "✓") }
   [
-    "Hall {now.figures.hall}/{goals.hall} m²{tick(now, :hall)}",
-    "Grotto {now.figures.grotto}/{goals.grotto}{tick(now, :grotto)}",
-    "Trek {now.figures.trek}/{goals.trek} m{tick(now, :trek)}",
-    if now.meets(:rain) { deadline(next_medal(now.year)) } else { "The rain is too light" },
-  ].join("  ")
+    "Hall {now.figures.hall}/{goals.hall}{area}{if_met(now, :hall, tick)}",
+    "Grotto {now.figures.grotto}/{goals.grotto}{if_met(now, :grotto, tick)}",
+    "Trek {now.figures.trek}/{goals.trek}{metres}{if_met(now, :trek, tick)}",
+    if now.meets(:rain) { deadline(next_medal(now.year), length) } else { rain_warning(length) },
+  ].join(if length is :shortest { " " } else { "  " })
 }
 
-fn tick(now: Standing, goal: Goal) -> Str {
-  if now.meets(goal) { " ✓" } else { "" }
+fn if_met(now: Standing, goal: Goal, tick: Str) -> Str {
+  if now.meets(goal) { tick } else { "" }
+}
+
+fn rain_warning(length: Length) -> Str {
+  if length is :usual { "The rain is too light" } else { "Rain too light" }
 }
 
 // This year has been judged already, so the next chance is a step away.
@@ -37,16 +43,33 @@ fn next_medal(year: Int) -> Medal {
   commission.medal_in(year + cave.years_per_step) else panic("it ends at the last deadline")
 }
 
-fn deadline(medal: Medal) -> Text { "{medal.title} by year {medal.last_year.with_commas()}" }
+fn deadline(medal: Medal, length: Length) -> Text {
+  year = medal.last_year.with_commas()
+  match length {
+    :usual => "{medal.title} by year {year}"
+    :short => "{medal.title} by {year}"
+    :shortest => "{medal.title} {year}"
+  }
+}
 
 // What a survey shows of the commission.
-pub fn banner(order: Commission, now: Standing) -> Text {
+pub fn banner(order: Commission, now: Standing, length: Length = :usual) -> Text {
   match order {
-    :unfinished => progress(now)
-    :won(_, _) => summary(order, now)
+    :unfinished => progress(now, length)
+    :won(medal, judged) => match length {
+      :usual => summary(order, now)
+      :short => "Won {medal.name}, year {judged.year.with_commas()}: {figures(judged, " m²", " m")}"
+      :shortest => "Won {medal.name} in {judged.year.with_commas()}: {figures(judged, "", "")}"
+    }
     :lost(judged) => {
       missed = Goal.all.filter(goal => not judged.meets(goal)).map(goal => goal.words)
-      "Commission lost in year {judged.year.with_commas()}. Missed: {missed.join(", ")}"
+      opening = match length {
+        :usual => "Commission lost in year"
+        :short => "Lost in year"
+        :shortest => "Lost in"
+      }
+
+      "{opening} {judged.year.with_commas()}. Missed: {missed.join(", ")}"
     }
   }
 }
@@ -61,7 +84,11 @@ pub fn summary(order: Commission, now: Standing) -> Text {
 }
 
 fn year_and_figures(standing: Standing) -> Text {
-  figures = standing.figures
-  "in year {standing.year.with_commas()}: hall {figures.hall.with_commas()} m², "
-    + "grotto {figures.grotto.with_commas()}, trek {figures.trek.with_commas()} m"
+  "in year {standing.year.with_commas()}: {figures(standing, " m²", " m")}"
+}
+
+fn figures(standing: Standing, area: Str, metres: Str) -> Text {
+  found = standing.figures
+  "hall {found.hall.with_commas()}{area}, grotto {found.grotto.with_commas()}, "
+    + "trek {found.trek.with_commas()}{metres}"
 }

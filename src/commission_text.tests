@@ -1,5 +1,6 @@
 import ./cave { Rain }
 import ./measures { Measures }
+import ./reading
 
 fn standing(year: Int, hall: Int, grotto: Int, trek: Int, rain: Rain = :steady) -> Standing {
   Standing { year, figures: Measures { hall, grotto, trek }, rain }
@@ -52,4 +53,26 @@ test "a result has the figures that were judged, and an unfinished one has them 
   expect summary(:lost(judged), now) == "Commission lost {figures}"
   expect summary(:unfinished, now)
     == "Commission unfinished in year 19,990: hall 1 m², grotto 2, trek 3 m"
+}
+
+test "the shortest wordings keep every figure and tick, and fit 60 columns with their margin" {
+  cells = 80 * 42
+  now = standing(each(0, 10_000, 15_000), cells, cells, each(0, cells), each(Rain.all))
+  judged = Standing { ..now, year: 20_000 }
+  missed_all = standing(20_000, 0, 0, 0, :drought)
+  order = each(Commission.unfinished, Commission.won(:bronze, judged), Commission.lost(missed_all))
+  (usual, line) = (banner(order, now), banner(order, now, each(Length.short, Length.shortest)))
+  expect reading.numbers(line) == reading.numbers(usual) and line.count("✓") == usual.count("✓")
+  for word in [
+    "Gold",
+    "Silver",
+    "Bronze",
+    "bronze",
+    "too light",
+    "hall, grotto, trek, steady rain",
+  ] {
+    expect line.contains(word) == usual.contains(word)
+  }
+
+  expect banner(order, now, :shortest).char_count() < 60
 }

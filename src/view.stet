@@ -10,6 +10,7 @@ import ./marks { Marks }
 import ./measures
 import ./picture
 import ./survey { Survey }
+import ./wording { Length }
 
 const tick = 100ms
 
@@ -67,24 +68,49 @@ fn show_on(edit game: App, screen: (Int, Int), has_color: Bool) {
   if ui.is_pressed(:char('q')) { ui.quit() }
   if ui.every("tick", tick) { game.tick() }
 
+  // A row that didn't fit would put a … over the end of the last one, which may be a figure.
+  (columns, rows) = screen
+  show_line(top_line(game, columns))
+  if rows < 2 { return }
+
   is_growing = game.mode is :growing
-  if is_growing { status_line(game) } else { ui.label(" {headline(game)}", style: lit) }
   ui.canvas(height: :fixed(picture_rows(screen)), (edit frame) => {
     picture.draw(edit frame, game, has_color)
     if not is_growing { draw_banner(edit frame, game) }
   })
 
-  if not is_growing {
-    ui.label(" {caption(game)}")
-  } else if game.is_being_judged() {
-    ui.label(" {commission_text.progress(game.standing())}", style: strong)
-  } else {
-    advice_line(game)
-  }
+  show_line(line_under_picture(game, columns))
+  if rows < 3 { return }
 
   (keys, gap) = if is_growing { (game_keys[..], "") } else { (survey_keys[..], " ") }
-  for runs in key_lines(keys, gap, screen.0) { ui.styled_text(runs, wraps: false) }
+  for runs in key_lines(keys, gap, columns) { show_line(runs) }
   if game.is_briefing { show_briefing() }
+}
+
+fn show_line(take runs: List<Run>) { ui.styled_text(runs, wraps: false) }
+
+// A line in one style, after a margin.
+fn fit_words(columns: Int, style: Style, worded: fn(Length) -> Text) -> List<Run> {
+  wording.fit_line(columns, length => [Run { text: " {worded(length)}", style }])
+}
+
+fn top_line(game: App, columns: Int) -> List<Run> {
+  if game.mode is :growing {
+    return wording.fit_line(columns, length => status(game, length))
+  }
+
+  fit_words(columns, lit, length => headline(game, length))
+}
+
+fn line_under_picture(game: App, columns: Int) -> List<Run> {
+  if game.mode is :surveying(_) { return fit_words(columns, Style {}, _ => caption(game)) }
+  if game.is_being_judged() {
+    now = game.standing()
+    return fit_words(columns, strong, length => commission_text.progress(now, length))
+  }
+
+  words = advice.for_cave(game.world, game.findings).words
+  fit_words(columns, Style { italic: true }, _ => words)
 }
 
 // The key isn't taken, so it goes on to act as usual.
@@ -105,12 +131,10 @@ fn show_briefing() {
 // The top row of the picture is all sky, so the hill keeps its size and none of it is hidden.
 fn draw_banner(edit frame: tui.Frame, game: App) {
   order = game.order else return
-  frame.put(
-    0,
-    0,
-    " {commission_text.banner(order, game.standing())}".pad_end(frame.columns),
-    strong,
-  )
+  now = game.standing()
+  runs = fit_words(frame.columns, strong, length => commission_text.banner(order, now, length))
+  frame.put(0, 0, " ".repeat(frame.columns), strong)
+  frame.put_row(0, 0, runs)
 }
 
 fn handle_game_keys(edit game: App) {
@@ -149,15 +173,19 @@ fn handle_survey_keys(edit game: App, screen: (Int, Int)) {
 
 // The survey, as text to leave in the terminal.
 pub fn report(game: App) -> Text {
-  lines = "{headline(game)}\n{details(game.findings)}"
+  lines = "{headline(game, :usual)}\n{details(game.findings)}"
   order = game.order else return lines
   "{lines}\n{commission_text.summary(order, game.standing())}"
 }
 
-fn headline(game: App) -> Text {
-  found = game.findings
-  size = "{found.walkable.size.with_commas()} m² to walk"
-  "{found.verdict(game.world.land)}: {size}, in hill {game.seed} after {game.world.years.with_commas()} years"
+fn headline(game: App, length: Length) -> Text {
+  (found, years) = (game.findings, game.world.years.with_commas())
+  opening = "{found.verdict(game.world.land)}: {found.walkable.size.with_commas()} m²"
+  match length {
+    :usual => "{opening} to walk, in hill {game.seed} after {years} years"
+    :short => "{opening} to walk, year {years}, hill {game.seed}"
+    :shortest => "{opening}, year {years}, hill {game.seed}"
+  }
 }
 
 fn details(found: Survey) -> Text {
@@ -182,25 +210,22 @@ fn legend(shown: Marks) -> Text {
   }
 }
 
-fn status_line(game: App) {
+// The size of the cave is the first thing to go, and then the rain's gauge.
+fn status(game: App, length: Length) -> List<Run> {
   world = game.world
   pace = if game.is_paused { "paused" } else if game.speed is :fast { "fast" } else { "" }
   grade = Int(world.rain)
-  gauge = "●".repeat(grade) + "○".repeat(cave.Rain.all.size - 1 - grade)
-  runs = [
+  gauge = "●".repeat(grade) + "○".repeat(cave.Rain.all.size - 1 - grade) + " "
+  size = "Cave {game.findings.open_cells().with_commas()} m²   "
+  [
     Run { text: " Year {world.years.with_commas().pad_end(7)} ", style: strong },
     Run { text: pace.pad_end(8), style: Style { color: :yellow } },
     Run { text: "Rain " },
-    Run { text: "{gauge} {world.rain.name.pad_end(9)}", style: Style { color: :cyan } },
-    Run { text: "Cave {game.findings.open_cells().with_commas()} m²   " },
+    Run { text: if length is :shortest { "" } else { gauge }, style: Style { color: :cyan } },
+    Run { text: world.rain.name.pad_end(9), style: Style { color: :cyan } },
+    Run { text: if length is :usual { size } else { "" } },
     Run { text: "Walkable {game.findings.walkable.size.with_commas()} m²", style: lit },
   ]
-
-  ui.styled_text(runs, wraps: false)
-}
-
-fn advice_line(game: App) {
-  ui.label(" {advice.for_cave(game.world, game.findings).words}", style: Style { italic: true })
 }
 
 // Lists the keys in as many rows as it takes. Each has a space before it, and the gap after it.

@@ -884,3 +884,9 @@ test "a commission's explanation covers a line wholly or not at all, and breaks 
     }
   }
 }
+
+test "the top line has room at 60 columns for the largest cave, after a hundred million years" {
+  line = status(App.new_commission(1), :shortest).map(run => run.text).join("")
+  expect line == " Year 0       paused  Rain steady   Walkable 0 m²"
+  expect line.replace("0      ", "100,000,000").replace("0 m²", "80,000 m²").char_count() <= 60
+}

@@ -1,0 +1,82 @@
+// Fits words to the window, without ever showing part of a number. Each of the game's characters
+// takes one column.
+import extra/tui { Run }
+
+// The ways to word a line, in the order that they're tried.
+pub type Length = usual | short | shortest
+
+// The first wording that fits, or else the last one cut short.
+pub fn fit_line(columns: Int, worded: fn(Length) -> List<Run>) -> List<Run> {
+  for length in Length.all {
+    runs = worded(length)
+    if runs.sum(run => run.text.char_count()) <= columns { return runs }
+  }
+
+  cut_short(worded(:shortest), columns)
+}
+
+// Ends a line with …, within this many columns.
+fn cut_short(runs: [Run], columns: Int) -> List<Run> {
+  var kept = List<Run>(), room = place_to_cut(text_of(runs), columns - 1)
+  for index, run in runs {
+    size = run.text.char_count()
+    if size > room or index == runs.size - 1 {
+      kept.push(Run { ..run, text: "{first_chars(run.text, room)}…" })
+      break
+    }
+
+    kept.push(run)
+    room -= size
+  }
+
+  kept
+}
+
+// How many characters to keep. A figure stays only if the space after it does, since one that
+// touches the … looks cut even when it isn't.
+fn place_to_cut(text: Str, most: Int) -> Int {
+  var start = 0
+  for word in text.split(' ') {
+    end = start + word.char_count()
+    if end >= most {
+      return if is_figure(word) { start } else { most }
+    }
+
+    start = end + 1
+  }
+
+  text.char_count()
+}
+
+fn is_figure(word: Str) -> Bool { word.char_list().any(glyph => glyph is '0'..='9' | '²') }
+
+fn text_of(runs: [Run]) -> Text { runs.map(run => run.text).join("") }
+
+fn first_chars(text: Str, count: Int) -> Text {
+  var start = ""
+  for glyph in text.char_list().first_items(max(count, 0)) { start.push_char(glyph) }
+  start
+}
+
+test "a line is cut anywhere but in a figure, or right after one" {
+  (columns, shown) = each(
+    (24, "grotto 1,039, hall 20 m²"),
+    (23, "grotto 1,039, hall 20 …"),
+    (22, "grotto 1,039, hall …"),
+    (17, "grotto 1,039, ha…"),
+    (15, "grotto 1,039, …"),
+    (14, "grotto …"),
+    (8, "grotto …"),
+    (7, "grotto…"),
+    (1, "…"),
+  )
+  runs: List<Run> = [Run { text: "grotto 1," }, Run { text: "039, hall 20 m²" }]
+  expect text_of(fit_line(columns, _ => runs)) == shown
+}
+
+test "the longest wording that fits is used" {
+  (columns, shown) = each((6, "abcdef"), (5, "abcd"), (3, "xyz"), (2, "x…"))
+  expect text_of(fit_line(columns, length => [
+    Run { text: ["abcdef", "abcd", "xyz"][Int(length)] },
+  ])) == shown
+}
