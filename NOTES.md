@@ -28,6 +28,7 @@ None.
     as free play.
 14. Without color, a cell that dripstone fills never looks empty, or like stone or water, whatever
     shares its character, except a mark.
+15. No window shows part of a number, and a line that's cut short ends with "…".
 
 ## Other rules
 - A cell is a metre square, and a person needs two metres of headroom all the way, so a crawl one
@@ -65,7 +66,11 @@ None.
   nothing to take back, or in the survey, it does nothing.
 - u doesn't bring back a commission's explanation, or rewind the raindrops and ripples.
 - The list of keys takes one row from 76 columns, and two from 40. Under 10 columns, its end may be
-  cut off.
+  cut off. A window of one or two rows has no keys, and no explanation of a commission.
+- A line takes the longest of its wordings that fits. A figure is left out if the "…" would touch it.
+  What q prints always has the usual words.
+- In a window so short that a commission's explanation may reach the lines of words, it takes the
+  full width.
 - In free play, a hill is made to fit the window, from 40 by 28 cells up to 400 by 200. Outside
   those sizes, or after the window changes, the picture is stretched.
 - A stretched crack is one line through the middle of its cells. It doesn't show in a character

@@ -13,6 +13,10 @@ It's best in a color terminal of at least 80 by 24. A larger window gives a larg
 enlarge the window later, you see the same cave, with each cell as a block of whole columns and half
 rows. Where the window is narrower or shorter than the hill, some cells are left out.
 
+In a narrow window the lines use shorter words. From 60 columns, the top line, a commission's line
+and its result keep all of their figures, except that the top line may leave out the cave's size. A
+line that still doesn't fit ends with "…", and a number is always shown whole or not at all.
+
 | Key | What it does |
 |-|-|
 | 1, 2, 3 or Tab | Chooses a stream |
@@ -183,6 +187,8 @@ Besides what's named above:
 - An enlarged picture. Hills of any shape are drawn at many sizes, with and without color, and each
   half character is compared with its cell. The lines are compared with the cracks, and the arrows
   with the lines. A commission is won in six sizes of window.
+- The words in a narrow window. Each line is compared with a wide window's at every width up to 82,
+  and a commission's explanation is read back in windows of many sizes.
 - That no key or window crashes the game, and that resizing leaves the cave alone. The tests try
   random keys and windows, and an old cave in windows from 0 by 0 to 1,000 wide. test/run.stet plays
   the built program, at 80 by 24 and at the largest size, where it also plays without color. It

@@ -84,7 +84,7 @@ fn show_on(edit game: App, screen: (Int, Int), has_color: Bool) {
 
   (keys, gap) = if is_growing { (game_keys[..], "") } else { (survey_keys[..], " ") }
   for runs in key_lines(keys, gap, columns) { show_line(runs) }
-  if game.is_briefing { show_briefing() }
+  if game.is_briefing { show_briefing(screen) }
 }
 
 fn show_line(take runs: List<Run>) { ui.styled_text(runs, wraps: false) }
@@ -121,11 +121,17 @@ fn end_briefing_at_a_key(edit game: App) {
   })
 }
 
-fn show_briefing() {
-  ui.overlay(
-    :center,
-    () => ui.panel("Commission", padding: (1, 0), () => ui.text(commission_text.briefing())),
-  )
+fn show_briefing(screen: (Int, Int)) {
+  // The border takes two rows, and four columns with its padding.
+  (columns, rows) = (max(screen.0 - 4, 0), max(screen.1 - 2, 0))
+  text = wording.fit_paragraphs(commission_text.briefing(), columns, rows)
+
+  // If it may reach a line of words, it covers all of it, or it could hide half of a figure.
+  rows_below = screen.1 - 1 - picture_rows(screen)
+  is_clear = wording.wrapped(text, columns).size + 2 * rows_below <= rows
+  ui.overlay(:center, width: if is_clear { :fit } else { :fill }, () => {
+    ui.panel("Commission", padding: (1, 0), () => ui.text(text))
+  })
 }
 
 // The top row of the picture is all sky, so the hill keeps its size and none of it is hidden.

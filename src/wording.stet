@@ -15,6 +15,26 @@ pub fn fit_line(columns: Int, worded: fn(Length) -> List<Run>) -> List<Run> {
   cut_short(worded(:shortest), columns)
 }
 
+// Returns text that wraps into at most this many columns and rows, with no figure broken in two.
+pub fn fit_paragraphs(text: Str, columns: Size, rows: Size) -> Text {
+  lines = wrapped(text.lines().map(line => without_wide_figures(line, columns)).join("\n"), columns)
+  if lines.size <= rows { return lines.join("") }
+  if rows == 0 { return "" }
+  last = cut_short([Run { text: "{lines[rows - 1].trim_end()} " }], columns)
+  lines[..rows - 1].join("") + text_of(last)
+}
+
+pub fn wrapped(text: Str, columns: Size) -> List<Text> {
+  tui.wrap([Run { text }], columns).map(runs => text_of(runs))
+}
+
+fn without_wide_figures(line: Str, columns: Size) -> Text {
+  words = line.split(' ').list()
+  words
+    .map(word => if is_figure(word) and word.char_count() > columns { "…" } else { word })
+    .join(" ")
+}
+
 // Ends a line with …, within this many columns.
 fn cut_short(runs: [Run], columns: Int) -> List<Run> {
   var kept = List<Run>(), room = place_to_cut(text_of(runs), columns - 1)
@@ -79,4 +99,15 @@ test "the longest wording that fits is used" {
   expect text_of(fit_line(columns, length => [
     Run { text: ["abcdef", "abcd", "xyz"][Int(length)] },
   ])) == shown
+}
+
+test "paragraphs lose any figure that's wider than a row, and end with … if there are too few rows" {
+  (columns, rows, shown) = each(
+    (9, 3, "Gold by 10,000.\nOr not"),
+    (9, 2, "Gold by 10,000. …"),
+    (8, 2, "Gold by …"),
+    (6, 3, "Gold by …\nOr not"),
+    (6, 0, ""),
+  )
+  expect fit_paragraphs("Gold by 10,000.\nOr not", columns, rows) == shown
 }
