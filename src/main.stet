@@ -34,10 +34,10 @@ fn run_on_screen(seed: u32, is_commission: Bool) -> (ui.Ending, Text) {
       view.new_app(seed, screen.size())
     }
 
-    has_color = ScreenIo.palette() is not :plain | :no_color
+    palette = ScreenIo.palette()
     options = ui.Options { uses_mouse: false }
     how = ui.run(edit game, options, (edit draft, edit provider) => {
-      with ui.View = edit provider { view.show(edit draft, has_color) }
+      with ui.View = edit provider { view.show(edit draft, palette) }
     })
 
     report = view.report(game)

@@ -1,5 +1,6 @@
 // Draws the cross-section. Each half of a character shows a cell. Those are neighbors, one above
 // the other, or in a stretched picture they may be the same cell.
+import colors { ColorSupport }
 import extra/tui { Frame, Style }
 import ./app { App }
 import ./cave
@@ -14,16 +15,18 @@ import ./water
 data Tile { glyph: Char, ink: Paint, paper: Paint }
 
 // How the whole picture is drawn.
-data Look { has_color: Bool, is_enlarged: Bool }
+data Look { palette: ColorSupport, is_enlarged: Bool }
+
+fn Look.has_color(self) -> Bool { @palette is not :plain | :no_color }
 
 // A crack this wide is drawn with a heavy line.
 const heavy_width = cell.metre / 10
 
 // The picture is stretched to fill the frame, which needn't be the one that the hill was made for.
-pub fn draw(edit frame: Frame, game: App, has_color: Bool) {
+pub fn draw(edit frame: Frame, game: App, palette: ColorSupport) {
   cells = game.world.land.cells
   fit = layout.of((cells.columns, cells.rows), (frame.columns, frame.rows))
-  look = Look { has_color, is_enlarged: fit.is_enlarged() }
+  look = Look { palette, is_enlarged: fit.is_enlarged() }
   columns = List.filled_by(frame.columns, column => fit.across.locate(column))
   for row in 0..frame.rows {
     (upper, lower) = (fit.down.locate(2 * row), fit.down.locate(2 * row + 1))
@@ -75,22 +78,22 @@ spec fn is_full_of_dripstone(land: Hill, spot: Spot) -> Bool {
 
 fn tile_at(game: App, top: Patch, bottom: Patch, look: Look) -> Tile {
   // Without color, a block always means stone.
-  claim if not look.has_color and result.glyph is '▀' | '▄' | '█' {
+  claim if not look.has_color() and result.glyph is '▀' | '▄' | '█' {
     is_bedrock_or_rubble(game.world.land, top.spot)
       or is_bedrock_or_rubble(game.world.land, bottom.spot)
   }
 
   // Without color, only a mark hides a cell that dripstone fills.
   spec pair = [top.spot, bottom.spot]
-  claim if not look.has_color
+  claim if not look.has_color()
       and pair.any(spot => is_full_of_dripstone(game.world.land, spot))
       and not pair.any(spot => is_marked(game, spot)) {
     result.glyph is '▼' | '▲' | '║' | '╥' | '╨' | '▽' | '△'
   }
 
-  if marked_tile(game, top.spot, bottom.spot, look.has_color) is some(marked) { return marked }
+  if marked_tile(game, top.spot, bottom.spot, look.has_color()) is some(marked) { return marked }
   tile = colored_tile(game, top, bottom, look)
-  if look.has_color {
+  if look.has_color() {
     tile
   } else {
     Tile { ..tile, glyph: plain_glyph(game, top.spot, bottom.spot) else tile.glyph }
@@ -339,7 +342,7 @@ fn stone_tile(
   if is_rubble or width == 0 {
     // Without color, half blocks would open gaps in an enlarged cell.
     is_split = if look.is_enlarged {
-      look.has_color and upper != lower
+      look.has_color() and upper != lower
     } else {
       is_rubble or upper == paint.grass
     }

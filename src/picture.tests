@@ -21,8 +21,8 @@ fn game_in(land: Hill, sink: Spot, rain: cave.Rain) -> App {
 }
 
 // The character that shows this cell and the one below it, at the hill's own size.
-fn own_tile(game: App, top: Spot, has_color: Bool) -> Tile {
-  look = Look { has_color, is_enlarged: false }
+fn own_tile(game: App, top: Spot, palette: ColorSupport) -> Tile {
+  look = Look { palette, is_enlarged: false }
   tile_at(game, Patch { spot: top }, Patch { spot: top.below() }, look)
 }
 
@@ -39,7 +39,7 @@ fn pit_tiles(filling: Str, is_surveying: Bool) -> List<Tile> {
 
   land.cells.spots()
     .filter(top => top.y % 2 == 0 and top.y < 10)
-    .map(top => own_tile(game, top, has_color: true))
+    .map(top => own_tile(game, top, :true_color))
 }
 
 test "a gorge is drawn just as the outdoors is, with its rain, and a shaft isn't" {
@@ -56,7 +56,7 @@ test "a gorge is still sky where it shares a character with a shaft or a stalagm
 
   // The cell under it has the daylight that reaches a metre down any sinkhole.
   mouth = paint.darkness.toward(sky_paint(game.world, at(1, 3)), 0.8)
-  expect own_tile(game, at(each(1, 4), 2), has_color: true).paper == mouth
+  expect own_tile(game, at(each(1, 4), 2), :true_color).paper == mouth
 }
 
 test "the sky behind a stalagmite in a gorge darkens for the survey, as the rest does" {
@@ -64,7 +64,7 @@ test "the sky behind a stalagmite in a gorge darkens for the survey, as the rest
   land.cells.at(at(4, 3)) = Cell { kind: :stalagmite, stone: cell.metre / 4 }
   var game = game_in(land, at(9, 1), :drought)
   if each(false, true) { game.start_survey() }
-  [beside, behind] = [3, 4].map(x => own_tile(game, at(x, 2), has_color: true)) else never
+  [beside, behind] = [3, 4].map(x => own_tile(game, at(x, 2), :true_color)) else never
   expect behind.glyph == '▴' and behind.paper == beside.paper
 }
 
@@ -101,7 +101,7 @@ test "stalactites point down, and stalagmites up" {
 test "each stream's arrow is just above its sink" {
   game = App.new(1, 80, 21)
   var frame = Frame.new((80, 21))
-  draw(edit frame, game, has_color: true)
+  draw(edit frame, game, :true_color)
   sink = game.world.sink_of(each(0..3))
   expect frame.text().lines()[sink.y / 2 - 1].char_list()[sink.x] == '▼'
 }
@@ -139,7 +139,7 @@ fn add_characters(game: App, edit seen: Set<(Char, Contents)>) {
       has_light: pair.any(spot => is_lit(game, spot)),
     }
 
-    seen.add((own_tile(game, top, has_color: false).glyph, contents))
+    seen.add((own_tile(game, top, :no_color).glyph, contents))
   }
 }
 
@@ -170,9 +170,9 @@ test "a mark shows just its own cells, and looks like nothing else, with or with
       cells = game.marked?.cells else panic("there are four subjects")
       for top in land.cells.spots().filter(spot => spot.y % 2 == 0) {
         halves = (cells.has(top), cells.has(at(top.x, top.y + 1)))
-        plain = own_tile(game, top, has_color: false).glyph
+        plain = own_tile(game, top, :no_color).glyph
         expect (plain is 'X' | '*', plain is 'X' | 'x') == halves
-        expect halves_in_mark_color(own_tile(game, top, has_color: true)) == halves
+        expect halves_in_mark_color(own_tile(game, top, :true_color)) == halves
         glyphs.add(plain)
       }
     }
@@ -204,9 +204,9 @@ fn surveyed_jumble(seed: Int) -> App {
 type Columns = Int where 14 <= it <= 60
 type Rows = Int where 6 <= it <= 30
 
-fn drawn(game: App, size: (Size, Size), has_color: Bool) -> Frame {
+fn drawn(game: App, size: (Size, Size), palette: ColorSupport) -> Frame {
   var frame = Frame.new(size)
-  draw(edit frame, game, has_color)
+  draw(edit frame, game, palette)
   frame
 }
 
@@ -226,8 +226,8 @@ test "light and marks cover just the blocks of their cells" (
   blocks = plain_blocks(game.world.land, columns, rows)
   for _ in 0..5 {
     marked = game.marked?.cells else Set<Spot>()
-    colors = reading.colors(drawn(game, (columns, rows), has_color: true), 0, rows)
-    glyphs = reading.glyphs(drawn(game, (columns, rows), has_color: false), 0, rows)
+    colors = reading.colors(drawn(game, (columns, rows), :true_color), 0, rows)
+    glyphs = reading.glyphs(drawn(game, (columns, rows), :no_color), 0, rows)
     for half in blocks.spots() {
       (spot, color, glyph) = (blocks.at(half), colors.at(half), glyphs.at(at(half.x, half.y / 2)))
       expect (color == paint.mark.color()) == marked.has(spot)
@@ -252,8 +252,8 @@ test "a stretched stain stays unseen, a dripstone keeps its size, and a pillar s
   land.cells.at(at(1, 2)) = Cell { kind: :stalactite, stone: upper }
   land.cells.at(at(1, 3)) = Cell { kind: :stalagmite, stone: lower }
   game = game_in(land, at(3, 1), :drought)
-  (has_color, pillar_shape) = each((true, "┃"), (false, "║"))
-  glyphs = reading.glyphs(drawn(game, (10, 6), has_color), 0, 6)
+  (palette, pillar_shape) = each((ColorSupport.true_color, "┃"), (:no_color, "║"))
+  glyphs = reading.glyphs(drawn(game, (10, 6), palette), 0, 6)
   for row, wanted in symbols {
     shown = "{glyphs.at(at(2, 2 + row))}{glyphs.at(at(3, 2 + row))}"
     expect shown == wanted.replace("┃", pillar_shape)
@@ -314,14 +314,14 @@ test "the lines have the shape of the cracks, with no break, double, rung or fal
   seed: u16,
   columns: Columns,
   rows: Rows,
-  has_color: Bool,
+  palette: ColorSupport,
 ) {
   game = cracked_game(seed)
   land = game.world.land
   cracked = land.cells.spots().filter(spot => land.cell(spot).kind is :crack)
   cracks: Network = Map.of(cracked, spot => (spot, sides(spot).filter(other => cracked.has(other))))
 
-  glyphs = reading.glyphs(drawn(game, (columns, rows), has_color), 0, rows)
+  glyphs = reading.glyphs(drawn(game, (columns, rows), palette), 0, rows)
   lines: Network = Map.of(
     glyphs.spots().filter(spot => is_line(glyphs.at(spot))),
     spot => (spot, arms(glyphs.at(spot)).map(((x, y)) => at(spot.x + x, spot.y + y))),
@@ -358,7 +358,7 @@ test "a stream's arrow is just above the line of its crack, however large the pi
 ) {
   game = App.new(seed, 40, 14)
   (columns, rows) = (40 + Int(extra_columns), 14 + Int(extra_rows) / 4)
-  glyphs = reading.glyphs(drawn(game, (columns, rows), has_color: true), 0, rows)
+  glyphs = reading.glyphs(drawn(game, (columns, rows), :true_color), 0, rows)
   blocks = plain_blocks(game.world.land, columns, rows)
   arrows = glyphs.spots().filter(spot => glyphs.at(spot) == '▼').sorted_by(arrow => arrow.x)
   expect arrows.size == 3
@@ -386,8 +386,8 @@ test "each half of an enlarged picture shows what's in its own cell, with or wit
   if is_growing { game.resume() }
   land = game.world.land
   blocks = plain_blocks(land, columns, rows)
-  colors = reading.colors(drawn(game, (columns, rows), has_color: true), 0, rows)
-  glyphs = reading.glyphs(drawn(game, (columns, rows), has_color: false), 0, rows)
+  colors = reading.colors(drawn(game, (columns, rows), :true_color), 0, rows)
+  glyphs = reading.glyphs(drawn(game, (columns, rows), :no_color), 0, rows)
   sink = blocks.spots().first_where(half => blocks.at(half) == game.world.sink_of(0))
   label_row = max((sink else panic("every cell is shown")).y / 2 - 2, 0)
   for place in glyphs.spots() {
@@ -419,7 +419,7 @@ test "without color, a cell that dripstone fills looks like nothing else, at any
   land = game.world.land
   size = if is_stretched { (columns, rows) } else { (14, 6) }
   blocks = plain_blocks(land, size.0, size.1)
-  glyphs = reading.glyphs(drawn(game, size, has_color: false), 0, size.1)
+  glyphs = reading.glyphs(drawn(game, size, :no_color), 0, size.1)
   for place in glyphs.spots() {
     pair = [0, 1].map(half => land.cell(blocks.at(at(place.x, 2 * place.y + half))))
     is_dripstone_shape = glyphs.at(place) is '▼' | '▲' | '║' | '╥' | '╨' | '▽' | '△'
@@ -466,11 +466,12 @@ test "at its own size, grass and rubble are half blocks, and two rows of cracks 
   land.cells.at(at(1, 4)) = Cell { kind: :rubble, stone: cell.metre / 2 }
   land.cells.at(at(1, 5)) = land.cells.at(at(1, 4))
   var game = game_in(land, at(2, 2), :drought)
-  expect drawn(game, (7, 3), has_color: true).text().lines()[1..] == ["▀▀├╮▀▀█", "█▀ ┴──▀"]
+  expect drawn(game, (7, 3), :true_color).text().lines()[1..] == ["▀▀├╮▀▀█", "█▀ ┴──▀"]
 }
 
 test "an enlarged crack is still one line where it runs between heaps of rubble" {
-  (columns, rows, has_color) = (each(8, 14, 20), each(3..=9), each(true, false))
+  (columns, rows, palette) =
+    (each(8, 14, 20), each(3..=9), each(ColorSupport.true_color, :no_color))
   var land = hill_of("       \n#######\n#######\n111111~\n#######\n#######")
   for spot in [at(1, 2), at(2, 2), at(2, 4), at(3, 4)] {
     land.cells.at(spot) = Cell { kind: :rubble, stone: cell.metre / 2 }
@@ -478,7 +479,7 @@ test "an enlarged crack is still one line where it runs between heaps of rubble"
 
   var game = game_in(land, at(0, 3), :drought)
   game.start_survey()
-  glyphs = reading.glyphs(drawn(game, (columns, rows), has_color), 0, rows)
+  glyphs = reading.glyphs(drawn(game, (columns, rows), palette), 0, rows)
   level = glyphs.spots().filter(spot => arms(glyphs.at(spot)).has((1, 0)))
   blocks = plain_blocks(land, columns, rows)
   expect level.all(spot => spot.y == level[0].y) and blocks.at(at(level[0].x, 0)).x == 0

@@ -1,4 +1,5 @@
 // What the screen shows, and what each key does.
+import colors { ColorSupport }
 import extra/term_ui as ui
 import extra/tui { Run, Style }
 import ./advice
@@ -54,11 +55,11 @@ fn picture_rows(screen: (Int, Int)) -> Size {
 
 // This runs again after every key or timer, so change the state only inside a handler, such as
 // `if ui.is_pressed(…)` or `if ui.every(…)`.
-pub fn show(edit game: App, has_color: Bool) {
-  ui.with_size((columns, rows) => show_on(edit game, (columns, rows), has_color))
+pub fn show(edit game: App, palette: ColorSupport) {
+  ui.with_size((columns, rows) => show_on(edit game, (columns, rows), palette))
 }
 
-fn show_on(edit game: App, screen: (Int, Int), has_color: Bool) {
+fn show_on(edit game: App, screen: (Int, Int), palette: ColorSupport) {
   if game.is_briefing { end_briefing_at_a_key(edit game) }
   match game.mode {
     :growing => handle_game_keys(edit game)
@@ -75,7 +76,7 @@ fn show_on(edit game: App, screen: (Int, Int), has_color: Bool) {
 
   is_growing = game.mode is :growing
   ui.canvas(height: :fixed(picture_rows(screen)), (edit frame) => {
-    picture.draw(edit frame, game, has_color)
+    picture.draw(edit frame, game, palette)
     if not is_growing { draw_banner(edit frame, game) }
   })
 

@@ -12,7 +12,7 @@ const left = "\x1b[D"
 
 fn screen(edit session: ui.Session, edit game: App) -> Text {
   session
-    .render((edit provider) => with ui.View = edit provider { show(edit game, has_color: true) })
+    .render((edit provider) => with ui.View = edit provider { show(edit game, :true_color) })
     .text()
 }
 
@@ -41,7 +41,7 @@ test "a hill is shown cell for cell in the window that it was made for, over all
     cells = game.world.land.cells
     var whole = tui.Frame.new((cells.columns, cells.rows / 2))
     shown = screen(edit session, edit game)
-    picture.draw(edit whole, game, has_color: true)
+    picture.draw(edit whole, game, :true_color)
     expect shown.lines()[1..=whole.rows].join("\n") == whole.text()
     for (key, action) in keys { expect shown.contains(key) and shown.contains(action) }
     session.send_keys("\r")
@@ -133,12 +133,12 @@ fn Player.grow_a_cave(edit self) {
 // How many cells of the picture are in the surveyor's light.
 fn Player.lit_cells(edit self) -> Int { @cells_painted(paint.lamplight) }
 
-fn Player.frame(edit self, has_color: Bool) -> tui.Frame {
-  @session.render((edit provider) => with ui.View = edit provider { show(edit @game, has_color) })
+fn Player.frame(edit self, palette: ColorSupport) -> tui.Frame {
+  @session.render((edit provider) => with ui.View = edit provider { show(edit @game, palette) })
 }
 
 fn Player.cells_painted(edit self, wanted: paint.Paint) -> Int {
-  frame = @frame(has_color: true)
+  frame = @frame(:true_color)
   color = wanted.color()
   var cells = 0
   for run in frame.runs().flat_map(line => line) {
@@ -511,13 +511,13 @@ test "a commission's explanation, goals and survey can be shown in any window" {
 
 // The color of each half character of the picture.
 fn Player.colors(edit self) -> Grid<tui.Color> {
-  frame = @frame(has_color: true)
+  frame = @frame(:true_color)
   reading.colors(frame, 1, picture_rows((frame.columns, frame.rows)))
 }
 
 // Each character of the screen, so that row 1 and column 1 are at(0, 0).
-fn Player.glyphs(edit self, has_color: Bool) -> Grid<Char> {
-  frame = @frame(has_color)
+fn Player.glyphs(edit self, palette: ColorSupport) -> Grid<Char> {
+  frame = @frame(palette)
   reading.glyphs(frame, 0, frame.rows)
 }
 
@@ -551,11 +551,11 @@ test "a commission in a large window has one river, and no grass floats" {
 test "free play has one river after the window grows, and is as it was when it shrinks back" {
   var player = Player.new(new_app(11, (80, 24)))
   _ = player.press(" ")
-  before = player.frame(has_color: true).runs()
+  before = player.frame(:true_color).runs()
   player.session.resize((120, 40))
   expect_a_new_hill(player.colors())
   player.session.resize((80, 24))
-  expect player.frame(has_color: true).runs() == before
+  expect player.frame(:true_color).runs() == before
 }
 
 // Wins hill 11 as README.md says, and lets the light finish spreading.
@@ -588,7 +588,7 @@ test "at twice the size and without color, the hall's mark is a solid block" {
   set_time_limit(120s)
   var player = winner((160, 45))
   _ = player.press("\t")
-  shown = player.glyphs(has_color: false)
+  shown = player.glyphs(:no_color)
   for spot in shown.spots().filter(spot => 2 <= spot.y + 1 <= 43) {
     expect (shown.at(spot) == 'X') == (7 <= spot.x + 1 <= 56 and 19 <= spot.y + 1 <= 26)
     expect shown.at(spot) is not '*' | 'x'
@@ -598,7 +598,7 @@ test "at twice the size and without color, the hall's mark is a solid block" {
 test "at twice the size, a stream's crack is one line under its arrow, and crosses one level line" {
   var player = Player { game: App.new_commission(11), session: ui.Session.new((160, 45)) }
   _ = player.press("1")
-  shown = player.glyphs(has_color: each(true, false))
+  shown = player.glyphs(each(ColorSupport.true_color, :no_color))
   sink = player.game.world.sink_of(2)
   arrow = at(2 * sink.x, sink.y)
   expect shown.at(arrow.above()) == '3' and shown.at(arrow) == '▼'
@@ -614,7 +614,7 @@ test "without color, no sky shows through the grass of a large picture" {
   _ = player.press("1")
 
   // A new hill has no overhang, so nothing is stone above and air below.
-  shown = player.glyphs(has_color: false)
+  shown = player.glyphs(:no_color)
   expect shown.spots().all(spot => shown.at(spot) != '▀')
 }
 
@@ -637,11 +637,11 @@ fn halfway() -> Player {
 test "u takes back a v, and the screen is as it was" {
   set_time_limit(120s)
   var player = halfway()
-  before = player.frame(has_color: true).runs()
+  before = player.frame(:true_color).runs()
   expect figures_on(player.press("")) == [501, 273, 104, 0, 80]
   expect figures_on(player.press("v")) == [496, 363, 150, 0, 41]
   _ = player.press("u")
-  expect player.frame(has_color: true).runs() == before
+  expect player.frame(:true_color).runs() == before
 }
 
 // Lowers the valley too soon in year 6,000, changes more, and takes it all back 1,000 years later.
@@ -702,13 +702,13 @@ test "u pauses only if there's a v to take back, and keeps the speed and the cho
 test "a v that did nothing isn't a step" {
   var player = Player.new(new_app(11, (80, 24)))
   _ = player.press(" ")
-  (before, river_row) = (player.frame(has_color: true).runs(), player.game.world.land.river_row)
+  (before, river_row) = (player.frame(:true_color).runs(), player.game.world.land.river_row)
   _ = player.press("v".repeat(12))
   expect player.game.world.land.river_row == river_row + 20
   _ = player.press("u")
   expect player.game.world.land.river_row == river_row + 18
   _ = player.press("u".repeat(9))
-  expect player.frame(has_color: true).runs() == before
+  expect player.frame(:true_color).runs() == before
 }
 
 test "u does nothing in a survey, and works after it" {
@@ -766,12 +766,12 @@ test "without color, pillars that block a passage can be seen" {
     _ = player.wait(15)
     _ = player.press(keys)
     player.session.resize((80, 24))
-    shown = player.glyphs(has_color: false)
+    shown = player.glyphs(:no_color)
     expect [20, 21, 22, 25, 26, 31, 64].all(column => shows_dripstone(shown, column, 12))
     expect [20, 22, 26, 31].all(column => shows_dripstone(shown, column, 13))
 
     player.session.resize((160, 45))
-    large = player.glyphs(has_color: false)
+    large = player.glyphs(:no_color)
     for column in [20, 22, 26, 31] {
       expect shows_dripstone(large, 2 * column, 23) and shows_dripstone(large, 2 * column, 24)
     }
@@ -786,7 +786,7 @@ fn Player.lines_in(edit self, window: (Int, Int)) -> List<Text> {
 test "a win's figures are all there at 60 columns, and none is cut in a narrower window" {
   set_time_limit(120s)
   var player = winner((80, 24))
-  (before, printed) = (player.frame(has_color: true).runs(), report(player.game))
+  (before, printed) = (player.frame(:true_color).runs(), report(player.game))
   result = player.lines_in((60, 24))[1]
   expect result.contains("gold") and reading.numbers(result) == ["7,530", "200", "39", "56"]
 
@@ -798,7 +798,7 @@ test "a win's figures are all there at 60 columns, and none is cut in a narrower
   }
 
   _ = player.lines_in((80, 24))
-  expect player.frame(has_color: true).runs() == before
+  expect player.frame(:true_color).runs() == before
   _ = player.lines_in((45, 24))
   _ = player.press("q")
   expect player.session.has_quit() and report(player.game) == printed
