@@ -1,4 +1,5 @@
 // Reads a picture back from the screen, for tests.
+import colors as color_space { ColorSupport, srgb_to_linear }
 import extra/tui { Color, Frame }
 import ./grid { Grid, Spot }
 import ./sketch { at, sides }
@@ -51,4 +52,81 @@ pub fn numbers(text: Str) -> List<Text> {
   }
 
   spaced.words().filter(word => word[0].is_digit()).map(word => copy word.trim_suffix(","))
+}
+
+// What a terminal with these colors shows when it's sent this frame.
+pub fn on_terminal(take frame: Frame, palette: ColorSupport) -> Frame {
+  var terminal = tui.Pane.new(frame.columns, frame.rows, 0)
+  var display = tui.Display.new(tui.Modes { palette })
+  _ = terminal.push(display.draw(frame))
+  terminal.frame(0)
+}
+
+// The style of each character that has this glyph.
+pub fn styles_of(frame: Frame, glyph: Str) -> List<tui.Style> {
+  frame.runs().flat_map(runs => runs.flat_map(run => List.filled(run.text.count(glyph), run.style)))
+}
+
+const first_sixteen: List<(Int, Int, Int)> = [
+  (0, 0, 0),
+  (205, 0, 0),
+  (0, 205, 0),
+  (205, 205, 0),
+  (0, 0, 238),
+  (205, 0, 205),
+  (0, 205, 205),
+  (229, 229, 229),
+  (127, 127, 127),
+  (255, 0, 0),
+  (0, 255, 0),
+  (255, 255, 0),
+  (92, 92, 255),
+  (255, 0, 255),
+  (0, 255, 255),
+  (255, 255, 255),
+]
+
+// The red, green and blue that xterm gives a color.
+pub fn parts(color: Color) -> (Int, Int, Int) {
+  named: List<Color> = [:black, :red, :green, :yellow, :blue, :magenta, :cyan, :white]
+  number = if color is :numbered(index) {
+    Int(index)
+  } else {
+    named.find(color) else panic("{color}")
+  }
+
+  (levels, place, gray) = ([0, 95, 135, 175, 215, 255], number - 16, 8 + 10 * (number - 232))
+  match number {
+    0..=15 => first_sixteen[number]
+    16..=231 => (levels[place / 36], levels[place / 6 % 6], levels[place % 6])
+    else => (gray, gray, gray)
+  }
+}
+
+pub fn is_blue(color: Color) -> Bool {
+  (red, green, blue) = parts(color)
+  blue >= max(red, green) + 60
+}
+
+pub fn is_gray(color: Color) -> Bool {
+  (red, green, blue) = parts(color)
+  red == green and green == blue
+}
+
+// They're at least two of the smaller steps apart in the cube of 256 colors.
+pub fn are_plainly_different(first: Color, second: Color) -> Bool {
+  (a, b) = (parts(first), parts(second))
+  (a.0 - b.0).pow(2) + (a.1 - b.1).pow(2) + (a.2 - b.2).pow(2) >= 80 * 80
+}
+
+// Whether its ink and paper have the contrast of 3 that WCAG asks of a symbol.
+pub fn stands_out(style: tui.Style) -> Bool {
+  (ink, paper) = (luminance(style.color) + 0.05, luminance(style.background) + 0.05)
+  ink >= 3.0 * paper or paper >= 3.0 * ink
+}
+
+fn luminance(color: Color) -> F64 {
+  (red, green, blue) = parts(color)
+  light = [red, green, blue].map(part => srgb_to_linear(F64(part) / 255.0))
+  0.2126 * light[0] + 0.7152 * light[1] + 0.0722 * light[2]
 }

@@ -1,6 +1,6 @@
 // A Session runs the view with no terminal.
 import ./cell { Cell }
-import ./grid { Grid }
+import ./grid { Grid, Spot }
 import ./paint
 import ./reading
 import ./sketch { at }
@@ -889,4 +889,86 @@ test "the top line has room at 60 columns for the largest cave, after a hundred 
   line = status(App.new_commission(1), :shortest).map(run => run.text).join("")
   expect line == " Year 0       paused  Rain steady   Walkable 0 m²"
   expect line.replace("0      ", "100,000,000").replace("0 m²", "80,000 m²").char_count() <= 60
+}
+
+fn Player.on_terminal(edit self, palette: ColorSupport) -> tui.Frame {
+  reading.on_terminal(@frame(palette), palette)
+}
+
+// The colors that a terminal of 80 by 24 gives these cells.
+fn Player.colors_of(edit self, palette: ColorSupport, cells: [Spot]) -> List<tui.Color> {
+  halves = reading.colors(@on_terminal(palette), 1, 21)
+  var found = List<tui.Color>()
+  for spot in cells { found.push_unique(halves.at(spot)) }
+  found
+}
+
+fn Player.cells_where(self, is_wanted: fn(Cell, Cell) -> Bool) -> List<Spot> {
+  land = @game.world.land
+  land.cells.spots().filter(spot => is_wanted(land.cell(spot), land.cell(spot.above())))
+}
+
+fn Player.bedrock_under_grass(self) -> List<Spot> {
+  @cells_where((here, above) => here.kind is :rock and above.kind is not :outdoors)
+}
+
+fn Player.dry_sky(self) -> List<Spot> {
+  world = @game.world
+  @cells_where((here, _) => here.kind is :outdoors)
+    .filter(spot => not world.land.is_river(spot) and not world.current.is_wet(spot))
+}
+
+test "with 16 colors, the arrows and the river can be seen in every rain" {
+  var player = Player.new(new_app(11, (80, 24)))
+  _ = player.press(" " + down + down + up.repeat(each(0..5)))
+  arrows = reading.styles_of(player.on_terminal(:ansi16), "▼")
+  expect arrows.size == 3 and arrows.all(style => style.color != style.background)
+
+  _ = player.press(each("", "\r"))
+  river = player.colors_of(:ansi16, player.game.world.land.river())
+  sky = player.colors_of(:ansi16, player.dry_sky().filter(spot => spot.x >= 66))
+  rock = player.colors_of(:ansi16, player.cells_where((here, _) => here.kind is :rock))
+  expect river.all(color => not sky.has(color) and not rock.has(color))
+}
+
+test "with 16 colors, bedrock isn't the color of rubble or of full dripstone" {
+  set_time_limit(120s)
+  var player = winner((80, 24))
+  _ = player.press("\r")
+  rock = player.colors_of(:ansi16, player.cells_where((here, _) => here.kind is :rock))
+  rubble = player.colors_of(:ansi16, player.cells_where((here, _) => here.kind is :rubble))
+  full = player.colors_of(:ansi16, player.cells_where((here, _) => here.is_filled()))
+  expect not rubble.is_empty() and not full.is_empty()
+  expect (rubble + full).all(color => not rock.has(color))
+}
+
+test "with 256 colors, bedrock is gray, and a monsoon's survey has a blue sky" {
+  var player = Player.new(new_app(11, (80, 24)))
+  _ = player.press(" " + up + up)
+  expect player.colors_of(:ansi256, player.bedrock_under_grass()).all(reading.is_gray)
+  _ = player.press("\r")
+  rock = player.colors_of(:ansi256, player.cells_where((here, _) => here.kind is :rock))
+  river = player.colors_of(:ansi256, player.game.world.land.river())
+  for color in player.colors_of(:ansi256, player.dry_sky()) {
+    expect reading.is_blue(color) and not rock.has(color) and not river.has(color)
+  }
+}
+
+test "with 16 or 256 colors, just the counted cells are lit, and just the hall is marked" {
+  set_time_limit(120s)
+  var player = winner((80, 24))
+  for palette in [ColorSupport.ansi16, :ansi256] {
+    found = copy player.game.findings
+    for (keys, cells, count) in [
+      ("", found.walkable.keys(), 583),
+      ("\t", (hall.largest(found.walkable) else panic("it's a win")).cells().keys(), 200),
+    ] {
+      _ = player.press(keys)
+      [color] = player.colors_of(palette, cells) else panic("they should have one color")
+      halves = reading.colors(player.on_terminal(palette), 1, 21)
+      expect halves.spots().filter(spot => halves.at(spot) == color).size == count
+    }
+
+    _ = player.press("\t".repeat(4))
+  }
 }
