@@ -487,3 +487,100 @@ test "an enlarged crack is still one line where it runs between heaps of rubble"
     expect level.has(at(x, level[0].y)) == (blocks.at(at(x, 0)).x < 6)
   }
 }
+
+// What a player has to tell apart by color. `bedrock` is solid, and under the grass.
+type Thing = sky | grass | bedrock | water | rubble | full_dripstone | counted | marked | other
+
+fn thing_at(game: App, spot: Spot) -> Thing {
+  land = game.world.land
+  if game.marked is some(shown) and shown.cells.has(spot) { return :marked }
+  if meaning_of(game, spot) == "L" { return :counted }
+  match land.cell(spot).kind {
+    :rock => if land.cell(spot.above()).kind is :outdoors { :grass } else { :bedrock }
+    :rubble => :rubble
+    :hollow | :outdoors if meaning_of(game, spot) == "~" => :water
+    :outdoors => :sky
+    :hollow if game.findings.gorge.has(spot) => :sky
+    else => if land.cell(spot).is_filled() { :full_dripstone } else { :other }
+  }
+}
+
+// Adds the color that a terminal gives each half character, with what's in that half.
+fn add_colors(
+  game: App,
+  size: (Size, Size),
+  palette: ColorSupport,
+  edit seen: List<(Thing, tui.Color)>,
+) {
+  frame = reading.on_terminal(drawn(game, size, palette), palette)
+  (colors, glyphs) = (reading.colors(frame, 0, size.1), reading.glyphs(frame, 0, size.1))
+  blocks = plain_blocks(game.world.land, size.0, size.1)
+  sink_rows = [0, 1, 2].map(stream => {
+    (game.world.sink_of(stream).y * 2 * size.1).ceil_div(game.world.land.cells.rows) / 2
+  })
+
+  for half in blocks.spots() {
+    // The streams' numbers and arrows cover cells, and a dripstone's symbol has one color behind
+    // both of its halves.
+    row = half.y / 2
+    is_covered = glyphs.at(at(half.x, row)) is '▾' | '▴' | '▼' | '▲'
+      or (game.mode is :growing and sink_rows.any(sink => 0 <= row - max(sink - 2, 0) < 2))
+    thing = thing_at(game, blocks.at(half))
+    seen.push_unique(
+      (if is_covered and thing is :sky | :water { :other } else { thing }, colors.at(half))
+    )
+  }
+}
+
+test "with 16 or 256 colors, each thing keeps colors of its own, in every rain and at dusk" {
+  set_time_limit(120s)
+  palette = each(ColorSupport.ansi16, :ansi256)
+  var seen = List<(Thing, tui.Color)>(), grown = grown_game()
+  for seed in 0..80 {
+    // A jumble's sink may be deep in the hill, where its label would cover stone.
+    var game = surveyed_jumble(seed)
+    for _ in 0..=seed % 4 {
+      for size in [(14, 6), (17, 8)] { add_colors(game, size, palette, edit seen) }
+      game.mark_next()
+    }
+  }
+
+  for rain in cave.Rain.all {
+    grown.change_world((edit world) => world.change_rain(Int(rain) - Int(world.rain)))
+    for size in [(40, 14), (50, 19)] {
+      add_colors(grown, size, palette, edit seen)
+      grown.start_survey()
+      for _ in 0..30 { grown.tick() }
+      add_colors(grown, size, palette, edit seen)
+      grown.resume()
+    }
+  }
+
+  expect Thing.all.all(thing => seen.any(((found, _)) => found == thing))
+  for (thing, color) in seen {
+    expect if thing is :sky { reading.is_blue(color) }
+    expect if thing is :bedrock { reading.is_gray(color) }
+    for (other, other_color) in seen {
+      match (thing, other) {
+        (:sky, :grass | :bedrock | :water) | (:water, :grass | :bedrock) =>
+          expect reading.are_plainly_different(color, other_color)
+        (:bedrock, :rubble | :full_dripstone) => expect color != other_color
+        (:counted | :marked, _) => expect (color == other_color) == (thing == other)
+        else => {}
+      }
+    }
+  }
+}
+
+test "with 16 or 256 colors, each stream's arrow and number stand out" (
+  seed: u8,
+  rain: cave.Rain,
+  has_256: Bool,
+) {
+  palette: ColorSupport = if has_256 { :ansi256 } else { :ansi16 }
+  var game = App.new(seed, 60, 14)
+  game.change_world((edit world) => world.change_rain(Int(rain) - Int(world.rain)))
+  frame = reading.on_terminal(drawn(game, (60, 14), palette), palette)
+  styles = ["▼", "1", "2", "3"].flat_map(glyph => reading.styles_of(frame, glyph))
+  expect styles.size == 6 and styles.all(reading.stands_out)
+}
