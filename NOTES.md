@@ -29,6 +29,10 @@ None.
 14. Without color, a cell that dripstone fills never looks empty, or like stone or water, whatever
     shares its character, except a mark.
 15. No window shows part of a number, and a line that's cut short ends with "…".
+16. With 16 or 256 colors, in every rain, growing or surveying: sky, solid bedrock and water are
+    plainly different, the sky is a blue, and an arrow stands out from it. Under the grass, solid
+    bedrock is in shades of one color, which rubble and full dripstone never have. Only counted cells
+    have the light's color, and only marked cells the mark's.
 
 ## Other rules
 - A cell is a metre square, and a person needs two metres of headroom all the way, so a crawl one
@@ -78,6 +82,9 @@ None.
 - A stream's arrow is in the last whole character of sky over its crack's line.
 - The symbol for a dripstone or a raindrop may repeat within its block. Stretching makes no
   dripstone's symbol larger by counting it twice, and a pillar is still drawn as one.
+- With 16 or 256 colors, the chosen stream's label is white, since yellow is the light's. A crack
+  keeps the color of bedrock until it's open, and a cell takes dripstone's once it's a little over
+  half full. With 16, the rain and the survey's dusk don't darken anything.
 - Without color, grass and rubble are `▀` at the hill's own size, but `█` in an enlarged picture,
   where half blocks would look like gaps.
 - Free play ends when the player asks for the survey. It has no time limit, and they can go back

@@ -30,7 +30,9 @@ line that still doesn't fit ends with "…", and a number is always shown whole 
 | q | Quits, and prints the survey |
 
 Bright blue water is fresh, green water is nearly saturated, and dark blue water is still. Cream is
-dripstone, rust is rubble, and the survey lights what it counts in yellow.
+dripstone, rust is rubble, and the survey lights what it counts in yellow. With 16 or 256
+colors, the sky is always blue and bedrock is gray. With 16, dripstone is white, rubble is red, and
+water is bright cyan while it's fresh, and dull cyan when it's saturated or still.
 
 Without color, as with NO_COLOR=1, the blocks `▀▄█` are always stone. Water is `≈`, or `~` in half a
 character, `≂` under stone and `≃` over it. The survey's light is dots, and `;` is half lit and half
@@ -187,6 +189,8 @@ Besides what's named above:
 - An enlarged picture. Hills of any shape are drawn at many sizes, with and without color, and each
   half character is compared with its cell. The lines are compared with the cracks, and the arrows
   with the lines. A commission is won in six sizes of window.
+- The picture with 16 and 256 colors, as xterm shows them. Hills of any shape are read back from a
+  terminal emulator in every rain, and the colors of each thing are compared with all the others'.
 - The words in a narrow window. Each line is compared with a wide window's at every width up to 82,
   and a commission's explanation is read back in windows of many sizes.
 - That no key or window crashes the game, and that resizing leaves the cave alone. The tests try

@@ -18,6 +18,7 @@ data Tile { glyph: Char, ink: Paint, paper: Paint }
 data Look { palette: ColorSupport, is_enlarged: Bool }
 
 fn Look.has_color(self) -> Bool { @palette is not :plain | :no_color }
+fn Look.has_few_colors(self) -> Bool { @palette is :ansi16 | :ansi256 }
 
 // A crack this wide is drawn with a heavy line.
 const heavy_width = cell.metre / 10
@@ -32,8 +33,7 @@ pub fn draw(edit frame: Frame, game: App, palette: ColorSupport) {
     (upper, lower) = (fit.down.locate(2 * row), fit.down.locate(2 * row + 1))
     for column, across in columns {
       tile = tile_at(game, layout.patch(across, upper), layout.patch(across, lower), look)
-      style = Style { color: tile.ink.color(), background: tile.paper.color() }
-      frame.put(column, row, "{tile.glyph}", style)
+      frame.put(column, row, "{tile.glyph}", style_of(tile.ink, tile.paper, palette))
     }
   }
 
@@ -41,17 +41,26 @@ pub fn draw(edit frame: Frame, game: App, palette: ColorSupport) {
 
   // The selected stream is drawn last, so that it's never hidden.
   for turn in 1..=cave.stream_count {
-    draw_stream(edit frame, game, fit, (game.selected + turn) % cave.stream_count)
+    draw_stream(edit frame, game, fit, (game.selected + turn) % cave.stream_count, palette)
   }
 }
 
+fn style_of(ink: Paint, paper: Paint, palette: ColorSupport) -> Style {
+  Style { color: ink.color(palette), background: paper.color(palette) }
+}
+
 // Draws a stream as an arrow into its sink, under the numbers of all the streams that sink there.
-fn draw_stream(edit frame: Frame, game: App, fit: Layout, stream: cave.Stream) {
+fn draw_stream(
+  edit frame: Frame,
+  game: App,
+  fit: Layout,
+  stream: cave.Stream,
+  palette: ColorSupport,
+) {
   world = game.world
   sink = world.sink_of(stream)
   (column, row) = (fit.across.middle(sink.x), fit.down.start(sink.y) / 2)
-  sky = sky_paint(world, sink.above()).color()
-  frame.put(column, row - 1, "▼", Style { color: paint.stream.color(), background: sky })
+  frame.put(column, row - 1, "▼", style_of(paint.arrow, sky_paint(world, sink.above()), palette))
 
   var numbers = ""
   for other, place in world.streams {
@@ -59,12 +68,12 @@ fn draw_stream(edit frame: Frame, game: App, fit: Layout, stream: cave.Stream) {
   }
 
   (label, ink, paper) = if stream == game.selected {
-    ("◂{numbers}▸", paint.darkness, paint.lamplight)
+    ("◂{numbers}▸", paint.darkness, paint.chosen_label)
   } else {
-    (" {numbers} ", paint.foam, paint.stream)
+    (" {numbers} ", paint.foam, paint.label)
   }
 
-  style = Style { color: ink.color(), background: paper.color(), bold: true }
+  style = Style { ..style_of(ink, paper, palette), bold: true }
   frame.put(column - 1, max(row - 2, 0), label, style)
 }
 
@@ -192,7 +201,7 @@ fn lit_paint(game: App, spot: Spot) -> Paint {
 }
 
 fn unlit(game: App, by_day: Paint) -> Paint {
-  if game.mode is :growing { by_day } else { by_day.toward(paint.dusk, 0.45) }
+  if game.mode is :growing { by_day } else { by_day.at_dusk() }
 }
 
 fn paint_at(game: App, spot: Spot) -> Paint {
@@ -211,7 +220,7 @@ fn space_paint(game: App, spot: Spot) -> Paint {
   world = game.world
   if shows_water(world, spot) { return water_paint(game, spot) }
   sky = sky_paint(world, spot)
-  if is_open_air(game, spot) { sky } else { paint.darkness.toward(sky, daylight(game, spot)) }
+  if is_open_air(game, spot) { sky } else { paint.darkness.mixed_with(sky, daylight(game, spot)) }
 }
 
 // Daylight reaches a few metres down a sinkhole, or down a shaft in the floor of a gorge.
@@ -227,7 +236,7 @@ fn daylight(game: App, spot: Spot) -> F64 {
 
 fn dripstone_paint(game: App, spot: Spot) -> Paint {
   growth = F64(game.world.land.cell(spot).stone) / F64(cell.metre)
-  space_paint(game, spot).toward(paint.calcite, 0.9 * growth)
+  space_paint(game, spot).mixed_with(paint.calcite, 0.9 * growth)
 }
 
 fn sky_paint(world: cave.Cave, spot: Spot) -> Paint {
@@ -344,7 +353,7 @@ fn stone_tile(
     is_split = if look.is_enlarged {
       look.has_color() and upper != lower
     } else {
-      is_rubble or upper == paint.grass
+      is_rubble or upper == paint.grass or (look.has_few_colors() and upper.stuff != lower.stuff)
     }
 
     return Tile { glyph: if is_split { '▀' } else { '█' }, ink: upper, paper: lower }
@@ -356,10 +365,13 @@ fn stone_tile(
   right = line_leaves(land, top, 1, 0, look) or line_leaves(land, bottom, 1, 0, look)
   lines = if width >= heavy_width { heavy_lines } else { light_lines }
   is_wet = shows_water(game.world, wider.spot)
+
+  // With few colors, rubble behind a line is still rubble, and bedrock under grass is still gray.
+  stuff = if upper.stuff is :rubble { upper.stuff } else { lower.stuff }
   Tile {
     glyph: lines[Int(up) + 2 * Int(down) + 4 * Int(left) + 8 * Int(right)],
     ink: if is_wet { water_paint(game, wider.spot) } else { paint.dry_crack },
-    paper: upper.toward(lower, 0.5),
+    paper: Paint { ..upper.toward(lower, 0.5), stuff },
   }
 }
 

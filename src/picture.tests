@@ -55,7 +55,7 @@ test "a gorge is still sky where it shares a character with a shaft or a stalagm
   var game = game_in(land, at(9, 1), :drought)
 
   // The cell under it has the daylight that reaches a metre down any sinkhole.
-  mouth = paint.darkness.toward(sky_paint(game.world, at(1, 3)), 0.8)
+  mouth = paint.darkness.mixed_with(sky_paint(game.world, at(1, 3)), 0.8)
   expect own_tile(game, at(each(1, 4), 2), :true_color).paper == mouth
 }
 
@@ -182,7 +182,10 @@ test "a mark shows just its own cells, and looks like nothing else, with or with
 }
 
 fn halves_in_mark_color(tile: Tile) -> (Bool, Bool) {
-  (ink, paper) = (tile.ink.color() == paint.mark.color(), tile.paper.color() == paint.mark.color())
+  (ink, paper) = (
+    tile.ink.color(:true_color) == paint.mark.color(:true_color),
+    tile.paper.color(:true_color) == paint.mark.color(:true_color),
+  )
   match tile.glyph {
     '▀' => (ink, paper)
     '▄' => (paper, ink)
@@ -230,9 +233,9 @@ test "light and marks cover just the blocks of their cells" (
     glyphs = reading.glyphs(drawn(game, (columns, rows), :no_color), 0, rows)
     for half in blocks.spots() {
       (spot, color, glyph) = (blocks.at(half), colors.at(half), glyphs.at(at(half.x, half.y / 2)))
-      expect (color == paint.mark.color()) == marked.has(spot)
+      expect (color == paint.mark.color(:true_color)) == marked.has(spot)
       expect (glyph == 'X' or glyph == ['*', 'x'][half.y % 2]) == marked.has(spot)
-      expect (color == paint.lamplight.color())
+      expect (color == paint.lamplight.color(:true_color))
         == (game.findings.walkable.has(spot) and not marked.has(spot))
     }
 
@@ -403,7 +406,7 @@ test "each half of an enlarged picture shows what's in its own cell, with or wit
 
     if glyph is '▀' | '▄' | '█' {
       for half in halves {
-        expect colors.at(half) == lit_paint(game, blocks.at(half)).color()
+        expect colors.at(half) == lit_paint(game, blocks.at(half)).color(:true_color)
       }
     }
   }
@@ -537,7 +540,7 @@ test "with 16 or 256 colors, each thing keeps colors of its own, in every rain a
   palette = each(ColorSupport.ansi16, :ansi256)
   var seen = List<(Thing, tui.Color)>(), grown = grown_game()
   for seed in 0..80 {
-    // A jumble's sink may be deep in the hill, where its label would cover stone.
+    // These are only surveyed, since a jumble's streams may be drawn over stone.
     var game = surveyed_jumble(seed)
     for _ in 0..=seed % 4 {
       for size in [(14, 6), (17, 8)] { add_colors(game, size, palette, edit seen) }

@@ -139,7 +139,7 @@ fn Player.frame(edit self, palette: ColorSupport) -> tui.Frame {
 
 fn Player.cells_painted(edit self, wanted: paint.Paint) -> Int {
   frame = @frame(:true_color)
-  color = wanted.color()
+  color = wanted.color(:true_color)
   var cells = 0
   for run in frame.runs().flat_map(line => line) {
     for glyph in run.text.chars {
@@ -534,11 +534,13 @@ fn expect_a_new_hill(halves: Grid<tui.Color>) {
 
 // Grass and stone have more red than blue, unlike sky and water. So does a stream's label.
 fn is_ground(color: tui.Color) -> Bool {
-  color is :rgb(red, _, blue) and red > blue and color != paint.lamplight.color()
+  color is :rgb(red, _, blue) and red > blue and color != paint.lamplight.color(:true_color)
 }
 
 fn bands(column: [tui.Color], wanted: paint.Paint) -> Int {
-  column.chunks_by(color => color == wanted.color()).count(band => band[0] == wanted.color())
+  column
+    .chunks_by(color => color == wanted.color(:true_color))
+    .count(band => band[0] == wanted.color(:true_color))
 }
 
 test "a commission in a large window has one river, and no grass floats" {
@@ -575,10 +577,10 @@ test "a commission has the same result, and its light and marks the same pieces,
   expect player.press("").lines()[1]
     == " Commission won, gold, in year 7,530: hall 200 m², grotto 39, trek 56 m"
 
-  var pieces: List<Int> = [reading.pieces(player.colors(), paint.lamplight.color())]
+  var pieces: List<Int> = [reading.pieces(player.colors(), paint.lamplight.color(:true_color))]
   for _ in 0..4 {
     _ = player.press("\t")
-    pieces.push(reading.pieces(player.colors(), paint.mark.color()))
+    pieces.push(reading.pieces(player.colors(), paint.mark.color(:true_color)))
   }
 
   expect pieces == [6, 1, 27, 1, 3]
