@@ -974,3 +974,23 @@ test "with 16 or 256 colors, just the counted cells are lit, and just the hall i
     _ = player.press("\t".repeat(4))
   }
 }
+
+test "in a narrow window, every crack has a line under a stream's arrow, in stone that stays put" {
+  window = each((80, 24), (70, 25), (60, 25), (40, 25))
+  var player = Player { game: App.new_commission(11), session: ui.Session.new(window) }
+  _ = player.press("1" + left.repeat(9))
+  first = player.glyphs(:true_color)
+  stone =
+    first.spots().filter(spot => "▀▄█".contains("{first.at(spot)}") or is_line(first.at(spot)))
+  expect player.game.world.land.sinks.size == 9
+  for _ in 0..9 {
+    shown = player.glyphs(:true_color)
+    label = shown.spots().first_where(spot => shown.at(spot) == '◂') else panic("it has a label")
+    arrow = label.moved(1, 1)
+    expect shown.at(arrow) == '▼' and [1, 2, 3].any(by => is_line(shown.at(arrow.moved(0, by))))
+    expect stone.all(spot => shown.at(spot) == first.at(spot))
+    _ = player.press(right)
+  }
+}
+
+fn is_line(glyph: Char) -> Bool { "│┃╭╮╯╰├┤┬┴┼─".contains("{glyph}") }
