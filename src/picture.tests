@@ -587,3 +587,23 @@ test "with 16 or 256 colors, each stream's arrow and number stand out" (
   styles = ["▼", "1", "2", "3"].flat_map(glyph => reading.styles_of(frame, glyph))
   expect styles.size == 6 and styles.all(reading.stands_out)
 }
+
+test "down to half its width, any hill shows the whole column under any stream's arrow" (
+  seed: u16,
+  extra_columns: u8,
+  left_out: u8,
+  choice: u8,
+) {
+  width = 40 + Int(extra_columns) / 2
+  columns = width - Int(left_out) % (width / 2 + 1)
+  var game = App.new(seed, width, 14)
+  sink = Int(choice) % game.world.land.sinks.size
+  game.change_world((edit world) => world.move_stream(0, sink - world.streams[0]))
+  top = game.world.sink_of(0)
+  whole = reading.glyphs(drawn(game, (width, 14), :true_color), 0, 14)
+  narrow = reading.glyphs(drawn(game, (columns, 14), :true_color), 0, 14)
+  label = narrow.spots().first_where(spot => narrow.at(spot) == '◂') else panic("it has a label")
+  for row in top.y / 2 - 1..14 {
+    expect narrow.at(at(label.x + 1, row)) == whole.at(at(top.x, row))
+  }
+}
