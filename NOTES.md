@@ -33,6 +33,8 @@ None.
     plainly different, the sky is a blue, and an arrow stands out from it. Under the grass, solid
     bedrock is in shades of one color, which rubble and full dripstone never have. Only counted cells
     have the light's color, and only marked cells the mark's.
+17. Down to half the hill's width, a column in which a crack reaches the top of the hill is never left
+    out. Which columns are left out doesn't change as the streams move.
 
 ## Other rules
 - A cell is a metre square, and a person needs two metres of headroom all the way, so a crawl one

@@ -11,7 +11,10 @@ stalactites or fall in. You finish with a survey of the passages that a person c
 
 It's best in a color terminal of at least 80 by 24. A larger window gives a larger hill. If you
 enlarge the window later, you see the same cave, with each cell as a block of whole columns and half
-rows. Where the window is narrower or shorter than the hill, some cells are left out.
+rows. Where the window is narrower or shorter than the hill, some cells are left out. Down to
+half the hill's width, every crack that a stream can take keeps the column where it reaches the
+surface. Deeper parts of a crack may still be missing, and so may a pillar, or in a shorter window a
+crack's top row.
 
 In a narrow window the lines use shorter words. From 60 columns, the top line, a commission's line
 and its result keep all of their figures, except that the top line may leave out the cave's size. A
@@ -99,7 +102,7 @@ Here is a game that wins. Run `tmp/main --commission --seed 11`.
 ## What's proved
 Time passes in *steps* of ten years. These rules hold for every step or control that finishes. That
 none crashes is only tested. So is which key works which control, and so is what the screen shows,
-apart from the last three rules.
+apart from the last four rules.
 
 - **Water divides by width and drop.** When a cell passes its water on, each neighbor gets its share
   by its width squared times the fall in the water level, to within one unit. None climbs, or goes
@@ -156,6 +159,9 @@ apart from the last three rules.
   gets one unbroken run of columns or half rows. The runs fill the picture in the cells' order, and
   differ in length by at most one (src/layout.stet). That the picture is drawn by this layout is
   only tested.
+- **Narrowing keeps the columns that it's asked to.** Down to half the hill's width, such a column is
+  in the picture, unless it's the last or is beside another (src/layout.stet). That those are the
+  tops of the cracks, which are never placed so, and that each arrow is over its own, is only tested.
 - **Without color, full dripstone shows.** A character with a cell that dripstone fills has one of
   the shapes `▼▲║╥╨▽△`, unless one of its cells is marked (src/picture.stet). Which shape it has, and
   that no other cell has them, is only tested.

@@ -20,6 +20,10 @@ fn expect_sound(made: Hill) {
   for sink in made.sinks {
     expect made.cell(sink).kind is :crack and made.cell(sink.above()).kind is :outdoors
   }
+
+  // A narrow picture can only keep them all if they're apart, and none is in the last column.
+  expect made.sinks.all(sink => sink.x + 1 < made.cells.columns)
+  expect made.sinks.all(sink => not made.sinks.any(other => other.x == sink.x + 1))
 }
 
 test "a young hill has no caves, and its cracks lead to the river" (seed: Int, extra: (u8, u8)) {

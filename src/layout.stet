@@ -5,13 +5,15 @@ import ./grid { Spot }
 pub data Axis { cells: Size, places: Size, places_per_character: Int }
   where 1 <= places_per_character <= 2
 
-pub data Layout { across: Axis, down: Axis }
+// `kept` has the columns of the hill that a narrow picture mustn't leave out.
+pub data Layout { across: Axis, down: Axis, kept: List<Int> }
 
 // Fits a hill of this many cells to a picture of this many characters.
-pub fn of(cells: (Size, Size), characters: (Size, Size)) -> Layout {
+pub fn of(cells: (Size, Size), characters: (Size, Size), take kept: List<Int>) -> Layout {
   Layout {
     across: Axis { cells: cells.0, places: characters.0, places_per_character: 1 },
     down: Axis { cells: cells.1, places: 2 * characters.1, places_per_character: 2 },
+    kept,
   }
 }
 
@@ -21,6 +23,18 @@ pub fn Layout.is_enlarged(self) -> Bool {
 
 // The cell that a place shows, and how many places it is past the middle of that cell's block.
 pub data Position { cell: Int, past_middle: Int }
+
+// A kept column that would be left out takes the place of the next one that's shown.
+pub fn Layout.locate_column(self, place: Size) -> Position {
+  claim if has_room(@across) { result.cell == @across.cell_at(place) }
+
+  if @across.places < @across.cells
+      and @kept.first_where(x => @across.start(x) == place) is some(x) {
+    return Position { cell: x, past_middle: 0 }
+  }
+
+  @across.locate(place)
+}
 
 pub fn Axis.locate(self, place: Size) -> Position {
   claim result.cell == @cell_at(place)
@@ -56,7 +70,9 @@ fn Axis.cell_at(self, place: Size) -> Int {
 
 // The first place that shows this cell. If the cell is left out, it's that of a later one.
 pub fn Axis.start(self, cell: Int) -> Int {
-  claim if has_room(self) { is_first_place(self, result, cell) }
+  claim if has_room(self) or (@places_per_character == 1 and @cells > 0) {
+    is_first_place(self, result, cell)
+  }
 
   group = @group()
   group * (cell / group * @places).ceil_div(@cells) + cell % group
@@ -105,5 +121,26 @@ pub proof fn skips_no_cell(axis: Axis, place: Size) {
   require has_room(axis) and place + 1 < axis.places
   claim if axis.cell_at(place) returns here and axis.cell_at(place + 1) returns next {
     next == here or next == here + 1
+  }
+}
+
+// Down to half the hill's width, a kept column is in the picture, at the place that `middle` gives.
+// It only needs not to be the last, nor beside another that's kept.
+pub proof fn kept_column_is_shown(fit: Layout, column: Size) {
+  require fit.across.places_per_character == 1
+  require fit.across.places < fit.across.cells <= 2 * fit.across.places
+  require fit.kept.has(column) and column + 1 < fit.across.cells
+  require every other in fit.kept { other >= 0 and other != column - 1 and other != column + 1 }
+  claim if fit.across.middle(column) returns place {
+    0 <= place < fit.across.places
+      and if fit.locate_column(place) returns shown { shown.cell == column }
+  }
+
+  prove every other in fit.kept {
+    every place: Int {
+      if is_first_place(fit.across, place, column) and is_first_place(fit.across, place, other) {
+        other == column
+      }
+    }
   }
 }

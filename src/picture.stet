@@ -26,9 +26,10 @@ const heavy_width = cell.metre / 10
 // The picture is stretched to fill the frame, which needn't be the one that the hill was made for.
 pub fn draw(edit frame: Frame, game: App, palette: ColorSupport) {
   cells = game.world.land.cells
-  fit = layout.of((cells.columns, cells.rows), (frame.columns, frame.rows))
+  sinks = game.world.land.sinks.map(sink => sink.x)
+  fit = layout.of((cells.columns, cells.rows), (frame.columns, frame.rows), kept: sinks)
   look = Look { palette, is_enlarged: fit.is_enlarged() }
-  columns = List.filled_by(frame.columns, column => fit.across.locate(column))
+  columns = List.filled_by(frame.columns, column => fit.locate_column(column))
   for row in 0..frame.rows {
     (upper, lower) = (fit.down.locate(2 * row), fit.down.locate(2 * row + 1))
     for column, across in columns {
