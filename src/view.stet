@@ -69,9 +69,10 @@ fn show_on(edit game: App, screen: (Int, Int), palette: ColorSupport) {
   if ui.is_pressed(:char('q')) { ui.quit() }
   if ui.every("tick", tick) { game.tick() }
 
-  // A row that didn't fit would put a … over the end of the last one, which may be a figure.
   (columns, rows) = screen
-  show_line(top_line(game, columns))
+  top_line(game, columns)
+
+  // A row that didn't fit would put a … over the end of the last one, which may be a figure.
   if rows < 2 { return }
 
   is_growing = game.mode is :growing
@@ -80,38 +81,37 @@ fn show_on(edit game: App, screen: (Int, Int), palette: ColorSupport) {
     if not is_growing { draw_banner(edit frame, game) }
   })
 
-  show_line(line_under_picture(game, columns))
+  line_under_picture(game, columns)
   if rows < 3 { return }
 
   (keys, gap) = if is_growing { (game_keys[..], "") } else { (survey_keys[..], " ") }
-  for runs in key_lines(keys, gap, columns) { show_line(runs) }
+  for runs in key_lines(keys, gap, columns) { ui.styled_text(runs, wraps: false) }
   if game.is_briefing { show_briefing(screen) }
 }
 
-fn show_line(take runs: List<Run>) { ui.styled_text(runs, wraps: false) }
-
-// A line in one style, after a margin.
-fn fit_words(columns: Int, style: Style, worded: fn(Length) -> Text) -> List<Run> {
-  wording.fit_line(columns, length => [Run { text: " {worded(length)}", style }])
-}
-
-fn top_line(game: App, columns: Int) -> List<Run> {
+fn top_line(game: App, columns: Int) {
   if game.mode is :growing {
-    return wording.fit_line(columns, length => status(game, length))
+    ui.styled_text(wording.fit_line(columns, length => status(game, length)), wraps: false)
+  } else {
+    ui.label(with_margin(columns, length => headline(game, length)), style: lit)
   }
-
-  fit_words(columns, lit, length => headline(game, length))
 }
 
-fn line_under_picture(game: App, columns: Int) -> List<Run> {
-  if game.mode is :surveying(_) { return fit_words(columns, Style {}, _ => caption(game)) }
-  if game.is_being_judged() {
+fn line_under_picture(game: App, columns: Int) {
+  if game.mode is :surveying(_) {
+    ui.label(with_margin(columns, _ => caption(game)))
+  } else if game.is_being_judged() {
     now = game.standing()
-    return fit_words(columns, strong, length => commission_text.progress(now, length))
+    ui.label(with_margin(columns, length => commission_text.progress(now, length)), style: strong)
+  } else {
+    words = advice.for_cave(game.world, game.findings).words
+    ui.label(with_margin(columns, _ => words), style: Style { italic: true })
   }
+}
 
-  words = advice.for_cave(game.world, game.findings).words
-  fit_words(columns, Style { italic: true }, _ => words)
+// Fits a line to the window, after a space.
+fn with_margin(columns: Int, worded: fn(Length) -> Text) -> Text {
+  wording.fit_text(columns, length => " {worded(length)}")
 }
 
 // The key isn't taken, so it goes on to act as usual.
@@ -139,9 +139,8 @@ fn show_briefing(screen: (Int, Int)) {
 fn draw_banner(edit frame: tui.Frame, game: App) {
   order = game.order else return
   now = game.standing()
-  runs = fit_words(frame.columns, strong, length => commission_text.banner(order, now, length))
-  frame.put(0, 0, " ".repeat(frame.columns), strong)
-  frame.put_row(0, 0, runs)
+  line = with_margin(frame.columns, length => commission_text.banner(order, now, length))
+  frame.put(0, 0, line.pad_end(frame.columns), strong)
 }
 
 fn handle_game_keys(edit game: App) {

@@ -15,6 +15,10 @@ pub fn fit_line(columns: Int, worded: fn(Length) -> List<Run>) -> List<Run> {
   cut_short(worded(:shortest), columns)
 }
 
+pub fn fit_text(columns: Int, worded: fn(Length) -> Text) -> Text {
+  text_of(fit_line(columns, length => [Run { text: worded(length) }]))
+}
+
 // Returns text that wraps into at most this many columns and rows, with no figure broken in two.
 pub fn fit_paragraphs(text: Str, columns: Size, rows: Size) -> Text {
   lines = wrapped(text.lines().map(line => without_wide_figures(line, columns)).join("\n"), columns)
@@ -96,9 +100,7 @@ test "a line is cut anywhere but in a figure, or right after one" {
 
 test "the longest wording that fits is used" {
   (columns, shown) = each((6, "abcdef"), (5, "abcd"), (3, "xyz"), (2, "x…"))
-  expect text_of(fit_line(columns, length => [
-    Run { text: ["abcdef", "abcd", "xyz"][Int(length)] },
-  ])) == shown
+  expect fit_text(columns, length => ["abcdef", "abcd", "xyz"][Int(length)]) == shown
 }
 
 test "paragraphs lose any figure that's wider than a row, and end with … if there are too few rows" {
