@@ -5,6 +5,7 @@ import unix { FakeTerminal }
 import extra/tui
 import ./cave { Cave }
 import ./grid { Spot }
+import ./reading
 
 with Env = FakeEnv.new(),
   Log = FakeLog.new(),
@@ -53,12 +54,16 @@ test "it says so if there's no terminal" {
   expect main() == 1 and Log.lines.any(line => line.contains("can't use the terminal"))
 }
 
-// Runs the game until it's quit, and returns the characters of the last picture that it showed.
-fn last_picture() -> List<List<Char>> {
+// Runs the game until it's quit, and returns the last screen that it showed.
+fn last_frame() -> tui.Frame {
   expect main() == 0
   var screen = tui.Pane.new(80, 24, 0)
   _ = screen.push(Stdout.out.cut_bytes("\x1b[?1049l").0)
-  screen.frame(0).text().lines()[1..22].map(line => line.pad_end(80).char_list())
+  screen.frame(0)
+}
+
+fn last_picture() -> List<List<Char>> {
+  last_frame().text().lines()[1..22].map(line => line.pad_end(80).char_list())
 }
 
 test "the river is a wave without color, and a blue block with it, even in the next hill" {
@@ -75,6 +80,20 @@ test "the river is a wave without color, and a blue block with it, even in the n
   Stdin.after(50ms, "q")
   river_row = Cave.new(seed, 80, 42).land.river_row
   expect glyphs.char_list().has(last_picture()[river_row / 2][79])
+}
+
+test "the picture is drawn for the colors that the terminal has" {
+  run_as_written()
+  (term, color_term, arrow) = each(
+    ("xterm", "", tui.Color.numbered(15)),
+    ("xterm-256color", "", :numbered(17)),
+    ("xterm-256color", "truecolor", :rgb(16, 76, 188)),
+  )
+  Env.vars["TERM"] = term
+  if not color_term.is_empty() { Env.vars["COLORTERM"] = color_term }
+  Env.arguments = ["--seed", "11"]
+  Stdin.after(50ms, "q")
+  expect reading.styles_of(last_frame(), "▼").map(style => style.color) == [arrow, arrow, arrow]
 }
 
 test "with NO_COLOR, only stone is drawn as blocks, and the river can still be seen" {
