@@ -84,6 +84,7 @@ None.
 - A stream's arrow is in the last whole character of sky over its crack's line.
 - The symbol for a dripstone or a raindrop may repeat within its block. Stretching makes no
   dripstone's symbol larger by counting it twice, and a pillar is still drawn as one.
+- In color, a dripstone's symbol has its lower cell's air or water behind all of it.
 - With 16 or 256 colors, the chosen stream's label is white, since yellow is the light's. A crack
   keeps the color of bedrock until it's open, and a cell takes dripstone's once it's a little over
   half full. With 16, the rain and the survey's dusk don't darken anything.

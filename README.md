@@ -16,9 +16,9 @@ half the hill's width, every crack that a stream can take keeps the column where
 surface. Deeper parts of a crack may still be missing, and so may a pillar, or in a shorter window a
 crack's top row.
 
-In a narrow window the lines use shorter words. From 60 columns, the top line, a commission's line
-and its result keep all of their figures, except that the top line may leave out the cave's size. A
-line that still doesn't fit ends with "…", and a number is always shown whole or not at all.
+In a narrow window the lines use shorter words. From 60 columns, the top line gives the year, the
+pace, the rain and the walkable area, and a commission's line and its result keep all their figures.
+A line that still doesn't fit ends with "…", and a number is always shown whole or not at all.
 
 | Key | What it does |
 |-|-|
@@ -43,7 +43,8 @@ water. Dripstone is `▾▴` while it's small, then `▼▲`, and a pillar is `�
 it's `╥` under stone, `╨` over stone, `▽` over water and `△` under it, and otherwise `▼`, `▲` or `║`.
 
 Some things can still be hidden without color. Stone or water hides dripstone in the same character
-until that fills its cell, and stone hides the light. A mark hides whatever shares its character.
+until that fills its cell, and stone hides the light. A mark hides whatever shares its character. As
+in color, a window that's smaller than the hill leaves cells out, and words drawn over it cover some.
 
 For a first cave, press f and wait until a passage two lines tall crosses the hill. Press v three
 or four times to start another level, and do the same again. The surveyor wades through brooks and
@@ -164,7 +165,7 @@ apart from the last four rules.
   tops of the cracks, which are never placed so, and that each arrow is over its own, is only tested.
 - **Without color, full dripstone shows.** A character with a cell that dripstone fills has one of
   the shapes `▼▲║╥╨▽△`, unless one of its cells is marked (src/picture.stet). Which shape it has, and
-  that no other cell has them, is only tested.
+  that a character of the hill with no dripstone has none of them, is only tested.
 - **Without color, a block is stone.** A character of the hill is only `▀`, `▄` or `█` if one of its
   cells is bedrock or rubble (src/picture.stet). That NO_COLOR is noticed, and that water looks like
   nothing else, is only tested.
