@@ -13,7 +13,7 @@ import ./picture
 import ./survey { Survey }
 import ./wording { Length }
 
-const tick = 100ms
+pub const tick = 100ms
 
 const game_keys = [
   ("1-3 ←→", "steer"),
@@ -49,7 +49,7 @@ pub fn new_app(seed: u32, screen: (Int, Int)) -> App {
 
 // The picture has all but a row of text above it, one below it and the keys. It keeps that size in
 // the survey, which has fewer keys.
-fn picture_rows(screen: (Int, Int)) -> Size {
+pub fn picture_rows(screen: (Int, Int)) -> Size {
   max(screen.1 - 2 - tui.wrap([Run { text: room_for_keys }], screen.0).size, 0)
 }
 

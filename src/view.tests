@@ -1,26 +1,17 @@
-// A Session runs the view with no terminal.
 import ./cell { Cell }
 import ./grid { Grid, Spot }
 import ./paint
+import ./playing/player {
+  Player, all_left, down, halfway, left, right, sure_to_win, up, winner, winning_headline,
+  winning_result,
+}
 import ./reading
 import ./sketch { at }
 
-const up = "\x1b[A"
-const down = "\x1b[B"
-const right = "\x1b[C"
-const left = "\x1b[D"
-
-fn screen(edit session: ui.Session, edit game: App) -> Text {
-  session
-    .render((edit provider) => with ui.View = edit provider { show(edit game, :true_color) })
-    .text()
-}
-
 test "the hill fills the screen, even after the window changes" {
-  var game = new_app(1, (80, 24)), session = ui.Session.new((80, 24))
+  var player = Player.new()
   (columns, rows) = each((80, 24), (50, 16), (131, 41))
-  session.resize((columns, rows))
-  shown = screen(edit session, edit game)
+  shown = player.resize((columns, rows))
   lines = shown.lines()
   bottom = lines[(lines.find_where(line => line.contains("1-3")) else panic("no keys")) - 2]
   expect bottom.char_count() == columns and not bottom.contains(" ")
@@ -28,29 +19,28 @@ test "the hill fills the screen, even after the window changes" {
 }
 
 test "the bottom of the hill is still shown when the keys take two rows" {
-  var game = new_app(1, (60, 24)), session = ui.Session.new((60, 24))
-  lines = screen(edit session, edit game).lines()
+  var player = Player.new(1, (60, 24))
+  lines = player.screen().lines()
   advice_row = lines.find_where(line => line.contains("Steer")) else panic("no advice")
-  expect advice_row == 21 and 2 * (advice_row - 1) == game.world.land.cells.rows
+  expect advice_row == 21 and 2 * (advice_row - 1) == player.game.world.land.cells.rows
 }
 
 test "a hill is shown cell for cell in the window that it was made for, over all of its keys" {
-  window = (each(40..=82), each(18, 25))
-  var game = new_app(1, window), session = ui.Session.new(window)
+  var player = Player.new(1, (each(40..=82), each(18, 25)))
   for keys in [game_keys[..], survey_keys[..]] {
-    cells = game.world.land.cells
+    cells = player.game.world.land.cells
     var whole = tui.Frame.new((cells.columns, cells.rows / 2))
-    shown = screen(edit session, edit game)
-    picture.draw(edit whole, game, :true_color)
+    shown = player.screen()
+    picture.draw(edit whole, player.game, :true_color)
     expect shown.lines()[1..=whole.rows].join("\n") == whole.text()
     for (key, action) in keys { expect shown.contains(key) and shown.contains(action) }
-    session.send_keys("\r")
+    _ = player.press("\r")
   }
 }
 
 test "the keys are one row at 80 columns" {
   var player = Player.new()
-  expect player.press("").lines()[23..]
+  expect player.screen().lines()[23..]
     == [" 1-3 ←→ steer ↑↓ rain v valley u undo space pause f fast enter survey q quit"]
   expect player.press("\r").lines()[23..]
     == [" enter keep growing  n new hill  tab mark  c commission  q quit"]
@@ -58,38 +48,12 @@ test "the keys are one row at 80 columns" {
 
 test "the keys fit under the picture in a window of 10 columns or more" {
   var player = Player.new()
-  player.session.resize((each(10..=82), 24))
-  expect player.press("").trim_end().ends_with("quit")
-}
-
-// A game on a screen of 80 by 24.
-type Player { game: App, session: ui.Session }
-
-fn Player.new(take game: App = new_app(1, (80, 24))) -> Player {
-  var player = Player { game, session: ui.Session.new((80, 24)) }
-  _ = player.press("")
-  player
-}
-
-// Returns the screen after these keys.
-fn Player.press(edit self, keys: Str) -> Text {
-  @session.send_keys(keys)
-  screen(edit @session, edit @game)
-}
-
-// Returns the screen after this many ticks.
-fn Player.wait(edit self, ticks: Int) -> Text {
-  for _ in 0..ticks {
-    @session.advance(tick)
-    _ = @press("")
-  }
-
-  @press("")
+  expect player.resize((each(10..=82), 24)).trim_end().ends_with("quit")
 }
 
 test "time passes, goes faster after f, and stops after space" {
   var player = Player.new()
-  expect player.wait(3).contains("Year 30 ") and player.press("").contains("Steer the streams")
+  expect player.wait(3).contains("Year 30 ") and player.screen().contains("Steer the streams")
   expect player.press("f").contains("fast    Rain") and player.wait(2).contains("Year 130 ")
   expect player.press(" ").contains("paused") and player.wait(2).contains("Year 130 ")
   expect not player.press(" f").contains("fast    Rain") and player.wait(1).contains("Year 140 ")
@@ -130,41 +94,17 @@ fn Player.grow_a_cave(edit self) {
   _ = @press("vvv" + down + down)
 }
 
-// How many cells of the picture are in the surveyor's light.
-fn Player.lit_cells(edit self) -> Int { @cells_painted(paint.lamplight) }
-
-fn Player.frame(edit self, palette: ColorSupport) -> tui.Frame {
-  @session.render((edit provider) => with ui.View = edit provider { show(edit @game, palette) })
-}
-
-fn Player.cells_painted(edit self, wanted: paint.Paint) -> Int {
-  frame = @frame(:true_color)
-  color = wanted.color(:true_color)
-  var cells = 0
-  for run in frame.runs().flat_map(line => line) {
-    for glyph in run.text.chars {
-      if glyph is '▀' | '▄' {
-        cells += Int(run.style.color == color) + Int(run.style.background == color)
-      } else if run.style.background == color {
-        cells += 2
-      }
-    }
-  }
-
-  cells
-}
-
 test "the survey stops time, and lights exactly the cells that it counts" {
   set_time_limit(120s)
   var player = Player.new()
   player.grow_a_cave()
   count = survey.of(player.game.world.land, player.game.world.current).walkable.size
-  expect count > 100 and player.press("").contains("Walkable {count} m²")
+  expect count > 100 and player.screen().contains("Walkable {count} m²")
 
   result = "{count} m² to walk, in hill 1 after 7,000 years"
-  expect player.press("\r").contains(result) and player.lit_cells() < count
+  expect player.press("\r").contains(result) and player.cells_painted(paint.lamplight) < count
   _ = player.press("v" + up)
-  expect player.wait(50).contains(result) and player.lit_cells() == count
+  expect player.wait(50).contains(result) and player.cells_painted(paint.lamplight) == count
   expect player.press("\r").contains("drought") and player.wait(1).contains("Year 7,010")
 }
 
@@ -175,7 +115,9 @@ test "the survey lights no cell of a waterfall or a gorge, though the surveyor p
   _ = player.press(up + up + "\r")
   _ = player.wait(50)
   (world, found) = (player.game.world, player.game.findings)
-  expect found.wet > 0 and found.gorge.size > 0 and player.lit_cells() == found.walkable.size
+  expect found.wet > 0
+    and found.gorge.size > 0
+    and player.cells_painted(paint.lamplight) == found.walkable.size
   expect found.walkable.all(
     (spot, _) => not world.current.is_wet(spot) and not found.gorge.has(spot)
   )
@@ -244,7 +186,7 @@ test "the screen and the printed report give the survey of the cave as it is" {
   player.grow_a_cave()
   found = survey.of(player.game.world.land, player.game.world.current)
   (walkable, open) = (found.walkable.size, found.open_cells())
-  expect walkable < open and player.press("").contains("Cave {open} m²   Walkable {walkable} m²")
+  expect walkable < open and player.screen().contains("Cave {open} m²   Walkable {walkable} m²")
 
   lines = [
     "{found.verdict(player.game.world.land)}: {walkable} m² to walk, in hill 1 after 7,000 years",
@@ -258,15 +200,10 @@ test "the screen and the printed report give the survey of the cave as it is" {
 test "n starts the next hill at the window's new size, but only from the survey" {
   var player = Player.new()
   _ = player.wait(2)
-  player.session.resize((100, 30))
+  _ = player.resize((100, 30))
   expect player.press("n").contains("Year 20 ") and player.game.world.land.cells.columns == 80
   expect player.press("\rn").contains("Year 0 ") and player.game.seed == 2
   expect (player.game.world.land.cells.columns, player.game.world.land.cells.rows) == (100, 54)
-}
-
-// What the player has made and chosen.
-fn Player.cave(self) -> (Grid<Cell>, [Size; 3], cave.Rain, Int) {
-  (@game.world.land.cells, @game.world.streams, @game.world.rain, @game.world.years)
 }
 
 type Input = key(u8) | resize(u8, u8) | wait
@@ -296,15 +233,14 @@ test "no key or window breaks the game, and no window changes the cave" (
   inputs: [Input; 16],
 ) {
   start = (Int(size.0) / 4, Int(size.1) / 12)
-  var player = Player { game: new_app(1, start), session: ui.Session.new(start) }
+  var player = Player.new(1, start)
   for input in inputs {
     match input {
       :key(choice) => _ = player.press(every_key[choice % every_key.size])
       :wait => _ = player.wait(1)
       :resize(columns, rows) => {
         before = player.cave()
-        player.session.resize((Int(columns) / 4, Int(rows) / 12))
-        _ = player.press("")
+        _ = player.resize((Int(columns) / 4, Int(rows) / 12))
         expect player.cave() == before
       }
     }
@@ -316,7 +252,7 @@ test "no key or window breaks the game, and no window changes the cave" (
 
 test "an old cave, with rubble and pillars, can be shown and surveyed in any window" {
   set_time_limit(120s)
-  var player = Player { game: new_app(2, (40, 17)), session: ui.Session.new((40, 17)) }
+  var player = Player.new(2, (40, 17))
   player.game.change_world((edit world) => {
     for step in 1..=1600 {
       world.step()
@@ -324,13 +260,13 @@ test "an old cave, with rubble and pillars, can be shown and surveyed in any win
     }
   })
 
-  expect player.game.world.roof_falls > 0 and player.press("").contains("┃")
+  expect player.game.world.roof_falls > 0 and player.screen().contains("┃")
   before = player.cave()
   for keys in ["", "\r"] {
     _ = player.press(keys)
     for size in [(0, 0), (1, 1), (1, 300), (1000, 1), (2, 4), (39, 16), (41, 18), (500, 130)] {
-      player.session.resize(size)
-      _ = if keys.is_empty() { player.press("") } else { player.wait(5) }
+      _ = player.resize(size)
+      if not keys.is_empty() { _ = player.wait(5) }
       expect player.cave() == before
     }
   }
@@ -339,7 +275,7 @@ test "an old cave, with rubble and pillars, can be shown and surveyed in any win
 test "a key that the game doesn't list changes nothing" {
   var player = Player.new()
   (keys, listed) = each(("", "123\tvuf \r\nq"), ("\r", "\t\r\nncq"))
-  player.session.resize((50, 10))
+  _ = player.resize((50, 10))
   before = (player.press(keys), player.cave())
 
   // Esc begins other keys, and Ctrl-C and Ctrl-Z are the terminal's.
@@ -378,42 +314,30 @@ test "free play at 80 by 24 has the same hill as a commission" {
 }
 
 test "c starts a commission afresh in the same hill, as a window of 80 by 24 gives it" {
-  window = each((80, 24), (120, 40), (50, 16))
-  var player = Player { game: new_app(3, window), session: ui.Session.new(window) }
+  var player = Player.new(3, each((80, 24), (120, 40), (50, 16)))
   _ = player.press("vf" + right + up)
   _ = player.wait(1)
   expect player.press("c").contains("Year 50 ") and player.game.order is none
   expect player.press("\r\tc").contains("hall of 200 m²")
   expect player.press("1").contains("Year 0       paused") and player.game.is_being_judged()
-  expect player.cave() == Player.new(new_app(3, (80, 24))).cave() and player.game.marked is none
+  expect player.cave() == Player.new(3).cave() and player.game.marked is none
 }
 
 test "a survey doesn't end a commission, and n starts one in the next hill" {
-  var player = Player.new(App.new_commission(1))
+  var player = Player.on_commission(1)
   goals = " Hall 0/200 m²  Grotto 0/25  Trek 0/45 m  Gold by year 10,000"
   expect player.press(" ").lines()[22] == goals and player.wait(2).contains("Year 20 ")
   expect player.press("\r").lines()[1] == goals
   expect player.press("\r").lines()[22] == goals and player.wait(1).contains("Year 30 ")
-  player.session.resize((100, 30))
+  _ = player.resize((100, 30))
   expect player.press("\rn").contains(goals) and player.game.is_paused
-  expect player.cave() == Player.new(new_app(2, (80, 24))).cave()
-}
-
-// Moves all three streams to the leftmost crack.
-fn all_left() -> Text {
-  ["1", "2", "3"].map(stream => stream + left.repeat(20)).join("")
-}
-
-// Lets time run to this year, or until a survey opens, and returns the screen.
-fn Player.run_to(edit self, year: Int) -> Text {
-  app.run_to(edit @game, year)
-  @press("")
+  expect player.cave() == Player.new(2).cave()
 }
 
 test "a cave that's ready in light rain isn't won by a key, but ten years after it" {
   set_time_limit(120s)
-  var player = Player.new(App.new_commission(7))
-  _ = player.press(all_left() + "1{right}2{right}3{right}" + up + up)
+  var player = Player.on_commission(7)
+  _ = player.press(all_left + "1{right}2{right}3{right}" + up + up)
   _ = player.run_to(6000)
   _ = player.press("vvvv")
   _ = player.run_to(7900)
@@ -430,29 +354,25 @@ test "a cave that's ready in light rain isn't won by a key, but ten years after 
 
 test "a win opens the survey, and its result stays when play carries on" {
   set_time_limit(120s)
-  (window, pace, back) = each(((80, 24), "", "\r"), ((120, 40), "f", "\x1b"))
-  var player = Player { game: App.new_commission(11), session: ui.Session.new(window) }
-  _ = player.press(all_left() + up + up + "vv" + pace)
-  _ = player.run_to(5000)
-  _ = player.press("vvvv")
+  (window, is_fast, back) = each(((80, 24), false, "\r"), ((120, 40), true, "\x1b"))
+  var player = sure_to_win(window, is_fast)
   _ = player.run_to(7500)
-  won = "Commission won, gold, in year 7,530: hall 200 m², grotto 39, trek 56 m"
   shown = player.wait(5).lines()
-  expect shown[0].ends_with("583 m² to walk, in hill 11 after 7,530 years") and shown[1] == " {won}"
+  expect shown[0] == " {winning_headline}" and shown[1] == " {winning_result}"
 
   _ = player.press(back)
   carried_on = player.wait(2)
   expect carried_on.contains("Year 7,530   paused") and not carried_on.contains("Hall")
   expect carried_on.contains(advice.for_cave(player.game.world, player.game.findings).words)
   _ = player.run_to(21_000)
-  expect player.game.mode is :growing and player.press("\r").lines()[1] == " {won}"
-  expect report(player.game).lines()[2..] == [won]
+  expect player.game.mode is :growing and player.press("\r").lines()[1] == " {winning_result}"
+  expect report(player.game).lines()[2..] == [winning_result]
   expect player.press("n").contains("Hall 0/200") and player.game.seed == 12
 }
 
 test "a loss opens the survey with the goals missed, and c tries again" {
   set_time_limit(120s)
-  var player = Player.new(App.new_commission(1))
+  var player = Player.on_commission(1)
   expect player.run_to(30_000).lines()[1]
     == " Commission lost in year 20,000. Missed: hall, grotto, trek"
   expect report(player.game).lines()[2..]
@@ -477,9 +397,9 @@ test "free play has the same figures by Tab, and no result" {
 }
 
 test "a commission explains its goals and medals until the first key, which acts as usual" {
-  var player = Player.new(App.new_commission(1))
+  var player = Player.on_commission(1)
   if each(false, true) { _ = player.press("\rc") }
-  player.session.resize(each((80, 24), (120, 40)))
+  _ = player.resize(each((80, 24), (120, 40)))
   shown = player.wait(3)
   for words in [
     "in steady rain or heavier",
@@ -497,28 +417,16 @@ test "a commission explains its goals and medals until the first key, which acts
 }
 
 test "a commission's explanation, goals and survey can be shown in any window" {
-  var player = Player.new(App.new_commission(1))
+  var player = Player.on_commission(1)
   before = player.cave()
   for keys in ["", "x", "\r", "\t"] {
     _ = player.press(keys)
     for size in [(0, 0), (1, 1), (1, 300), (1000, 1), (2, 4), (39, 16), (500, 130)] {
-      player.session.resize(size)
+      _ = player.resize(size)
       _ = player.wait(1)
       expect player.cave() == before and player.game.is_briefing == keys.is_empty()
     }
   }
-}
-
-// The color of each half character of the picture.
-fn Player.colors(edit self) -> Grid<tui.Color> {
-  frame = @frame(:true_color)
-  reading.colors(frame, 1, picture_rows((frame.columns, frame.rows)))
-}
-
-// Each character of the screen, so that row 1 and column 1 are at(0, 0).
-fn Player.glyphs(edit self, palette: ColorSupport) -> Grid<Char> {
-  frame = @frame(palette)
-  reading.glyphs(frame, 0, frame.rows)
 }
 
 // From the top down, each column of a new hill has sky, one band of grass or river, and stone.
@@ -544,38 +452,25 @@ fn bands(column: [tui.Color], wanted: paint.Paint) -> Int {
 }
 
 test "a commission in a large window has one river, and no grass floats" {
-  window = each((120, 30), (120, 40))
-  var player = Player { game: App.new_commission(11), session: ui.Session.new(window) }
+  var player = Player.on_commission(11, each((120, 30), (120, 40)))
   _ = player.press("1")
   expect_a_new_hill(player.colors())
 }
 
 test "free play has one river after the window grows, and is as it was when it shrinks back" {
-  var player = Player.new(new_app(11, (80, 24)))
+  var player = Player.new(11)
   _ = player.press(" ")
-  before = player.frame(:true_color).runs()
-  player.session.resize((120, 40))
+  before = player.frame().runs()
+  _ = player.resize((120, 40))
   expect_a_new_hill(player.colors())
-  player.session.resize((80, 24))
-  expect player.frame(:true_color).runs() == before
-}
-
-// Wins hill 11 as README.md says, and lets the light finish spreading.
-fn winner(window: (Int, Int)) -> Player {
-  var player = Player { game: App.new_commission(11), session: ui.Session.new(window) }
-  _ = player.press(all_left() + up + up + "vv")
-  _ = player.run_to(5000)
-  _ = player.press("vvvv")
-  _ = player.run_to(20_000)
-  _ = player.wait(15)
-  player
+  _ = player.resize((80, 24))
+  expect player.frame().runs() == before
 }
 
 test "a commission has the same result, and its light and marks the same pieces, in any window" {
   set_time_limit(120s)
   var player = winner(each((80, 24), (120, 30), (120, 40), (80, 45), (160, 45), (211, 57)))
-  expect player.press("").lines()[1]
-    == " Commission won, gold, in year 7,530: hall 200 m², grotto 39, trek 56 m"
+  expect player.screen().lines()[1] == " {winning_result}"
 
   var pieces: List<Int> = [reading.pieces(player.colors(), paint.lamplight.color(:true_color))]
   for _ in 0..4 {
@@ -598,7 +493,7 @@ test "at twice the size and without color, the hall's mark is a solid block" {
 }
 
 test "at twice the size, a stream's crack is one line under its arrow, and crosses one level line" {
-  var player = Player { game: App.new_commission(11), session: ui.Session.new((160, 45)) }
+  var player = Player.on_commission(11, (160, 45))
   _ = player.press("1")
   shown = player.glyphs(each(ColorSupport.true_color, :no_color))
   sink = player.game.world.sink_of(2)
@@ -611,8 +506,7 @@ test "at twice the size, a stream's crack is one line under its arrow, and cross
 }
 
 test "without color, no sky shows through the grass of a large picture" {
-  window = each((120, 30), (120, 40), (211, 57))
-  var player = Player { game: App.new_commission(11), session: ui.Session.new(window) }
+  var player = Player.on_commission(11, each((120, 30), (120, 40), (211, 57)))
   _ = player.press("1")
 
   // A new hill has no overhang, so nothing is stone above and air below.
@@ -627,23 +521,14 @@ fn figures_on(shown: Str) -> List<Int> {
   labels.filter_map(label => shown.cut_text(label).1?.cut(' ').0.cut('/').0.to_int())
 }
 
-// Plays a commission in hill 11 to year 5,000, and pauses.
-fn halfway() -> Player {
-  var player = Player.new(App.new_commission(11))
-  _ = player.press(all_left() + up + up + "vv")
-  _ = player.run_to(5000)
-  _ = player.press(" ")
-  player
-}
-
 test "u takes back a v, and the screen is as it was" {
   set_time_limit(120s)
   var player = halfway()
-  before = player.frame(:true_color).runs()
-  expect figures_on(player.press("")) == [501, 273, 104, 0, 80]
+  before = player.frame().runs()
+  expect figures_on(player.screen()) == [501, 273, 104, 0, 80]
   expect figures_on(player.press("v")) == [496, 363, 150, 0, 41]
   _ = player.press("u")
-  expect player.frame(:true_color).runs() == before
+  expect player.frame().runs() == before
 }
 
 // Lowers the valley too soon in year 6,000, changes more, and takes it all back 1,000 years later.
@@ -668,8 +553,8 @@ test "u gives back the years, the rain and the streams, and the commission can s
 
   _ = player.press(" ")
   won = player.wait(160).lines()
-  expect won[0].ends_with("583 m² to walk, in hill 11 after 7,530 years")
-  expect won[1] == " Commission won, gold, in year 7,530: hall 200 m², grotto 39, trek 56 m"
+  expect won[0] == " {winning_headline}"
+  expect won[1] == " {winning_result}"
 }
 
 test "each u goes back one more v, as far as the first" {
@@ -685,12 +570,12 @@ test "each u goes back one more v, as far as the first" {
   }
 
   expect player.game.world.land == App.new_commission(11).world.land
-  first = (player.press(""), player.cave())
+  first = (player.screen(), player.cave())
   expect (player.press("u"), player.cave()) == first
 }
 
 test "u pauses only if there's a v to take back, and keeps the speed and the chosen stream" {
-  var player = Player.new(new_app(11, (80, 24)))
+  var player = Player.new(11)
   _ = player.press("u")
   expect player.wait(2).contains("Year 20 ")
   before = (player.cave(), player.game.world.land.river_row)
@@ -702,15 +587,15 @@ test "u pauses only if there's a v to take back, and keeps the speed and the cho
 }
 
 test "a v that did nothing isn't a step" {
-  var player = Player.new(new_app(11, (80, 24)))
+  var player = Player.new(11)
   _ = player.press(" ")
-  (before, river_row) = (player.frame(:true_color).runs(), player.game.world.land.river_row)
+  (before, river_row) = (player.frame().runs(), player.game.world.land.river_row)
   _ = player.press("v".repeat(12))
   expect player.game.world.land.river_row == river_row + 20
   _ = player.press("u")
   expect player.game.world.land.river_row == river_row + 18
   _ = player.press("u".repeat(9))
-  expect player.frame(:true_color).runs() == before
+  expect player.frame().runs() == before
 }
 
 test "u does nothing in a survey, and works after it" {
@@ -733,18 +618,18 @@ test "a cave that's begun by n or c has nothing to take back" {
 
 test "after a win, u takes the cave back, but the result stays and isn't judged again" {
   set_time_limit(120s)
-  var player = winner((80, 24))
-  won = "Commission won, gold, in year 7,530: hall 200 m², grotto 39, trek 56 m"
+  var player = winner()
   shown = player.press("\ru")
   expect shown.contains("Year 5,000   paused") and not shown.contains("Hall")
   _ = player.press("v")
   expect player.run_to(8000).contains("Year 8,000 ") and player.game.mode is :growing
-  expect player.press("\r").lines()[1] == " {won}" and report(player.game).lines()[2..] == [won]
+  expect player.press("\r").lines()[1] == " {winning_result}"
+    and report(player.game).lines()[2..] == [winning_result]
 }
 
 test "after a loss, u takes the cave back, but the result stays" {
   set_time_limit(120s)
-  var player = Player.new(App.new_commission(1))
+  var player = Player.on_commission(1)
   _ = player.press("v")
   lost = player.run_to(30_000).lines()[1]
   expect lost.starts_with(" Commission lost in year 20,000.")
@@ -759,7 +644,7 @@ fn shows_dripstone(shown: Grid<Char>, column: Int, row: Int) -> Bool {
 
 test "without color, pillars that block a passage can be seen" {
   set_time_limit(120s)
-  var player = Player.new(App.new_commission(4))
+  var player = Player.on_commission(4)
   _ = player.run_to(5000)
   _ = player.press("vvvv")
   lost = player.run_to(20_000)
@@ -767,12 +652,12 @@ test "without color, pillars that block a passage can be seen" {
   for keys in ["", "\r"] {
     _ = player.wait(15)
     _ = player.press(keys)
-    player.session.resize((80, 24))
+    _ = player.resize((80, 24))
     shown = player.glyphs(:no_color)
     expect [20, 21, 22, 25, 26, 31, 64].all(column => shows_dripstone(shown, column, 12))
     expect [20, 22, 26, 31].all(column => shows_dripstone(shown, column, 13))
 
-    player.session.resize((160, 45))
+    _ = player.resize((160, 45))
     large = player.glyphs(:no_color)
     for column in [20, 22, 26, 31] {
       expect shows_dripstone(large, 2 * column, 23) and shows_dripstone(large, 2 * column, 24)
@@ -780,35 +665,30 @@ test "without color, pillars that block a passage can be seen" {
   }
 }
 
-fn Player.lines_in(edit self, window: (Int, Int)) -> List<Text> {
-  @session.resize(window)
-  @press("").lines().map(line => copy line)
-}
-
 test "a win's figures are all there at 60 columns, and none is cut in a narrower window" {
   set_time_limit(120s)
-  var player = winner((80, 24))
-  (before, printed) = (player.frame(:true_color).runs(), report(player.game))
-  result = player.lines_in((60, 24))[1]
+  var player = winner()
+  (before, printed) = (player.frame().runs(), report(player.game))
+  result = player.resize((60, 24)).lines()[1]
   expect result.contains("gold") and reading.numbers(result) == ["7,530", "200", "39", "56"]
 
   whole = reading.numbers(printed)
   for columns in 10..80 {
-    lines = player.lines_in((columns, 24))
+    lines = player.resize((columns, 24)).lines()
     expect reading.numbers(lines.join("\n")).all(number => whole.has(number))
     expect lines[1].ends_with("…") or reading.numbers(lines[1]) == ["7,530", "200", "39", "56"]
   }
 
-  _ = player.lines_in((80, 24))
-  expect player.frame(:true_color).runs() == before
-  _ = player.lines_in((45, 24))
+  _ = player.resize((80, 24))
+  expect player.frame().runs() == before
+  _ = player.resize((45, 24))
   _ = player.press("q")
   expect player.session.has_quit() and report(player.game) == printed
-  expect printed.ends_with("Commission won, gold, in year 7,530: hall 200 m², grotto 39, trek 56 m")
+  expect printed.ends_with(winning_result)
 }
 
 test "at 60 columns, the top line and a commission's line give every figure" {
-  var player = Player { game: App.new_commission(11), session: ui.Session.new((60, 24)) }
+  var player = Player.on_commission(11, (60, 24))
   goals = " Hall 0/200  Grotto 0/25  Trek 0/45  Gold by 10,000"
   lines = player.press("1").lines()
   expect lines[0] == " Year 0       paused  Rain ●●○○ steady   Walkable 0 m²"
@@ -819,7 +699,7 @@ test "at 60 columns, the top line and a commission's line give every figure" {
 
 // The top line, the line under the picture, and a survey's banner, where there are rows for them.
 fn Player.words_in(edit self, window: (Int, Int)) -> List<Text> {
-  (lines, height) = (@lines_in(window), picture_rows(window))
+  (lines, height) = (@resize(window).lines(), picture_rows(window))
   var rows: List<Int> = [0, 1 + height]
   if @game.mode is :surveying(_) and @game.order is not none and height > 0 { rows.push(1) }
   rows.filter(row => row < window.1).map(row => lines.get(row) else "")
@@ -847,10 +727,10 @@ fn Player.expect_whole_numbers(edit self) {
 test "no window shows part of a number, and a line that's cut short says so" {
   set_time_limit(120s)
   var player = match each(0..4) {
-    0 => winner((80, 24))
+    0 => winner()
     1 => halfway()
-    2 => Player.new(App.new_commission(4_294_967_295))
-    else => Player.new(App.new_commission(4))
+    2 => Player.on_commission(4_294_967_295)
+    else => Player.on_commission(4)
   }
 
   if player.game.seed == 4 { _ = player.run_to(20_000) }
@@ -863,13 +743,14 @@ test "no window shows part of a number, and a line that's cut short says so" {
 
 test "a commission's explanation covers a line wholly or not at all, and breaks no number" {
   set_time_limit(120s)
-  var player = Player.new(App.new_commission(11)), without = Player.new(App.new_commission(11))
+  var player = Player.on_commission(11), without = Player.on_commission(11)
   _ = without.press("x")
   whole = reading.numbers(commission_text.briefing())
   (narrowest, widest, tallest) = each((2, 12, 130), (13, 72, 20), (73, 78, 14), (126, 126, 14))
   for columns in narrowest..=widest {
     for rows in 1..=tallest {
-      (lines, behind) = (player.lines_in((columns, rows)), without.lines_in((columns, rows)))
+      (lines, behind) =
+        (player.resize((columns, rows)).lines(), without.resize((columns, rows)).lines())
       var to_come = copy whole
       for row, line in lines {
         if behind.get(row) == line { continue }
@@ -921,7 +802,7 @@ fn Player.dry_sky(self) -> List<Spot> {
 }
 
 test "with 16 colors, the arrows and the river can be seen in every rain" {
-  var player = Player.new(new_app(11, (80, 24)))
+  var player = Player.new(11)
   _ = player.press(" " + down + down + up.repeat(each(0..5)))
   arrows = reading.styles_of(player.on_terminal(:ansi16), "▼")
   expect arrows.size == 3 and arrows.all(style => style.color != style.background)
@@ -935,7 +816,7 @@ test "with 16 colors, the arrows and the river can be seen in every rain" {
 
 test "with 16 colors, bedrock isn't the color of rubble or of full dripstone" {
   set_time_limit(120s)
-  var player = winner((80, 24))
+  var player = winner()
   _ = player.press("\r")
   rock = player.colors_of(:ansi16, player.cells_where((here, _) => here.kind is :rock))
   rubble = player.colors_of(:ansi16, player.cells_where((here, _) => here.kind is :rubble))
@@ -945,7 +826,7 @@ test "with 16 colors, bedrock isn't the color of rubble or of full dripstone" {
 }
 
 test "with 256 colors, bedrock is gray, and a monsoon's survey has a blue sky" {
-  var player = Player.new(new_app(11, (80, 24)))
+  var player = Player.new(11)
   _ = player.press(" " + up + up)
   expect player.colors_of(:ansi256, player.bedrock_under_grass()).all(reading.is_gray)
   _ = player.press("\r")
@@ -958,7 +839,7 @@ test "with 256 colors, bedrock is gray, and a monsoon's survey has a blue sky" {
 
 test "with 16 or 256 colors, just the counted cells are lit, and just the hall is marked" {
   set_time_limit(120s)
-  var player = winner((80, 24))
+  var player = winner()
   for palette in [ColorSupport.ansi16, :ansi256] {
     found = copy player.game.findings
     for (keys, cells, count) in [
@@ -976,8 +857,7 @@ test "with 16 or 256 colors, just the counted cells are lit, and just the hall i
 }
 
 test "in a narrow window, every crack has a line under a stream's arrow, in stone that stays put" {
-  window = each((80, 24), (70, 25), (60, 25), (40, 25))
-  var player = Player { game: App.new_commission(11), session: ui.Session.new(window) }
+  var player = Player.on_commission(11, each((80, 24), (70, 25), (60, 25), (40, 25)))
   _ = player.press("1" + left.repeat(9))
   first = player.glyphs(:true_color)
   stone =
