@@ -194,7 +194,7 @@ fn headline(game: App, length: Length) -> Text {
   }
 }
 
-fn details(found: Survey) -> Text {
+pub fn details(found: Survey) -> Text {
   dripstones = found.dripstones.with_noun("dripstone", "dripstones")
   missed = "{found.wet} m² wet, {found.out_of_reach} m² cut off"
   "{found.depth} m deep, {found.tallest} m tall, {dripstones}. Left out: {missed}"

@@ -51,86 +51,6 @@ test "the keys fit under the picture in a window of 10 columns or more" {
   expect player.resize((each(10..=82), 24)).trim_end().ends_with("quit")
 }
 
-fn Player.grow_a_cave(edit self) {
-  @game.change_world((edit world) => {
-    for _ in 0..700 { world.step() }
-  })
-
-  _ = @press("vvv" + down + down)
-}
-
-test "the survey stops time, and lights exactly the cells that it counts" {
-  set_time_limit(120s)
-  var player = Player.new()
-  player.grow_a_cave()
-  count = survey.of(player.game.world.land, player.game.world.current).walkable.size
-  expect count > 100 and player.screen().contains("Walkable {count} m²")
-
-  result = "{count} m² to walk, in hill 1 after 7,000 years"
-  expect player.press("\r").contains(result) and player.cells_painted(paint.lamplight) < count
-  _ = player.press("v" + up)
-  expect player.wait(50).contains(result) and player.cells_painted(paint.lamplight) == count
-  expect player.press("\r").contains("drought") and player.wait(1).contains("Year 7,010")
-}
-
-test "the survey lights no cell of a waterfall or a gorge, though the surveyor passes through them" {
-  set_time_limit(120s)
-  var player = Player.new()
-  player.grow_a_cave()
-  _ = player.press(up + up + "\r")
-  _ = player.wait(50)
-  (world, found) = (player.game.world, player.game.findings)
-  expect found.wet > 0
-    and found.gorge.size > 0
-    and player.cells_painted(paint.lamplight) == found.walkable.size
-  expect found.walkable.all(
-    (spot, _) => not world.current.is_wet(spot) and not found.gorge.has(spot)
-  )
-}
-
-test "the survey's light spreads even if the game was paused, and Esc goes back" {
-  var player = Player.new()
-  _ = player.press(" \r")
-  _ = player.wait(1)
-  expect player.game.mode is :surveying(steps_lit) and steps_lit > 0
-  _ = player.press("\x1b")
-  expect player.wait(1).contains("paused") and player.game.mode is :growing
-}
-
-test "tab marks each subject in turn with its figure, and then nothing" {
-  set_time_limit(120s)
-  var player = Player.new()
-  player.grow_a_cave()
-  unmarked = player.press("\r")
-  (world, found) = (player.game.world, player.game.findings)
-  figures = measures.of(world.land, found)
-  for (subject, words) in [
-    (marks.Subject.hall, "hall {figures.hall} m²,"),
-    (:grotto, "grotto {figures.grotto},"),
-    (:trek, "trek {figures.trek} m,"),
-    (:cut_off, "cut off {found.out_of_reach} m²,"),
-  ] {
-    line = player.press("\t").lines()[22]
-    expect line.starts_with(" Marked: {words}") and not line.contains("…")
-    expect player.cells_painted(paint.mark)
-      == marks.of(subject, world.land, world.current, found).cells.size
-  }
-
-  expect figures.trek > 0 and found.out_of_reach > 0
-  expect player.press("\t") == unmarked and player.cells_painted(paint.mark) == 0
-}
-
-test "a figure of 0 is named too, and each survey opens unmarked" {
-  var player = Player.new()
-  expect player.press("\r").contains("tab mark")
-  for words in ["hall 0 m²,", "grotto 0,", "trek 0 m,", "cut off 0 m²,"] {
-    expect player.press("\t").contains("Marked: {words}")
-  }
-
-  expect player.press("\r").contains("◂1▸") and player.game.marked is none
-  expect not player.press("\r").contains("Marked") and player.press("\t").contains("Marked: hall")
-}
-
 test "each figure of the survey is given under its own name" {
   found = Survey {
     walkable: Map(),
@@ -143,32 +63,6 @@ test "each figure of the survey is given under its own name" {
   }
 
   expect details(found) == "12 m deep, 3 m tall, 1 dripstone. Left out: 5 m² wet, 7 m² cut off"
-}
-
-test "the screen and the printed report give the survey of the cave as it is" {
-  set_time_limit(120s)
-  var player = Player.new()
-  player.grow_a_cave()
-  found = survey.of(player.game.world.land, player.game.world.current)
-  (walkable, open) = (found.walkable.size, found.open_cells())
-  expect walkable < open and player.screen().contains("Cave {open} m²   Walkable {walkable} m²")
-
-  lines = [
-    "{found.verdict(player.game.world.land)}: {walkable} m² to walk, in hill 1 after 7,000 years",
-    details(found),
-  ]
-
-  shown = player.press("\r")
-  expect lines.all(line => shown.contains(line)) and report(player.game) == lines.join("\n")
-}
-
-test "n starts the next hill at the window's new size, but only from the survey" {
-  var player = Player.new()
-  _ = player.wait(2)
-  _ = player.resize((100, 30))
-  expect player.press("n").contains("Year 20 ") and player.game.world.land.cells.columns == 80
-  expect player.press("\rn").contains("Year 0 ") and player.game.seed == 2
-  expect (player.game.world.land.cells.columns, player.game.world.land.cells.rows) == (100, 54)
 }
 
 type Input = key(u8) | resize(u8, u8) | wait
@@ -262,109 +156,6 @@ test "a window of any width gives the size of hill that it always has" {
 
 test "free play at 80 by 24 has the same hill as a commission" {
   expect new_app(11, (80, 24)).world.land == App.new_commission(11).world.land
-}
-
-test "c starts a commission afresh in the same hill, as a window of 80 by 24 gives it" {
-  var player = Player.new(3, each((80, 24), (120, 40), (50, 16)))
-  _ = player.press("vf" + right + up)
-  _ = player.wait(1)
-  expect player.press("c").contains("Year 50 ") and player.game.order is none
-  expect player.press("\r\tc").contains("hall of 200 m²")
-  expect player.press("1").contains("Year 0       paused") and player.game.is_being_judged()
-  expect player.cave() == Player.new(3).cave() and player.game.marked is none
-}
-
-test "a survey doesn't end a commission, and n starts one in the next hill" {
-  var player = Player.on_commission(1)
-  goals = " Hall 0/200 m²  Grotto 0/25  Trek 0/45 m  Gold by year 10,000"
-  expect player.press(" ").lines()[22] == goals and player.wait(2).contains("Year 20 ")
-  expect player.press("\r").lines()[1] == goals
-  expect player.press("\r").lines()[22] == goals and player.wait(1).contains("Year 30 ")
-  _ = player.resize((100, 30))
-  expect player.press("\rn").contains(goals) and player.game.is_paused
-  expect player.cave() == Player.new(2).cave()
-}
-
-test "a cave that's ready in light rain isn't won by a key, but ten years after it" {
-  set_time_limit(120s)
-  var player = Player.on_commission(7)
-  _ = player.press(all_left + "1{right}2{right}3{right}" + up + up)
-  _ = player.run_to(6000)
-  _ = player.press("vvvv")
-  _ = player.run_to(7900)
-  _ = player.press(down.repeat(3))
-  expect player.run_to(8000).lines()[22]
-    == " Hall 230/200 m² ✓  Grotto 28/25 ✓  Trek 50/45 m ✓  The rain is too light"
-
-  _ = player.press(" " + up)
-  expect player.wait(3).contains("✓  Gold by year 10,000") and player.game.is_being_judged()
-  _ = player.press(" ")
-  _ = player.wait(3)
-  expect player.game.order is some(:won(:gold, judged)) and judged.year == 8010
-}
-
-test "a win opens the survey, and its result stays when play carries on" {
-  set_time_limit(120s)
-  (window, is_fast, back) = each(((80, 24), false, "\r"), ((120, 40), true, "\x1b"))
-  var player = sure_to_win(window, is_fast)
-  _ = player.run_to(7500)
-  shown = player.wait(5).lines()
-  expect shown[0] == " {winning_headline}" and shown[1] == " {winning_result}"
-
-  _ = player.press(back)
-  carried_on = player.wait(2)
-  expect carried_on.contains("Year 7,530   paused") and not carried_on.contains("Hall")
-  expect carried_on.contains(advice.for_cave(player.game.world, player.game.findings).words)
-  _ = player.run_to(21_000)
-  expect player.game.mode is :growing and player.press("\r").lines()[1] == " {winning_result}"
-  expect report(player.game).lines()[2..] == [winning_result]
-  expect player.press("n").contains("Hall 0/200") and player.game.seed == 12
-}
-
-test "a loss opens the survey with the goals missed, and c tries again" {
-  set_time_limit(120s)
-  var player = Player.on_commission(1)
-  expect player.run_to(30_000).lines()[1]
-    == " Commission lost in year 20,000. Missed: hall, grotto, trek"
-  expect report(player.game).lines()[2..]
-    == ["Commission lost in year 20,000: hall 84 m², grotto 1, trek 20 m"]
-  _ = player.press("cq")
-  expect player.session.has_quit()
-  expect report(player.game).lines()[2..]
-    == ["Commission unfinished in year 0: hall 0 m², grotto 0, trek 0 m"]
-}
-
-test "free play has the same figures by Tab, and no result" {
-  set_time_limit(120s)
-  var player = Player.new()
-  _ = player.press("f")
-  expect player.run_to(20_000).contains("Year 20,000")
-    and not player.press("\r").contains("Commission")
-  for words in ["hall 84 m²,", "grotto 1,", "trek 20 m,"] {
-    expect player.press("\t").contains("Marked: {words}")
-  }
-
-  expect report(player.game).lines().size == 2
-}
-
-test "a commission explains its goals and medals until the first key, which acts as usual" {
-  var player = Player.on_commission(1)
-  if each(false, true) { _ = player.press("\rc") }
-  _ = player.resize(each((80, 24), (120, 40)))
-  shown = player.wait(3)
-  for words in [
-    "in steady rain or heavier",
-    "hall of 200 m²",
-    "grotto of 25",
-    "trek of 45 m",
-    "Gold by year 10,000. Silver by year 15,000. Bronze by year 20,000.",
-  ] {
-    expect shown.contains(words)
-  }
-
-  (key, effect) = each((up, "heavy"), ("2", "◂2▸"), ("\r", "to walk, in hill"), ("x", "paused"))
-  after = player.press(key)
-  expect after.contains(effect) and not after.contains("hall of 200")
 }
 
 test "a commission's explanation, goals and survey can be shown in any window" {
