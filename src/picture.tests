@@ -263,18 +263,6 @@ test "a stretched stain stays unseen, a dripstone keeps its size, and a pillar s
   }
 }
 
-// The sides by which a character's line leaves it, as the glyph looks.
-fn arms(glyph: Char) -> List<(Int, Int)> {
-  [
-    ("╵│╯┤╰├┴┼╹┃┛┫┗┣┻╋", (0, -1)),
-    ("╷│╮┤╭├┬┼╻┃┓┫┏┣┳╋", (0, 1)),
-    ("╴╯╮┤─┴┬┼╸┛┓┫━┻┳╋", (-1, 0)),
-    ("╶╰╭├─┴┬┼╺┗┏┣━┻┳╋", (1, 0)),
-  ].filter_map(((glyphs, side)) => if glyphs.contains("{glyph}") { side } else { none })
-}
-
-fn is_line(glyph: Char) -> Bool { glyph is '·' | '•' or not arms(glyph).is_empty() }
-
 // Says which spots each spot is joined to.
 type Network = Map<Spot, List<Spot>>
 
@@ -326,8 +314,8 @@ test "the lines have the shape of the cracks, with no break, double, rung or fal
 
   glyphs = reading.glyphs(drawn(game, (columns, rows), palette), 0, rows)
   lines: Network = Map.of(
-    glyphs.spots().filter(spot => is_line(glyphs.at(spot))),
-    spot => (spot, arms(glyphs.at(spot)).map(((x, y)) => at(spot.x + x, spot.y + y))),
+    glyphs.spots().filter(spot => reading.is_line(glyphs.at(spot))),
+    spot => (spot, reading.arms(glyphs.at(spot)).map(((x, y)) => at(spot.x + x, spot.y + y))),
   )
 
   // Each arm is met by another.
@@ -372,7 +360,7 @@ test "a stream's arrow is just above the line of its crack, however large the pi
 
     // The line doesn't show in a character that's half sky.
     mouth = at(arrow.x, arrow.y + if glyphs.at(arrow.below()) == '▄' { 2 } else { 1 })
-    expect arms(glyphs.at(mouth)).has((0, -1))
+    expect reading.arms(glyphs.at(mouth)).has((0, -1))
   }
 }
 
@@ -483,7 +471,7 @@ test "an enlarged crack is still one line where it runs between heaps of rubble"
   var game = game_in(land, at(0, 3), :drought)
   game.start_survey()
   glyphs = reading.glyphs(drawn(game, (columns, rows), palette), 0, rows)
-  level = glyphs.spots().filter(spot => arms(glyphs.at(spot)).has((1, 0)))
+  level = glyphs.spots().filter(spot => reading.arms(glyphs.at(spot)).has((1, 0)))
   blocks = plain_blocks(land, columns, rows)
   expect level.all(spot => spot.y == level[0].y) and blocks.at(at(level[0].x, 0)).x == 0
   for x in level[0].x..columns {

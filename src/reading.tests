@@ -43,6 +43,18 @@ pub fn pieces(halves: Grid<Color>, color: Color) -> Int {
   count
 }
 
+// The sides by which a character's line leaves it, as the glyph looks.
+pub fn arms(glyph: Char) -> List<(Int, Int)> {
+  [
+    ("╵│╯┤╰├┴┼╹┃┛┫┗┣┻╋", (0, -1)),
+    ("╷│╮┤╭├┬┼╻┃┓┫┏┣┳╋", (0, 1)),
+    ("╴╯╮┤─┴┬┼╸┛┓┫━┻┳╋", (-1, 0)),
+    ("╶╰╭├─┴┬┼╺┗┏┣━┻┳╋", (1, 0)),
+  ].filter_map(((glyphs, side)) => if glyphs.contains("{glyph}") { side } else { none })
+}
+
+pub fn is_line(glyph: Char) -> Bool { glyph is '·' | '•' or not arms(glyph).is_empty() }
+
 // The numbers in some text, as they're written. One that runs into … keeps that, since a reader
 // can't tell whether it's whole.
 pub fn numbers(text: Str) -> List<Text> {

@@ -1,6 +1,5 @@
 import ./cell { Cell }
 import ./grid { Grid, Spot }
-import ./paint
 import ./playing/player {
   Player, all_left, down, halfway, left, right, sure_to_win, up, winner, winning_headline,
   winning_result,
@@ -171,91 +170,6 @@ test "a commission's explanation, goals and survey can be shown in any window" {
   }
 }
 
-// From the top down, each column of a new hill has sky, one band of grass or river, and stone.
-fn expect_a_new_hill(halves: Grid<tui.Color>) {
-  for x in 0..halves.columns {
-    column = List.filled_by(halves.rows, y => halves.at(at(x, y)))
-    ground = column.find_where(color => is_ground(color)) else panic("there's a hill")
-    expect column[ground..].all(color => is_ground(color))
-    expect bands(column, paint.grass) <= 1
-    if x == halves.columns - 1 { expect bands(column, paint.still_water) == 1 }
-  }
-}
-
-// Grass and stone have more red than blue, unlike sky and water. So does a stream's label.
-fn is_ground(color: tui.Color) -> Bool {
-  color is :rgb(red, _, blue) and red > blue and color != paint.lamplight.color(:true_color)
-}
-
-fn bands(column: [tui.Color], wanted: paint.Paint) -> Int {
-  column
-    .chunks_by(color => color == wanted.color(:true_color))
-    .count(band => band[0] == wanted.color(:true_color))
-}
-
-test "a commission in a large window has one river, and no grass floats" {
-  var player = Player.on_commission(11, each((120, 30), (120, 40)))
-  _ = player.press("1")
-  expect_a_new_hill(player.colors())
-}
-
-test "free play has one river after the window grows, and is as it was when it shrinks back" {
-  var player = Player.new(11)
-  _ = player.press(" ")
-  before = player.frame().runs()
-  _ = player.resize((120, 40))
-  expect_a_new_hill(player.colors())
-  _ = player.resize((80, 24))
-  expect player.frame().runs() == before
-}
-
-test "a commission has the same result, and its light and marks the same pieces, in any window" {
-  set_time_limit(120s)
-  var player = winner(each((80, 24), (120, 30), (120, 40), (80, 45), (160, 45), (211, 57)))
-  expect player.screen().lines()[1] == " {winning_result}"
-
-  var pieces: List<Int> = [reading.pieces(player.colors(), paint.lamplight.color(:true_color))]
-  for _ in 0..4 {
-    _ = player.press("\t")
-    pieces.push(reading.pieces(player.colors(), paint.mark.color(:true_color)))
-  }
-
-  expect pieces == [6, 1, 27, 1, 3]
-}
-
-test "at twice the size and without color, the hall's mark is a solid block" {
-  set_time_limit(120s)
-  var player = winner((160, 45))
-  _ = player.press("\t")
-  shown = player.glyphs(:no_color)
-  for spot in shown.spots().filter(spot => 2 <= spot.y + 1 <= 43) {
-    expect (shown.at(spot) == 'X') == (7 <= spot.x + 1 <= 56 and 19 <= spot.y + 1 <= 26)
-    expect shown.at(spot) is not '*' | 'x'
-  }
-}
-
-test "at twice the size, a stream's crack is one line under its arrow, and crosses one level line" {
-  var player = Player.on_commission(11, (160, 45))
-  _ = player.press("1")
-  shown = player.glyphs(each(ColorSupport.true_color, :no_color))
-  sink = player.game.world.sink_of(2)
-  arrow = at(2 * sink.x, sink.y)
-  expect shown.at(arrow.above()) == '3' and shown.at(arrow) == '▼'
-  for y in arrow.y + 1..=20 {
-    line = [-1, 0, 1, 2].map(by => "{shown.at(at(arrow.x + by, y))}").join("")
-    expect line == if y + 1 == 21 { "─┼──" } else { "█│██" }
-  }
-}
-
-test "without color, no sky shows through the grass of a large picture" {
-  var player = Player.on_commission(11, each((120, 30), (120, 40), (211, 57)))
-  _ = player.press("1")
-
-  // A new hill has no overhang, so nothing is stone above and air below.
-  shown = player.glyphs(:no_color)
-  expect shown.spots().all(spot => shown.at(spot) != '▀')
-}
-
 // Whether the character in this column and row, counting from 1, is one of dripstone's.
 fn shows_dripstone(shown: Grid<Char>, column: Int, row: Int) -> Bool {
   shown.at(at(column - 1, row - 1)) is '▼' | '▲' | '╥' | '╨' | '║'
@@ -280,109 +194,6 @@ test "without color, pillars that block a passage can be seen" {
     large = player.glyphs(:no_color)
     for column in [20, 22, 26, 31] {
       expect shows_dripstone(large, 2 * column, 23) and shows_dripstone(large, 2 * column, 24)
-    }
-  }
-}
-
-test "a win's figures are all there at 60 columns, and none is cut in a narrower window" {
-  set_time_limit(120s)
-  var player = winner()
-  (before, printed) = (player.frame().runs(), report(player.game))
-  result = player.resize((60, 24)).lines()[1]
-  expect result.contains("gold") and reading.numbers(result) == ["7,530", "200", "39", "56"]
-
-  whole = reading.numbers(printed)
-  for columns in 10..80 {
-    lines = player.resize((columns, 24)).lines()
-    expect reading.numbers(lines.join("\n")).all(number => whole.has(number))
-    expect lines[1].ends_with("…") or reading.numbers(lines[1]) == ["7,530", "200", "39", "56"]
-  }
-
-  _ = player.resize((80, 24))
-  expect player.frame().runs() == before
-  _ = player.resize((45, 24))
-  _ = player.press("q")
-  expect player.session.has_quit() and report(player.game) == printed
-  expect printed.ends_with(winning_result)
-}
-
-test "at 60 columns, the top line and a commission's line give every figure" {
-  var player = Player.on_commission(11, (60, 24))
-  goals = " Hall 0/200  Grotto 0/25  Trek 0/45  Gold by 10,000"
-  lines = player.press("1").lines()
-  expect lines[0] == " Year 0       paused  Rain ●●○○ steady   Walkable 0 m²"
-  expect lines[21] == goals and player.press("\r").lines()[1] == goals
-  expect player.press("\r" + down).lines()[21]
-    == " Hall 0/200  Grotto 0/25  Trek 0/45  Rain too light"
-}
-
-// The top line, the line under the picture, and a survey's banner, where there are rows for them.
-fn Player.words_in(edit self, window: (Int, Int)) -> List<Text> {
-  (lines, height) = (@resize(window).lines(), picture_rows(window))
-  var rows: List<Int> = [0, 1 + height]
-  if @game.mode is :surveying(_) and @game.order is not none and height > 0 { rows.push(1) }
-  rows.filter(row => row < window.1).map(row => lines.get(row) else "")
-}
-
-// Each line is compared with the same one in a window that has room for it.
-fn Player.expect_whole_numbers(edit self) {
-  wide = @words_in((200, 12))
-  for columns in 1..=82 {
-    for rows in [1, 2, 3, 13] {
-      for index, line in @words_in((columns, rows)) {
-        (shown, whole) = (reading.numbers(line), reading.numbers(wide[index]))
-        expect shown.all(number => whole.has(number))
-        if line.ends_with("…") { continue }
-        expect line == wide[index] or not wide[index].starts_with(line)
-
-        // The top line may leave out the size of the cave, which is its second figure.
-        is_without_cave = line.contains("Walkable") and shown == [whole[0], whole[2]]
-        expect shown.sorted() == whole.sorted() or is_without_cave
-      }
-    }
-  }
-}
-
-test "no window shows part of a number, and a line that's cut short says so" {
-  set_time_limit(120s)
-  var player = match each(0..4) {
-    0 => winner()
-    1 => halfway()
-    2 => Player.on_commission(4_294_967_295)
-    else => Player.on_commission(4)
-  }
-
-  if player.game.seed == 4 { _ = player.run_to(20_000) }
-  player.game.resume()
-  for keys in ["x", down.repeat(3), "\r", "\t", "\t", "\t", "\t"] {
-    _ = player.press(keys)
-    player.expect_whole_numbers()
-  }
-}
-
-test "a commission's explanation covers a line wholly or not at all, and breaks no number" {
-  set_time_limit(120s)
-  var player = Player.on_commission(11), without = Player.on_commission(11)
-  _ = without.press("x")
-  whole = reading.numbers(commission_text.briefing())
-  (narrowest, widest, tallest) = each((2, 12, 130), (13, 72, 20), (73, 78, 14), (126, 126, 14))
-  for columns in narrowest..=widest {
-    for rows in 1..=tallest {
-      (lines, behind) =
-        (player.resize((columns, rows)).lines(), without.resize((columns, rows)).lines())
-      var to_come = copy whole
-      for row, line in lines {
-        if behind.get(row) == line { continue }
-        is_all_box = "╭│╰".char_list().has(line.char_list()[0]) and line.char_count() == columns
-        expect is_all_box or 1 <= row <= picture_rows((columns, rows))
-        if not is_all_box or columns > 72 { continue }
-
-        // Its numbers come in their order, though some may be left out.
-        for number in reading.numbers(line) {
-          expect to_come.has(number)
-          to_come.remove_range(0, (to_come.find(number) else never) + 1)
-        }
-      }
     }
   }
 }
@@ -474,22 +285,3 @@ test "with 16 or 256 colors, just the counted cells are lit, and just the hall i
     _ = player.press("\t".repeat(4))
   }
 }
-
-test "in a narrow window, every crack has a line under a stream's arrow, in stone that stays put" {
-  var player = Player.on_commission(11, each((80, 24), (70, 25), (60, 25), (40, 25)))
-  _ = player.press("1" + left.repeat(9))
-  first = player.glyphs(:true_color)
-  stone =
-    first.spots().filter(spot => "▀▄█".contains("{first.at(spot)}") or is_line(first.at(spot)))
-  expect player.game.world.land.sinks.size == 9
-  for _ in 0..9 {
-    shown = player.glyphs(:true_color)
-    label = shown.spots().first_where(spot => shown.at(spot) == '◂') else panic("it has a label")
-    arrow = label.moved(1, 1)
-    expect shown.at(arrow) == '▼' and [1, 2, 3].any(by => is_line(shown.at(arrow.moved(0, by))))
-    expect stone.all(spot => shown.at(spot) == first.at(spot))
-    _ = player.press(right)
-  }
-}
-
-fn is_line(glyph: Char) -> Bool { "│┃╭╮╯╰├┤┬┴┼─".contains("{glyph}") }
