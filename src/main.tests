@@ -36,10 +36,32 @@ test "a seed has to be a whole number that fits" {
   expect main() == 2
 }
 
+test "the hill after the largest seed's is hill 0, in free play or a commission" {
+  run_as_written()
+  is_commission = each(false, true)
+  Env.arguments = ["--seed", "4294967295"]
+  if is_commission { Env.arguments.push("--commission") }
+  Stdin.after(10ms, "\rn\r")
+  Stdin.after(50ms, "q")
+  shown = last_frame().text().lines()
+  expect shown[0].ends_with("in hill 0 after 0 years")
+  expect shown[1].contains("Gold by year 10,000") == is_commission
+}
+
 test "Ctrl-C isn't a success" {
   run_as_written()
   Stdin.after(1s, "\x03")
   expect main() == 130
+}
+
+test "Ctrl-C in a survey prints nothing once the terminal is put back" {
+  run_as_written()
+  Env.arguments = ["--seed", "11"]
+  Stdin.after(50ms, "\r")
+  Stdin.after(1s, "\x03")
+  expect main() == 130 and Terminal.mode is :normal
+  (on_screen, after) = Stdout.out.cut_bytes("\x1b[?1049l")
+  expect on_screen.contains("No way in") and after is some(printed) and not printed.contains("m²")
 }
 
 test "the terminal is put back after SIGTERM" {

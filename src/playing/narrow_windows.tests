@@ -2,7 +2,9 @@
 import ../commission_text
 import ../reading
 import ../view
-import ./player { Player, Window, down, halfway, left, right, winner, winning_result }
+import ./player {
+  Player, Window, down, halfway, left, right, winner, winning_headline, winning_result,
+}
 
 // The top line, the line under the picture, and a survey's banner, where there are rows for them.
 fn Player.words_in(edit self, window: Window) -> List<Text> {
@@ -61,6 +63,30 @@ test "a win's figures are all there at 60 columns, and none is cut in a narrower
   _ = player.press("q")
   expect player.session.has_quit() and view.report(player.game) == printed
   expect printed.ends_with(winning_result)
+}
+
+test "a win's result and its top line each take the longest wording that fits" {
+  set_time_limit(120s)
+  var player = winner()
+  for (columns, words) in [
+    (71, winning_result),
+    (70, "Won gold, year 7,530: hall 200 m², grotto 39, trek 56 m"),
+    (56, "Won gold, year 7,530: hall 200 m², grotto 39, trek 56 m"),
+    (55, "Won gold in 7,530: hall 200, grotto 39, trek 56"),
+    (48, "Won gold in 7,530: hall 200, grotto 39, trek 56"),
+    (47, "Won gold in 7,530: hall 200, grotto 39, trek …"),
+  ] {
+    expect player.resize((columns, 24)).lines()[1] == " {words}"
+  }
+
+  for (columns, words) in [
+    (58, winning_headline),
+    (57, "A fine cave: 583 m² to walk, year 7,530, hill 11"),
+    (49, "A fine cave: 583 m² to walk, year 7,530, hill 11"),
+    (48, "A fine cave: 583 m², year 7,530, hill 11"),
+  ] {
+    expect player.resize((columns, 24)).lines()[0] == " {words}"
+  }
 }
 
 test "no window shows part of a number, and a line that's cut short says so" {

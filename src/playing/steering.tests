@@ -49,3 +49,19 @@ test "a key that the game doesn't list changes nothing" {
     expect (player.press(key), player.cave()) == before
   }
 }
+
+test "pausing, the speed and the survey leave the cave alone, and then the screen is as it was" {
+  set_time_limit(120s)
+  var player = Player.on_commission(11)
+  _ = player.press("2" + right + up)
+  _ = player.run_to(3000)
+  expect player.press(" ").lines()[0].ends_with("heavy    Cave 132 m²   Walkable 39 m²")
+
+  (made, shown) = (player.cave(), player.frame().runs())
+  for key in "  ff\r\t\t\t\t\t\r\r\x1b".chars {
+    _ = player.press("{key}")
+    expect player.cave() == made
+  }
+
+  expect player.frame().runs() == shown and player.screen().contains("◂2▸")
+}

@@ -123,3 +123,17 @@ test "n starts the next hill at the window's new size, but only from the survey"
   expect player.press("\rn").contains("Year 0 ") and player.game.seed == 2
   expect (player.game.world.land.cells.columns, player.game.world.land.cells.rows) == (100, 54)
 }
+
+test "a cave that's begun by n or c has the normal speed, steady rain and stream 1 chosen" {
+  var player = Player.new(11)
+  _ = player.press("f3" + up + " \r")
+  if each(false, true) {
+    expect player.press("c").contains("a hall of 200 m²") and player.game.seed == 11
+    _ = player.press(" ")
+  } else {
+    expect not player.press("n").contains("a hall of") and player.game.seed == 12
+  }
+
+  shown = player.wait(2)
+  expect shown.starts_with(" Year 20              Rain ●●○○ steady") and shown.contains("◂1▸")
+}

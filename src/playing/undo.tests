@@ -125,3 +125,9 @@ test "after a loss, u takes the cave back, but the result stays" {
   expect player.press("\ru").contains("Year 0       paused")
   expect player.press("\r").lines()[1] == lost
 }
+
+test "u doesn't bring back a commission's explanation" {
+  var player = Player.on_commission(11)
+  shown = player.press("vu")
+  expect shown.contains("Year 0       paused") and not shown.contains("a hall of")
+}
