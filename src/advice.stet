@@ -18,7 +18,7 @@ pub fn for_cave(world: Cave, found: Survey) -> Advice {
   // A passage that's two metres tall all the way across the hill has about this many cells.
   if found.open_cells() < 2 * world.land.cells.columns { return :wait }
   if 4 * found.wet > found.open_cells() and world.land.can_lower_valley() { return :drain }
-  if 2 * found.out_of_reach > found.walkable.size { :connect } else { :age }
+  if 2 * found.cut_off > found.walkable.size { :connect } else { :age }
 }
 
 test "every line fits on a screen of 80 columns" { expect each(Advice.all).words.size < 80 }

@@ -26,7 +26,7 @@ pub type App {
   // screen copies the whole game for every key and tick.
   pub readonly before_lowerings: List<Frozen<Cave>> = [],
   // It's none unless this cave began as a commission. A result stays here when play carries on.
-  pub readonly order: Commission? = none,
+  pub readonly commission: Commission? = none,
   // A commission explains itself until the first key.
   pub is_briefing: Bool = false,
   pub readonly mode: Mode = :growing,
@@ -41,9 +41,11 @@ pub type App {
 }
   claim @findings == survey.of(@world.land, @world.current)
   // A result never changes, and free play never becomes a commission.
-  claim every method { (old @order) is some(:unfinished) or @order == old @order }
+  claim every method {
+    (old @commission) is some(:unfinished) or @commission == old @commission
+  }
   // No key decides a commission.
-  claim every method except [tick, step_and_judge] { @order == old @order }
+  claim every method except [tick, step_and_judge] { @commission == old @commission }
   // Nothing that happens in between disturbs what there is to go back to.
   claim every method except [lower_valley, undo_lowering] {
     identical(@before_lowerings, old @before_lowerings)
@@ -64,10 +66,10 @@ pub fn App.new(seed: u32, columns: Int, rows: Int) -> App {
 
 // Its hill is the one that a window of 80 by 24 gives, so that players can compare results.
 pub fn App.new_commission(seed: u32) -> App {
-  App { ..App.new(seed, 80, 21), order: :unfinished, is_briefing: true, is_paused: true }
+  App { ..App.new(seed, 80, 21), commission: :unfinished, is_briefing: true, is_paused: true }
 }
 
-pub fn App.is_being_judged(self) -> Bool { @order is some(:unfinished) }
+pub fn App.is_being_judged(self) -> Bool { @commission is some(:unfinished) }
 
 pub fn App.standing(self) -> Standing {
   Standing { year: @world.years, figures: measures.of(@world.land, @findings), rain: @world.rain }
@@ -125,11 +127,11 @@ pub fn undoing_leaves_no_trace(take game: App, meddle: fn(edit Cave)) -> ProofOn
 
 pub fn App.tick(edit self) {
   // If time passes in a commission, it has been judged on the cave as the tick leaves it.
-  claim if (old @order) is some(:unfinished) and @world.years != old @world.years {
-    @order == commission.judge(@standing())
+  claim if (old @commission) is some(:unfinished) and @world.years != old @world.years {
+    @commission == commission.judge(@standing())
   }
 
-  claim if @order != old @order {
+  claim if @commission != old @commission {
     @world.years > old @world.years and @mode is :surveying(_) and @is_paused
   }
 
@@ -150,12 +152,12 @@ pub fn App.tick(edit self) {
 
 // A result stops time and opens the survey. The game is still paused when the player comes back.
 fn App.step_and_judge(edit self) {
-  proved require @order is some(:unfinished)
-  claim @world.years == old @world.years + 10 and @order == commission.judge(@standing())
-  claim @order is some(:unfinished) or (@mode is :surveying(_) and @is_paused)
+  proved require @commission is some(:unfinished)
+  claim @world.years == old @world.years + 10 and @commission == commission.judge(@standing())
+  claim @commission is some(:unfinished) or (@mode is :surveying(_) and @is_paused)
 
   @change_world((edit world) => world.step())
-  @order = commission.judge(@standing())
+  @commission = commission.judge(@standing())
   if not @is_being_judged() {
     @is_paused = true
     @start_survey()

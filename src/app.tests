@@ -41,7 +41,7 @@ const golden = Standing {
 test "a commission starts paused in year 0" {
   var game = App.new_commission(1)
   game.tick()
-  expect game.is_paused and game.world.years == 0 and game.order == :unfinished
+  expect game.is_paused and game.world.years == 0 and game.commission == :unfinished
 }
 
 test "time stops in the very year of a win, at either speed" {
@@ -56,7 +56,7 @@ test "time stops in the very year of a win, at either speed" {
 
   run_to(edit game, 20_000)
   for _ in 0..3 { game.tick() }
-  expect game.order == :won(:gold, golden) and game.world.years == 7530
+  expect game.commission == :won(:gold, golden) and game.world.years == 7530
   expect game.mode is :surveying(_) and game.findings.walkable.size == 583
 }
 
@@ -71,7 +71,7 @@ test "a later win is silver" {
   game.lower_often(2)
   run_to(edit game, 20_000)
   figures = Measures { hall: 204, grotto: 31, trek: 67 }
-  expect game.order == :won(:silver, Standing { year: 13_200, figures, rain: :heavy })
+  expect game.commission == :won(:silver, Standing { year: 13_200, figures, rain: :heavy })
 }
 
 test "a hill that's left alone loses in year 20,000, and is the cave that free play grows" {
@@ -79,11 +79,11 @@ test "a hill that's left alone loses in year 20,000, and is the cave that free p
   var game = App.new_commission(1), free = App.new(1, 80, 21)
   run_to(edit game, 30_000)
   figures = Measures { hall: 84, grotto: 1, trek: 20 }
-  expect game.order == :lost(Standing { year: 20_000, figures, rain: :steady })
+  expect game.commission == :lost(Standing { year: 20_000, figures, rain: :steady })
 
   free.toggle_speed()
   run_to(edit free, 20_000)
-  expect free.world.land == game.world.land and free.order is none and free.mode is :growing
+  expect free.world.land == game.world.land and free.commission is none and free.mode is :growing
 }
 
 test "whatever the speed, pauses and surveys, it's won in the first year that meets the goals" {
@@ -113,7 +113,7 @@ test "whatever the speed, pauses and surveys, it's won in the first year that me
       }
     }
 
-    expect game.order == :won(:gold, free.standing()) and game.world.land == free.world.land
+    expect game.commission == :won(:gold, free.standing()) and game.world.land == free.world.land
   }
 }
 

@@ -1,6 +1,6 @@
 // What the player is told about a commission.
 import ./cave
-import ./commission { Commission, Goal, Medal, Standing, goals }
+import ./commission { Commission, Goal, Medal, Standing, goals, medal_in }
 import ./hall
 import ./measures
 import ./wording { Length }
@@ -40,7 +40,7 @@ fn rain_warning(length: Length) -> Str {
 
 // This year has been judged already, so the next chance is a step away.
 fn next_medal(year: Int) -> Medal {
-  commission.medal_in(year + cave.years_per_step) else panic("it ends at the last deadline")
+  medal_in(year + cave.years_per_step) else panic("it ends at the last deadline")
 }
 
 fn deadline(medal: Medal, length: Length) -> Text {
@@ -53,11 +53,11 @@ fn deadline(medal: Medal, length: Length) -> Text {
 }
 
 // What a survey shows of the commission.
-pub fn banner(order: Commission, now: Standing, length: Length = :usual) -> Text {
-  match order {
+pub fn banner(commission: Commission, now: Standing, length: Length = :usual) -> Text {
+  match commission {
     :unfinished => progress(now, length)
     :won(medal, judged) => match length {
-      :usual => summary(order, now)
+      :usual => summary(commission, now)
       :short => "Won {medal.name}, year {judged.year.with_commas()}: {figures(judged, " m²", " m")}"
       :shortest => "Won {medal.name} in {judged.year.with_commas()}: {figures(judged, "", "")}"
     }
@@ -75,8 +75,8 @@ pub fn banner(order: Commission, now: Standing, length: Length = :usual) -> Text
 }
 
 // The line to leave in the terminal. A result has the figures as they were judged.
-pub fn summary(order: Commission, now: Standing) -> Text {
-  match order {
+pub fn summary(commission: Commission, now: Standing) -> Text {
+  match commission {
     :unfinished => "Commission unfinished {year_and_figures(now)}"
     :won(medal, judged) => "Commission won, {medal.name}, {year_and_figures(judged)}"
     :lost(judged) => "Commission lost {year_and_figures(judged)}"

@@ -60,8 +60,10 @@ test "the shortest wordings keep every figure and tick, and fit 60 columns with 
   now = standing(each(0, 10_000, 15_000), cells, cells, each(0, cells), each(Rain.all))
   judged = Standing { ..now, year: 20_000 }
   missed_all = standing(20_000, 0, 0, 0, :drought)
-  order = each(Commission.unfinished, Commission.won(:bronze, judged), Commission.lost(missed_all))
-  (usual, line) = (banner(order, now), banner(order, now, each(Length.short, Length.shortest)))
+  commission =
+    each(Commission.unfinished, Commission.won(:bronze, judged), Commission.lost(missed_all))
+  (usual, line) =
+    (banner(commission, now), banner(commission, now, each(Length.short, Length.shortest)))
   expect reading.numbers(line) == reading.numbers(usual) and line.count("✓") == usual.count("✓")
   for word in [
     "Gold",
@@ -74,5 +76,5 @@ test "the shortest wordings keep every figure and tick, and fit 60 columns with 
     expect line.contains(word) == usual.contains(word)
   }
 
-  expect banner(order, now, :shortest).char_count() < 60
+  expect banner(commission, now, :shortest).char_count() < 60
 }

@@ -15,7 +15,7 @@ pub const max_rows = 200
 pub type Columns = Int where min_columns <= it <= max_columns
 pub type Rows = Int where min_rows <= it <= max_rows
 
-// The rows above the summit, which have the clouds.
+// The rows of sky above the summit, which leave room for the streams' arrows and numbers.
 const sky_rows = 5
 
 // A wavy line across the picture, as its row in each column.

@@ -19,7 +19,7 @@ pub fn of(subject: Subject, land: Hill, current: Flow, found: Survey) -> Marks {
     :hall => (hall.largest(found.walkable)?.cells() else Set<Spot>(), figures.hall)
     :grotto => (Set.of(measures.grotto(land, found)), figures.grotto)
     :trek => (body_along(trek_route(land, current, found)), figures.trek)
-    :cut_off => (cut_off(land, current, found), found.out_of_reach)
+    :cut_off => (cut_off(land, current, found), found.cut_off)
   }
 
   Marks { subject, cells, figure }

@@ -78,9 +78,9 @@ test "a hill with no way in measures nothing" {
 }
 
 test "a stain isn't part of the grotto" {
-  (plain, current) = wet_hill_of(behind_a_waterfall("w"))
+  (sketched, current) = wet_hill_of(behind_a_waterfall("w"))
   (stone, dripstones) = each((99_999, 5), (100_000, 6))
-  var land = plain
+  var land = sketched
   land.cells.at(at(1, 3)) = Cell { kind: :stalactite, stone }
   expect of(land, survey.of(land, current)).grotto == dripstones
 }

@@ -13,7 +13,7 @@ pub data Survey {
   walkable: Map<Spot, Int>,
   // The other cells of the cave: those with water in them, and dry ones that nobody can walk to.
   wet: Int,
-  out_of_reach: Int,
+  cut_off: Int,
   // These are about the walkable cells alone.
   depth: Int,
   tallest: Int,
@@ -104,7 +104,7 @@ pub fn of(land: Hill, current: Flow) -> Survey {
   rows = spots.map(spot => spot.y)
   Survey {
     wet,
-    out_of_reach: plan.dry.size - walkable.size,
+    cut_off: plan.dry.size - walkable.size,
     depth: if rows.min() is some(top) and rows.max() is some(bottom) {
       bottom - top + 1
     } else {
@@ -125,7 +125,7 @@ fn height_from(walkable: Map<Spot, Int>, top: Spot) -> Int {
   height
 }
 
-pub fn Survey.open_cells(self) -> Int { @walkable.size + @wet + @out_of_reach }
+pub fn Survey.open_cells(self) -> Int { @walkable.size + @wet + @cut_off }
 
 // The streams grow with a hill's width and height, and so does the cave that's expected of them.
 pub fn Survey.verdict(self, land: Hill) -> Str {

@@ -20,7 +20,7 @@ fn sample() -> Hill {
 
 test "every open cell is walkable, wet or out of reach" {
   found = of(sample(), flow.follow(sample(), [], 0))
-  expect (found.walkable.size, found.wet, found.out_of_reach) == (14, 1, 4)
+  expect (found.walkable.size, found.wet, found.cut_off) == (14, 1, 4)
   expect (found.depth, found.tallest, found.dripstones) == (4, 4, 0)
   expect found.verdict(sample()) == "A fox's den"
 }
@@ -28,7 +28,7 @@ test "every open cell is walkable, wet or out of reach" {
 test "a brook takes the floor of a low passage from the count, and a trickle doesn't" {
   (volume, walkable) = each((flow.brook, 9), (flow.brook - 1, 14))
   found = of(sample(), flow.follow(sample(), [Source { spot: at(4, 4), volume }], 0))
-  expect (found.walkable.size, found.out_of_reach) == (walkable, 4)
+  expect (found.walkable.size, found.cut_off) == (walkable, 4)
 }
 
 test "a small stalactite is a sight, and a grown one or rubble is in the way" {
@@ -71,7 +71,7 @@ fn surveyed(drawing: Str) -> Survey {
 // The cells that are walkable, wet and cut off.
 fn figures(drawing: Str) -> (Int, Int, Int) {
   found = surveyed(drawing)
-  (found.walkable.size, found.wet, found.out_of_reach)
+  (found.walkable.size, found.wet, found.cut_off)
 }
 
 test "a pit 6 m wide is cave" {
@@ -96,7 +96,7 @@ test "a pit 7 m wide is gorge, and is in no figure, wet or dry" {
     ##{bottom}##
     ###########
     """)
-  expect (found.walkable.size, found.open_cells(), found.wet, found.out_of_reach) == (0, 0, 0, 0)
+  expect (found.walkable.size, found.open_cells(), found.wet, found.cut_off) == (0, 0, 0, 0)
   expect (found.depth, found.tallest) == (0, 0)
 }
 
@@ -272,7 +272,7 @@ fn expect_figures(land: Hill, current: Flow, walkable: Map<Spot, Int>) {
   spaces = land.cells.spots().filter(spot => is_space(land, spot) and not roofless.has(spot))
   expect found.gorge == roofless and found.open_cells() == spaces.size
   expect found.wet == spaces.count(spot => has_water(current, spot))
-  expect found.out_of_reach
+  expect found.cut_off
     == spaces.count(spot => not has_water(current, spot) and not walkable.has(spot))
   expect found.dripstones == walkable.count((spot, _) => land.cell(spot).stone >= 100_000)
 
@@ -334,8 +334,8 @@ pub fn worn_hill(seed: Int) -> (Hill, Flow) {
     drawing.add("\n")
   }
 
-  (plain, current) = wet_hill_of(drawing)
-  var land = plain
+  (sketched, current) = wet_hill_of(drawing)
+  var land = sketched
   for _ in 0..4 {
     stone = if rng.chance(0.5) { cell.most_dripstone } else { cell.metre / 2 }
     land.cells.at(at(rng.below(16), rng.below(8))) = Cell { kind: :stalagmite, stone }

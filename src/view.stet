@@ -137,9 +137,9 @@ fn show_briefing(screen: (Int, Int)) {
 
 // The top row of the picture is all sky, so the hill keeps its size and none of it is hidden.
 fn draw_banner(edit frame: tui.Frame, game: App) {
-  order = game.order else return
+  commission = game.commission else return
   now = game.standing()
-  line = with_margin(frame.columns, length => commission_text.banner(order, now, length))
+  line = with_margin(frame.columns, length => commission_text.banner(commission, now, length))
   frame.put(0, 0, line.pad_end(frame.columns), strong)
 }
 
@@ -173,15 +173,15 @@ fn handle_survey_keys(edit game: App, screen: (Int, Int)) {
   if ui.is_pressed(:char('c')) { game = App.new_commission(game.seed) }
   if ui.is_pressed(:char('n')) {
     next = game.seed +% 1
-    game = if game.order is none { new_app(next, screen) } else { App.new_commission(next) }
+    game = if game.commission is none { new_app(next, screen) } else { App.new_commission(next) }
   }
 }
 
 // The survey, as text to leave in the terminal.
 pub fn report(game: App) -> Text {
   lines = "{headline(game, :usual)}\n{details(game.findings)}"
-  order = game.order else return lines
-  "{lines}\n{commission_text.summary(order, game.standing())}"
+  commission = game.commission else return lines
+  "{lines}\n{commission_text.summary(commission, game.standing())}"
 }
 
 fn headline(game: App, length: Length) -> Text {
@@ -196,7 +196,7 @@ fn headline(game: App, length: Length) -> Text {
 
 pub fn details(found: Survey) -> Text {
   dripstones = found.dripstones.with_noun("dripstone", "dripstones")
-  missed = "{found.wet} m² wet, {found.out_of_reach} m² cut off"
+  missed = "{found.wet} m² wet, {found.cut_off} m² cut off"
   "{found.depth} m deep, {found.tallest} m tall, {dripstones}. Left out: {missed}"
 }
 

@@ -47,7 +47,7 @@ test "each figure of the survey is given under its own name" {
   found = Survey {
     walkable: Map(),
     wet: 5,
-    out_of_reach: 7,
+    cut_off: 7,
     depth: 12,
     tallest: 3,
     dripstones: 1,

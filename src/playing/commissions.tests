@@ -7,7 +7,7 @@ test "c starts a commission afresh in the same hill, as a window of 80 by 24 giv
   var player = Player.new(3, each((80, 24), (120, 40), (50, 16)))
   _ = player.press("vf" + right + up)
   _ = player.wait(1)
-  expect player.press("c").contains("Year 50 ") and player.game.order is none
+  expect player.press("c").contains("Year 50 ") and player.game.commission is none
   expect player.press("\r\tc").contains("hall of 200 m²")
   expect player.press("1").contains("Year 0       paused") and player.game.is_being_judged()
   expect player.cave() == Player.new(3).cave() and player.game.marked is none
@@ -59,7 +59,7 @@ test "a cave that's ready in light rain isn't won by a key, but ten years after 
   expect player.wait(3).contains("✓  Gold by year 10,000") and player.game.is_being_judged()
   _ = player.press(" ")
   _ = player.wait(3)
-  expect player.game.order is some(:won(:gold, judged)) and judged.year == 8010
+  expect player.game.commission is some(:won(:gold, judged)) and judged.year == 8010
 }
 
 test "a win opens the survey, and its result stays when play carries on" {

@@ -10,7 +10,7 @@ import ./player {
 fn Player.words_in(edit self, window: Window) -> List<Text> {
   (lines, height) = (@resize(window).lines(), view.picture_rows(window))
   var rows: List<Int> = [0, 1 + height]
-  if @game.mode is :surveying(_) and @game.order is not none and height > 0 { rows.push(1) }
+  if @game.mode is :surveying(_) and @game.commission is not none and height > 0 { rows.push(1) }
   rows.filter(row => row < window.1).map(row => lines.get(row) else "")
 }
 

@@ -79,7 +79,7 @@ test "tab marks each subject in turn with its figure, and then nothing" {
     (marks.Subject.hall, "hall {figures.hall} m²,"),
     (:grotto, "grotto {figures.grotto},"),
     (:trek, "trek {figures.trek} m,"),
-    (:cut_off, "cut off {found.out_of_reach} m²,"),
+    (:cut_off, "cut off {found.cut_off} m²,"),
   ] {
     line = player.press("\t").lines()[22]
     expect line.starts_with(" Marked: {words}") and not line.contains("…")
@@ -87,7 +87,7 @@ test "tab marks each subject in turn with its figure, and then nothing" {
       == marks.of(subject, world.land, world.current, found).cells.size
   }
 
-  expect figures.trek > 0 and found.out_of_reach > 0
+  expect figures.trek > 0 and found.cut_off > 0
   expect player.press("\t") == unmarked and player.cells_painted(paint.mark) == 0
 }
 
