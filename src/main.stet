@@ -7,6 +7,7 @@ import screen_io { ScreenIo }
 import terminal
 import extra/term_ui as ui
 import ./app { App }
+import ./survey_text
 import ./view
 
 // Steer rainwater into limestone, and grow a cave.
@@ -40,7 +41,7 @@ fn run_on_screen(seed: u32, is_commission: Bool) -> (ui.Ending, Text) {
       with ui.View = edit provider { view.show(edit draft, palette) }
     })
 
-    report = view.report(game)
+    report = survey_text.report(game)
     how
   })
 

@@ -6,11 +6,9 @@ import ./advice
 import ./app { App }
 import ./cave
 import ./commission_text
-import ./hall
-import ./marks { Marks }
-import ./measures
 import ./picture
-import ./survey { Survey }
+import ./status
+import ./survey_text
 import ./wording { Length }
 
 pub const tick = 100ms
@@ -40,7 +38,6 @@ const room_for_keys =
   " 1-3 ←→ stream  ↑↓ rain  v valley  space pause  f fast  enter survey  q quit "
 
 const strong = Style { bold: true }
-const lit = Style { color: :yellow, bold: true }
 
 // Starts a game whose hill fills a screen of this many columns and rows.
 pub fn new_app(seed: u32, screen: (Int, Int)) -> App {
@@ -91,15 +88,15 @@ fn show_on(edit game: App, screen: (Int, Int), palette: ColorSupport) {
 
 fn top_line(game: App, columns: Int) {
   if game.mode is :growing {
-    ui.styled_text(wording.fit_line(columns, length => status(game, length)), wraps: false)
+    ui.styled_text(wording.fit_line(columns, length => status.line(game, length)), wraps: false)
   } else {
-    ui.label(with_margin(columns, length => headline(game, length)), style: lit)
+    ui.label(with_margin(columns, length => survey_text.headline(game, length)), style: status.lit)
   }
 }
 
 fn line_under_picture(game: App, columns: Int) {
   if game.mode is :surveying(_) {
-    ui.label(with_margin(columns, _ => caption(game)))
+    ui.label(with_margin(columns, _ => survey_text.caption(game)))
   } else if game.is_being_judged() {
     now = game.standing()
     ui.label(with_margin(columns, length => commission_text.progress(now, length)), style: strong)
@@ -175,63 +172,6 @@ fn handle_survey_keys(edit game: App, screen: (Int, Int)) {
     next = game.seed +% 1
     game = if game.commission is none { new_app(next, screen) } else { App.new_commission(next) }
   }
-}
-
-// The survey, as text to leave in the terminal.
-pub fn report(game: App) -> Text {
-  lines = "{headline(game, :usual)}\n{details(game.findings)}"
-  commission = game.commission else return lines
-  "{lines}\n{commission_text.summary(commission, game.standing())}"
-}
-
-fn headline(game: App, length: Length) -> Text {
-  (found, years) = (game.findings, game.world.years.with_commas())
-  opening = "{found.verdict(game.world.land)}: {found.walkable.size.with_commas()} m²"
-  match length {
-    :usual => "{opening} to walk, in hill {game.seed} after {years} years"
-    :short => "{opening} to walk, year {years}, hill {game.seed}"
-    :shortest => "{opening}, year {years}, hill {game.seed}"
-  }
-}
-
-pub fn details(found: Survey) -> Text {
-  dripstones = found.dripstones.with_noun("dripstone", "dripstones")
-  missed = "{found.wet} m² wet, {found.cut_off} m² cut off"
-  "{found.depth} m deep, {found.tallest} m tall, {dripstones}. Left out: {missed}"
-}
-
-// The line under a survey's picture.
-fn caption(game: App) -> Text {
-  if game.marked is some(shown) { "Marked: {legend(shown)}" } else { details(game.findings) }
-}
-
-fn legend(shown: Marks) -> Text {
-  figure = shown.figure.with_commas()
-  match shown.subject {
-    :hall => "hall {figure} m², the largest room at least {hall.min_width} m wide and {hall.min_height} m tall"
-    :grotto =>
-      "grotto {figure}, the dripstones that are {measures.grotto_distance} m or more from outside"
-    :trek => "trek {figure} m, a shortest route from outside to the farthest cell"
-    :cut_off => "cut off {figure} m², the dry cells that nobody can walk to"
-  }
-}
-
-// The size of the cave is the first thing to go, and then the rain's gauge.
-fn status(game: App, length: Length) -> List<Run> {
-  world = game.world
-  pace = if game.is_paused { "paused" } else if game.speed is :fast { "fast" } else { "" }
-  grade = Int(world.rain)
-  gauge = "●".repeat(grade) + "○".repeat(cave.Rain.all.size - 1 - grade) + " "
-  size = "Cave {game.findings.open_cells().with_commas()} m²   "
-  [
-    Run { text: " Year {world.years.with_commas().pad_end(7)} ", style: strong },
-    Run { text: pace.pad_end(8), style: Style { color: :yellow } },
-    Run { text: "Rain " },
-    Run { text: if length is :shortest { "" } else { gauge }, style: Style { color: :cyan } },
-    Run { text: world.rain.name.pad_end(9), style: Style { color: :cyan } },
-    Run { text: if length is :usual { size } else { "" } },
-    Run { text: "Walkable {game.findings.walkable.size.with_commas()} m²", style: lit },
-  ]
 }
 
 // Lists the keys in as many rows as it takes. Each has a space before it, and the gap after it.

@@ -43,20 +43,6 @@ test "the keys fit under the picture in a window of 10 columns or more" {
   expect player.resize((each(10..=82), 24)).trim_end().ends_with("quit")
 }
 
-test "each figure of the survey is given under its own name" {
-  found = Survey {
-    walkable: Map(),
-    wet: 5,
-    cut_off: 7,
-    depth: 12,
-    tallest: 3,
-    dripstones: 1,
-    gorge: Set(),
-  }
-
-  expect details(found) == "12 m deep, 3 m tall, 1 dripstone. Left out: 5 m² wet, 7 m² cut off"
-}
-
 test "a hill is made to fit the window, within its limits" {
   (window, size) = each(((0, 0), (40, 28)), ((81, 25), (81, 44)), ((1000, 300), (400, 200)))
   cells = new_app(1, window).world.land.cells
@@ -82,10 +68,4 @@ test "a window of any width gives the size of hill that it always has" {
 
 test "free play at 80 by 24 has the same hill as a commission" {
   expect new_app(11, (80, 24)).world.land == App.new_commission(11).world.land
-}
-
-test "the top line has room at 60 columns for the largest cave, after a hundred million years" {
-  line = status(App.new_commission(1), :shortest).map(run => run.text).join("")
-  expect line == " Year 0       paused  Rain steady   Walkable 0 m²"
-  expect line.replace("0      ", "100,000,000").replace("0 m²", "80,000 m²").char_count() <= 60
 }

@@ -1,4 +1,5 @@
 // Wears a hill away for 300,000 years, which is too long for an ordinary test, and surveys it.
+import /src/survey_text
 import /src/view
 
 fn main() {
@@ -10,7 +11,7 @@ fn main() {
     world.change_rain(-4)
   })
 
-  report = view.report(game)
+  report = survey_text.report(game)
   Console.print(report)
   if not 380 <= game.findings.walkable.size <= 420 or report.contains("A wonder") {
     panic("it should count about 400 m², but says {report}")

@@ -1,6 +1,6 @@
 // A commission, from its explanation to its result.
 import ../advice
-import ../view
+import ../survey_text
 import ./player { Player, all_left, down, right, sure_to_win, up, winning_headline, winning_result }
 
 test "c starts a commission afresh in the same hill, as a window of 80 by 24 gives it" {
@@ -76,7 +76,7 @@ test "a win opens the survey, and its result stays when play carries on" {
   expect carried_on.contains(advice.for_cave(player.game.world, player.game.findings).words)
   _ = player.run_to(21_000)
   expect player.game.mode is :growing and player.press("\r").lines()[1] == " {winning_result}"
-  expect view.report(player.game).lines()[2..] == [winning_result]
+  expect survey_text.report(player.game).lines()[2..] == [winning_result]
   expect player.press("n").contains("Hall 0/200") and player.game.seed == 12
 }
 
@@ -85,10 +85,10 @@ test "a loss opens the survey with the goals missed, and c tries again" {
   var player = Player.on_commission(1)
   expect player.run_to(30_000).lines()[1]
     == " Commission lost in year 20,000. Missed: hall, grotto, trek"
-  expect view.report(player.game).lines()[2..]
+  expect survey_text.report(player.game).lines()[2..]
     == ["Commission lost in year 20,000: hall 84 m², grotto 1, trek 20 m"]
   _ = player.press("cq")
   expect player.session.has_quit()
-  expect view.report(player.game).lines()[2..]
+  expect survey_text.report(player.game).lines()[2..]
     == ["Commission unfinished in year 0: hall 0 m², grotto 0, trek 0 m"]
 }

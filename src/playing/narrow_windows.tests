@@ -1,6 +1,7 @@
 // A window that's too narrow for the words, or for the hill.
 import ../commission_text
 import ../reading
+import ../survey_text
 import ../view
 import ./player {
   Player, Window, down, halfway, left, right, winner, winning_headline, winning_result,
@@ -46,7 +47,7 @@ test "at 60 columns, the top line and a commission's line give every figure" {
 test "a win's figures are all there at 60 columns, and none is cut in a narrower window" {
   set_time_limit(120s)
   var player = winner()
-  (before, printed) = (player.frame().runs(), view.report(player.game))
+  (before, printed) = (player.frame().runs(), survey_text.report(player.game))
   result = player.resize((60, 24)).lines()[1]
   expect result.contains("gold") and reading.numbers(result) == ["7,530", "200", "39", "56"]
 
@@ -61,7 +62,7 @@ test "a win's figures are all there at 60 columns, and none is cut in a narrower
   expect player.frame().runs() == before
   _ = player.resize((45, 24))
   _ = player.press("q")
-  expect player.session.has_quit() and view.report(player.game) == printed
+  expect player.session.has_quit() and survey_text.report(player.game) == printed
   expect printed.ends_with(winning_result)
 }
 

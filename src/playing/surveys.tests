@@ -3,7 +3,7 @@ import ../marks
 import ../measures
 import ../paint
 import ../survey
-import ../view
+import ../survey_text
 import ./player { Player, down, up }
 
 // Hill 1 after 7,000 years, with its valley lowered and its rain stopped.
@@ -62,11 +62,12 @@ test "the screen and the printed report give the survey of the cave as it is" {
 
   lines = [
     "{found.verdict(player.game.world.land)}: {walkable} m² to walk, in hill 1 after 7,000 years",
-    view.details(found),
+    survey_text.details(found),
   ]
 
   shown = player.press("\r")
-  expect lines.all(line => shown.contains(line)) and view.report(player.game) == lines.join("\n")
+  expect lines.all(line => shown.contains(line))
+    and survey_text.report(player.game) == lines.join("\n")
 }
 
 test "tab marks each subject in turn with its figure, and then nothing" {
@@ -112,7 +113,7 @@ test "free play has the same figures by Tab, and no result" {
     expect player.press("\t").contains("Marked: {words}")
   }
 
-  expect view.report(player.game).lines().size == 2
+  expect survey_text.report(player.game).lines().size == 2
 }
 
 test "n starts the next hill at the window's new size, but only from the survey" {

@@ -1,6 +1,6 @@
 // Taking back a v.
 import ../app { App }
-import ../view
+import ../survey_text
 import ./player { Player, down, halfway, right, winner, winning_headline, winning_result }
 
 // The cave, what's walkable, the hall, the grotto and the trek, as a commission's screen gives
@@ -113,7 +113,7 @@ test "after a win, u takes the cave back, but the result stays and isn't judged 
   _ = player.press("v")
   expect player.run_to(8000).contains("Year 8,000 ") and player.game.mode is :growing
   expect player.press("\r").lines()[1] == " {winning_result}"
-    and view.report(player.game).lines()[2..] == [winning_result]
+    and survey_text.report(player.game).lines()[2..] == [winning_result]
 }
 
 test "after a loss, u takes the cave back, but the result stays" {
