@@ -28,12 +28,12 @@ pub type App {
   // It's none unless this cave began as a commission. A result stays here when play carries on.
   pub readonly commission: Commission? = none,
   // A commission explains itself until the first key.
-  pub is_briefing: Bool = false,
+  pub readonly is_briefing: Bool = false,
   pub readonly mode: Mode = :growing,
   // What the survey is pointing out.
   pub readonly marked: Marks? = none,
   // The stream that the arrow keys move.
-  pub selected: Stream = 0,
+  pub readonly selected: Stream = 0,
   pub readonly speed: Speed = :normal,
   pub readonly is_paused: Bool = false,
   // This drives the animation.
@@ -69,6 +69,12 @@ pub fn App.new_commission(seed: u32) -> App {
   App { ..App.new(seed, 80, 21), commission: :unfinished, is_briefing: true, is_paused: true }
 }
 
+// A new game of the same kind as this one. Free play fills a picture of this many characters.
+pub fn App.in_next_hill(self, columns: Int, rows: Int) -> App {
+  next = @seed +% 1
+  if @commission is none { App.new(next, columns, rows) } else { App.new_commission(next) }
+}
+
 pub fn App.is_being_judged(self) -> Bool { @commission is some(:unfinished) }
 
 pub fn App.standing(self) -> Standing {
@@ -79,6 +85,15 @@ pub fn App.change_world(edit self, change: fn(edit Cave)) {
   change(edit @world)
   @findings = survey.of(@world.land, @world.current)
   @marked = none
+}
+
+pub fn App.move_selected(edit self, by_sinks: Int) {
+  stream = @selected
+  @change_world((edit world) => world.move_stream(stream, by_sinks))
+}
+
+pub fn App.change_rain(edit self, by_grades: Int) {
+  @change_world((edit world) => world.change_rain(by_grades))
 }
 
 pub fn App.lower_valley(edit self) {
@@ -164,6 +179,8 @@ fn App.step_and_judge(edit self) {
   }
 }
 
+pub fn App.end_briefing(edit self) { @is_briefing = false }
+pub fn App.select(edit self, stream: Stream) { @selected = stream }
 pub fn App.select_next(edit self) { @selected = (@selected + 1) % cave.stream_count }
 pub fn App.toggle_pause(edit self) { @is_paused = not @is_paused }
 

@@ -19,7 +19,7 @@ test "the bottom of the hill is still shown when the keys take two rows" {
 
 test "a hill is shown cell for cell in the window that it was made for, over all of its keys" {
   var player = Player.new(1, (each(40..=82), each(18, 25)))
-  for keys in [game_keys[..], survey_keys[..]] {
+  for keys in [controls.game_keys[..], controls.survey_keys[..]] {
     cells = player.game.world.land.cells
     var whole = tui.Frame.new((cells.columns, cells.rows / 2))
     shown = player.screen()
