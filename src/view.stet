@@ -1,7 +1,7 @@
 // Lays out the screen: the top line, the picture, the line under it, and the keys.
 import colors { ColorSupport }
 import extra/term_ui as ui
-import extra/tui { Run, Style }
+import extra/tui { Style }
 import ./advice
 import ./app { App }
 import ./commission_text
@@ -13,11 +13,6 @@ import ./wording { Length }
 
 pub const tick = 100ms
 
-// The keys get as many rows as this text takes. That decides the size of a new hill, so rewording
-// it would change which hill a seed gives.
-const room_for_keys =
-  " 1-3 ←→ stream  ↑↓ rain  v valley  space pause  f fast  enter survey  q quit "
-
 const strong = Style { bold: true }
 
 // Starts a game whose hill fills a screen of this many columns and rows.
@@ -25,10 +20,29 @@ pub fn new_app(seed: u32, screen: (Int, Int)) -> App {
   App.new(seed, screen.0, picture_rows(screen))
 }
 
-// The picture has all but a row of text above it, one below it and the keys. It keeps that size in
-// the survey, which has fewer keys.
-pub fn picture_rows(screen: (Int, Int)) -> Size {
-  max(screen.1 - 2 - tui.wrap([Run { text: room_for_keys }], screen.0).size, 0)
+// The picture has all but a row of text above it, one below it and the rows for the keys.
+pub fn picture_rows(screen: (Int, Int)) -> Size { max(screen.1 - 2 - rows_for_keys(screen.0), 0) }
+
+// These rows are set aside whichever keys are listed. They decide how tall a new hill is, so a
+// change here would change which hill a seed gives.
+table rows_for_keys(columns: Size) -> Size {
+  0..=1   => 56
+  2       => 31
+  3       => 23
+  4       => 18
+  5       => 15
+  6       => 13
+  7       => 11
+  8..=10  => 10
+  11      => 9
+  12      => 8
+  13      => 7
+  14..=16 => 6
+  17..=19 => 5
+  20..=25 => 4
+  26..=39 => 3
+  40..=75 => 2
+  else    => 1
 }
 
 // This runs again after every key or timer, so change the state only inside a handler, such as
