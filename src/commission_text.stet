@@ -5,6 +5,12 @@ import ./hall
 import ./measures
 import ./wording { Length }
 
+// What follows a figure.
+table Units | area: Str | distance: Str {
+  written   | " m²"     | " m"
+  left_out  | ""        | ""
+}
+
 pub fn briefing() -> Text {
   """
     Grow a cave that has all of these at once, in steady rain or heavier:
@@ -21,11 +27,11 @@ pub fn briefing() -> Text {
 
 // Each figure against its goal, and then what's pressing.
 pub fn progress(now: Standing, length: Length = :usual) -> Text {
-  (area, metres, tick) = if length is :usual { (" m²", " m", " ✓") } else { ("", "", "✓") }
+  (units, tick) = if length is :usual { (Units.written, " ✓") } else { (Units.left_out, "✓") }
   [
-    "Hall {now.figures.hall}/{goals.hall}{area}{if_met(now, :hall, tick)}",
+    "Hall {now.figures.hall}/{goals.hall}{units.area}{if_met(now, :hall, tick)}",
     "Grotto {now.figures.grotto}/{goals.grotto}{if_met(now, :grotto, tick)}",
-    "Trek {now.figures.trek}/{goals.trek}{metres}{if_met(now, :trek, tick)}",
+    "Trek {now.figures.trek}/{goals.trek}{units.distance}{if_met(now, :trek, tick)}",
     if now.meets(:rain) { deadline(next_medal(now.year), length) } else { rain_warning(length) },
   ].join(if length is :shortest { " " } else { "  " })
 }
@@ -54,41 +60,47 @@ fn deadline(medal: Medal, length: Length) -> Text {
 
 // What a survey shows of the commission.
 pub fn banner(commission: Commission, now: Standing, length: Length = :usual) -> Text {
+  units: Units = if length is :shortest { :left_out } else { :written }
   match commission {
     :unfinished => progress(now, length)
-    :won(medal, judged) => match length {
-      :usual => summary(commission, now)
-      :short => "Won {medal.name}, year {judged.year.with_commas()}: {figures(judged, " m²", " m")}"
-      :shortest => "Won {medal.name} in {judged.year.with_commas()}: {figures(judged, "", "")}"
-    }
-    :lost(judged) => {
-      missed = Goal.all.filter(goal => not judged.meets(goal)).map(goal => goal.words)
-      opening = match length {
-        :usual => "Commission lost in year"
-        :short => "Lost in year"
-        :shortest => "Lost in"
-      }
-
-      "{opening} {judged.year.with_commas()}. Missed: {missed.join(", ")}"
-    }
+    :won(_, judged) => "{outcome(commission, judged, length)}: {figures(judged, units)}"
+    :lost(judged) => "{outcome(commission, judged, length)}. Missed: {missed_goals(judged)}"
   }
 }
 
 // The line to leave in the terminal. A result has the figures as they were judged.
 pub fn summary(commission: Commission, now: Standing) -> Text {
-  match commission {
-    :unfinished => "Commission unfinished {year_and_figures(now)}"
-    :won(medal, judged) => "Commission won, {medal.name}, {year_and_figures(judged)}"
-    :lost(judged) => "Commission lost {year_and_figures(judged)}"
+  standing = match commission {
+    :unfinished => now
+    :won(_, judged) | :lost(judged) => judged
+  }
+
+  "{outcome(commission, standing, :usual)}: {figures(standing, :written)}"
+}
+
+// How it has turned out, and in which year.
+fn outcome(commission: Commission, standing: Standing, length: Length) -> Text {
+  year = standing.year.with_commas()
+  match (commission, length) {
+    (:unfinished, _) => "Commission unfinished in year {year}"
+    (:won(medal, _), :usual) => "Commission won, {medal.name}, in year {year}"
+    (:won(medal, _), :short) => "Won {medal.name}, year {year}"
+    (:won(medal, _), :shortest) => "Won {medal.name} in {year}"
+    (:lost(_), :usual) => "Commission lost in year {year}"
+    (:lost(_), :short) => "Lost in year {year}"
+    (:lost(_), :shortest) => "Lost in {year}"
   }
 }
 
-fn year_and_figures(standing: Standing) -> Text {
-  "in year {standing.year.with_commas()}: {figures(standing, " m²", " m")}"
+fn figures(standing: Standing, units: Units) -> Text {
+  found = standing.figures
+  [
+    "hall {found.hall.with_commas()}{units.area}",
+    "grotto {found.grotto.with_commas()}",
+    "trek {found.trek.with_commas()}{units.distance}",
+  ].join(", ")
 }
 
-fn figures(standing: Standing, area: Str, metres: Str) -> Text {
-  found = standing.figures
-  "hall {found.hall.with_commas()}{area}, grotto {found.grotto.with_commas()}, "
-    + "trek {found.trek.with_commas()}{metres}"
+fn missed_goals(judged: Standing) -> Text {
+  Goal.all.filter(goal => not judged.meets(goal)).map(goal => goal.words).join(", ")
 }

@@ -46,6 +46,12 @@ test "a loss names just the goals that were missed when it was judged, and fits 
   expect line == "Commission lost in year 20,000. Missed: {missed}" and line.char_count() < 80
 }
 
+test "a loss has shorter words for a narrow window" {
+  (length, opening) = each((Length.short, "Lost in year 20,000"), (:shortest, "Lost in 20,000"))
+  judged = standing(20_000, 200, 24, 44)
+  expect banner(:lost(judged), judged, length) == "{opening}. Missed: grotto, trek"
+}
+
 test "a result has the figures that were judged, and an unfinished one has them as they stand" {
   (judged, now) = (standing(20_000, 1204, 31, 67), standing(19_990, 1, 2, 3))
   figures = "in year 20,000: hall 1,204 m², grotto 31, trek 67 m"
