@@ -1,4 +1,5 @@
 import random
+import ./cave { Action, act }
 import ./hill { Hill }
 import ./measures { Measures }
 
@@ -15,8 +16,8 @@ fn App.steer_to(edit self, sink: Int) {
   }
 }
 
-fn App.choose_rain(edit self, rain: cave.Rain) {
-  @change_world((edit world) => world.change_rain(Int(rain) - Int(world.rain)))
+pub fn choose_rain(edit game: App, rain: cave.Rain) {
+  game.change_rain(Int(rain) - Int(game.world.rain))
 }
 
 fn App.lower_often(edit self, times: Int) {
@@ -26,7 +27,7 @@ fn App.lower_often(edit self, times: Int) {
 // Plays hill 11 as far as its last key, which wins it in year 7,530.
 fn App.play_for_gold(edit self) {
   @steer_to(0)
-  @choose_rain(:monsoon)
+  choose_rain(edit self, :monsoon)
   @lower_often(2)
   run_to(edit self, 5000)
   @lower_often(4)
@@ -64,7 +65,7 @@ test "a later win is silver" {
   set_time_limit(120s)
   var game = App.new_commission(5)
   game.steer_to(0)
-  game.choose_rain(:heavy)
+  choose_rain(edit game, :heavy)
   run_to(edit game, 5000)
   game.lower_often(4)
   run_to(edit game, 11_000)
@@ -117,27 +118,16 @@ test "whatever the speed, pauses and surveys, it's won in the first year that me
   }
 }
 
-type Control = lower | rain(Int) | steer(cave.Stream, Int) | century
-
-fn apply(edit world: Cave, control: Control) {
-  match control {
-    :lower => world.lower_valley()
-    :rain(by) => world.change_rain(by)
-    :steer(stream, by) => world.move_stream(stream, by)
-    :century => for _ in 0..10 { world.step() }
-  }
-}
-
 // The plain version of u, which forgets the last v that moved the river, and all that came after.
-fn forget_a_lowering(edit controls: List<Control>, start: Cave) {
-  var world = copy start, kept = controls.size
-  for at, control in controls {
+fn forget_a_lowering(edit actions: List<Action>, start: Cave) {
+  var world = copy start, kept = actions.size
+  for at, action in actions {
     river_row = world.land.river_row
-    apply(edit world, control)
+    act(edit world, action)
     if world.land.river_row != river_row { kept = at }
   }
 
-  controls.truncate(kept)
+  actions.truncate(kept)
 }
 
 fn parts_of(world: Cave) -> (Hill, [Size; 3], cave.Rain, Int, Size) {
@@ -150,34 +140,34 @@ test "after any controls, the cave is the one that grows without those that u to
   // This cave has chambers wide enough for their roofs to fall, which they do by chance.
   var first = App.new(2, 40, 14), roof_falls = 0
   first.steer_to(0)
-  first.choose_rain(:monsoon)
+  choose_rain(edit first, :monsoon)
   run_to(edit first, 5000)
   for seed in 0..12 {
-    var game = copy first, controls = List<Control>(), rng = random.new(seed)
+    var game = copy first, actions = List<Action>(), rng = random.new(seed)
     for _ in 0..40 {
-      by = 2 * rng.below(2) - 1
-      control: Control = match rng.below(10) {
+      way = rng.below(2) == 1
+      action: Action = match rng.below(10) {
         0 | 1 => {
           game.undo_lowering()
-          forget_a_lowering(edit controls, first.world)
+          forget_a_lowering(edit actions, first.world)
           continue
         }
         2..=4 => :lower
-        5 => :rain(by)
-        6 => :steer(rng.below(3), by)
-        else => :century
+        5 => :rain(way)
+        6 => :move(rng.below(3), way)
+        else => :wait
       }
 
-      controls.push(control)
-      if control is :lower {
+      actions.push(action)
+      if action is :lower {
         game.lower_valley()
       } else {
-        game.change_world((edit world) => apply(edit world, control))
+        game.change_world((edit world) => act(edit world, action))
       }
     }
 
     var plain = copy first.world
-    for control in controls { apply(edit plain, control) }
+    for action in actions { act(edit plain, action) }
     expect parts_of(game.world) == parts_of(plain)
     roof_falls += plain.roof_falls - first.world.roof_falls
   }

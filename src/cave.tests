@@ -1,8 +1,9 @@
 import ./water
 
-type Action = wait | move(Stream, Bool) | rain(Bool) | lower
+// What a player can do to a cave. Waiting takes a century, and true is to the right, or more rain.
+pub type Action = wait | move(Stream, Bool) | rain(Bool) | lower
 
-fn act(edit world: Cave, action: Action) {
+pub fn act(edit world: Cave, action: Action) {
   match action {
     :wait => for _ in 0..10 { world.step() }
     :move(stream, is_right) => world.move_stream(stream, if is_right { 1 } else { -1 })

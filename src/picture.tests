@@ -537,7 +537,7 @@ test "with 16 or 256 colors, each thing keeps colors of its own, in every rain a
   }
 
   for rain in cave.Rain.all {
-    grown.change_world((edit world) => world.change_rain(Int(rain) - Int(world.rain)))
+    app.choose_rain(edit grown, rain)
     for size in [(40, 14), (50, 19)] {
       add_colors(grown, size, palette, edit seen)
       grown.start_survey()
@@ -570,7 +570,7 @@ test "with 16 or 256 colors, each stream's arrow and number stand out" (
 ) {
   palette: ColorSupport = if has_256 { :ansi256 } else { :ansi16 }
   var game = App.new(seed, 60, 14)
-  game.change_world((edit world) => world.change_rain(Int(rain) - Int(world.rain)))
+  app.choose_rain(edit game, rain)
   frame = reading.on_terminal(drawn(game, (60, 14), palette), palette)
   styles = ["▼", "1", "2", "3"].flat_map(glyph => reading.styles_of(frame, glyph))
   expect styles.size == 6 and styles.all(reading.stands_out)
@@ -586,7 +586,7 @@ test "down to half its width, any hill shows the whole column under any stream's
   columns = width - Int(left_out) % (width / 2 + 1)
   var game = App.new(seed, width, 14)
   sink = Int(choice) % game.world.land.sinks.size
-  game.change_world((edit world) => world.move_stream(0, sink - world.streams[0]))
+  game.move_selected(sink - game.world.streams[0])
   top = game.world.sink_of(0)
   whole = reading.glyphs(drawn(game, (width, 14), :true_color), 0, 14)
   narrow = reading.glyphs(drawn(game, (columns, 14), :true_color), 0, 14)
