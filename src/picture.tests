@@ -1,24 +1,11 @@
 import random
 import ./cell { Cell }
+import ./picture/samples {
+  Columns, Rows, Thing, drawn, game_in, grown_game, jumbled_game, letters_of, plain_blocks,
+  surveyed_jumble, thing_at,
+}
 import ./reading
-import ./sketch { at, hill_of, jumble, sides }
-import ./water_table
-
-// A game with a cave in it, part of which is still flooded.
-fn grown_game() -> App {
-  var game = App.new(2, 40, 14)
-  game.change_world((edit world) => {
-    for _ in 0..600 { world.step() }
-  })
-
-  game
-}
-
-fn game_in(land: Hill, sink: Spot, rain: cave.Rain) -> App {
-  var game = App.new(1, 40, 14)
-  game.change_world((edit world) => { world = cave.in_hill(land, sink, rain) })
-  game
-}
+import ./sketch { at, hill_of, sides }
 
 // The character that shows this cell and the one below it, at the hill's own size.
 fn own_tile(game: App, top: Spot, palette: ColorSupport) -> Tile {
@@ -106,17 +93,12 @@ test "each stream's arrow is just above its sink" {
   expect frame.text().lines()[sink.y / 2 - 1].char_list()[sink.x] == '▼'
 }
 
-// What's in the two cells of a character.
-data Contents { has_stone: Bool, has_water: Bool, has_light: Bool }
-
-// Each character that's drawn without color in hills of any shape, with what it stood for. It looks
-// while they grow, as the light spreads, and once all is lit.
-fn plain_characters() -> Set<(Char, Contents)> {
-  var seen = Set<(Char, Contents)>()
+// Each character that's drawn without color in hills of any shape, with the letters of any stone,
+// water and light in it. It looks while they grow, as the light spreads, and once all is lit.
+fn colorless_characters() -> Set<(Char, Text)> {
+  var seen = Set<(Char, Text)>()
   for seed in 0..150 {
-    land = jumble(seed)
-    sink = water_table.find(land, 0).order.last() else panic("there's a river")
-    var game = game_in(land, sink, cave.Rain.all[seed % 5])
+    var game = jumbled_game(seed)
     add_characters(game, edit seen)
     game.start_survey()
     for ticks in [1, 20] {
@@ -128,31 +110,24 @@ fn plain_characters() -> Set<(Char, Contents)> {
   seen
 }
 
-fn add_characters(game: App, edit seen: Set<(Char, Contents)>) {
-  (land, current) = (game.world.land, game.world.current)
-  for top in land.cells.spots().filter(spot => spot.y % 2 == 0) {
-    pair = [top, at(top.x, top.y + 1)]
-    spaces = pair.filter(spot => land.cell(spot).is_open() or land.cell(spot).kind is :outdoors)
-    contents = Contents {
-      has_stone: pair.any(spot => land.cell(spot).kind is :rock | :crack | :rubble),
-      has_water: spaces.any(spot => land.is_river(spot) or current.is_wet(spot)),
-      has_light: pair.any(spot => is_lit(game, spot)),
-    }
-
+fn add_characters(game: App, edit seen: Set<(Char, Text)>) {
+  for top in game.world.land.cells.spots().filter(spot => spot.y % 2 == 0) {
+    letters = letters_of(game, [top, top.below()])
+    contents = ["#", "~", "L"].filter(letter => letters.contains(letter)).join("")
     seen.add((own_tile(game, top, :no_color).glyph, contents))
   }
 }
 
 test "without color, a block is stone, light can be seen, and nothing else looks like water" {
-  seen = plain_characters()
+  seen = colorless_characters()
 
   // Two cells can hold any of these, short of all three.
   expect Set.of(seen.map(((_, contents)) => contents)).size == 7
   for (glyph, contents) in seen {
-    expect if glyph is '▀' | '▄' | '█' { contents.has_stone }
-    expect if contents.has_light { glyph != ' ' }
+    expect if glyph is '▀' | '▄' | '█' { contents.contains("#") }
+    expect if contents.contains("L") { glyph != ' ' }
     for (other_glyph, other) in seen {
-      expect if contents.has_water and other_glyph == glyph { other == contents }
+      expect if contents.contains("~") and other_glyph == glyph { other == contents }
     }
   }
 }
@@ -160,20 +135,18 @@ test "without color, a block is stone, light can be seen, and nothing else looks
 test "a mark shows just its own cells, and looks like nothing else, with or without color" {
   var glyphs = Set<Char>()
   for seed in 0..60 {
-    land = jumble(seed)
-    sink = water_table.find(land, 0).order.last() else panic("there's a river")
-    var game = game_in(land, sink, cave.Rain.all[seed % 5])
+    var game = jumbled_game(seed)
     game.start_survey()
     for _ in 0..4 {
       game.tick()
       game.mark_next()
       cells = game.marked?.cells else panic("there are four subjects")
-      for top in land.cells.spots().filter(spot => spot.y % 2 == 0) {
+      for top in game.world.land.cells.spots().filter(spot => spot.y % 2 == 0) {
         halves = (cells.has(top), cells.has(at(top.x, top.y + 1)))
-        plain = own_tile(game, top, :no_color).glyph
-        expect (plain is 'X' | '*', plain is 'X' | 'x') == halves
+        glyph = own_tile(game, top, :no_color).glyph
+        expect (glyph is 'X' | '*', glyph is 'X' | 'x') == halves
         expect halves_in_mark_color(own_tile(game, top, :true_color)) == halves
-        glyphs.add(plain)
+        glyphs.add(glyph)
       }
     }
   }
@@ -191,33 +164,6 @@ fn halves_in_mark_color(tile: Tile) -> (Bool, Bool) {
     '▄' => (paper, ink)
     else => (paper, paper)
   }
-}
-
-// A hill of any shape, which is 14 by 12 cells, in a survey whose light has finished spreading.
-fn surveyed_jumble(seed: Int) -> App {
-  land = jumble(seed)
-  sink = water_table.find(land, 0).order.last() else panic("there's a river")
-  var game = game_in(land, sink, cave.Rain.all[seed % 5])
-  game.start_survey()
-  for _ in 0..30 { game.tick() }
-  game
-}
-
-// The sizes of pictures that have room for a jumble.
-type Columns = Int where 14 <= it <= 60
-type Rows = Int where 6 <= it <= 30
-
-fn drawn(game: App, size: (Size, Size), palette: ColorSupport) -> Frame {
-  var frame = Frame.new(size)
-  draw(edit frame, game, palette)
-  frame
-}
-
-// The cell that belongs in each half character, worked out without the game's own code.
-fn plain_blocks(land: Hill, columns: Size, rows: Size) -> grid.Grid<Spot> {
-  grid.filled_by(columns, 2 * rows, half => {
-    at(half.x * land.cells.columns / columns, half.y * land.cells.rows / (2 * rows))
-  })
 }
 
 test "light and marks cover just the blocks of their cells" (
@@ -387,7 +333,7 @@ test "each half of an enlarged picture shows what's in its own cell, with or wit
 
     halves = [0, 1].map(half => at(place.x, 2 * place.y + half))
     glyph = glyphs.at(place)
-    expect meanings(glyph).has(halves.map(half => meaning_of(game, blocks.at(half))).join(""))
+    expect meanings(glyph).has(letters_of(game, halves.map(half => blocks.at(half))))
     expect if glyph is '▾' | '▴' | '▼' | '▲' {
       halves.any(half => land.cell(blocks.at(half)).is_dripstone())
     }
@@ -419,17 +365,7 @@ test "without color, a cell that dripstone fills looks like nothing else, at any
   }
 }
 
-// # is stone, D is dripstone that fills its cell, L is light, ~ is water and . is anything else.
-fn meaning_of(game: App, spot: Spot) -> Text {
-  (land, current) = (game.world.land, game.world.current)
-  here = land.cell(spot)
-  if here.kind is :rock | :crack | :rubble { return "#" }
-  if here.is_filled() { return "D" }
-  if game.mode is :surveying(_) and game.findings.walkable.has(spot) { return "L" }
-  if land.is_river(spot) or current.is_wet(spot) { "~" } else { "." }
-}
-
-// What a symbol may stand for without color, top half first.
+// The letters of what a symbol may stand for without color, top half first.
 table meanings(glyph: Char) -> List<Text> {
   '█'               => ["##"]
   '▀'               => ["#.", "#L"]
@@ -476,23 +412,6 @@ test "an enlarged crack is still one line where it runs between heaps of rubble"
   expect level.all(spot => spot.y == level[0].y) and blocks.at(at(level[0].x, 0)).x == 0
   for x in level[0].x..columns {
     expect level.has(at(x, level[0].y)) == (blocks.at(at(x, 0)).x < 6)
-  }
-}
-
-// What a player has to tell apart by color. `bedrock` is solid, and under the grass.
-type Thing = sky | grass | bedrock | water | rubble | full_dripstone | counted | marked | other
-
-fn thing_at(game: App, spot: Spot) -> Thing {
-  land = game.world.land
-  if game.marked is some(shown) and shown.cells.has(spot) { return :marked }
-  if meaning_of(game, spot) == "L" { return :counted }
-  match land.cell(spot).kind {
-    :rock => if land.cell(spot.above()).kind is :outdoors { :grass } else { :bedrock }
-    :rubble => :rubble
-    :hollow | :outdoors if meaning_of(game, spot) == "~" => :water
-    :outdoors => :sky
-    :hollow if game.findings.gorge.has(spot) => :sky
-    else => if land.cell(spot).is_filled() { :full_dripstone } else { :other }
   }
 }
 
@@ -556,7 +475,7 @@ test "with 16 or 256 colors, each thing keeps colors of its own, in every rain a
         (:sky, :grass | :bedrock | :water) | (:water, :grass | :bedrock) =>
           expect reading.are_plainly_different(color, other_color)
         (:bedrock, :rubble | :full_dripstone) => expect color != other_color
-        (:counted | :marked, _) => expect (color == other_color) == (thing == other)
+        (:lit | :marked, _) => expect (color == other_color) == (thing == other)
         else => {}
       }
     }
