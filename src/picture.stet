@@ -5,12 +5,12 @@ import extra/tui { Frame, Style }
 import ./app { App }
 import ./cave
 import ./cell
-import ./flow
 import ./grid { Spot }
 import ./hill { Hill }
 import ./layout { Layout, Patch }
 import ./paint { Paint }
-import ./water
+import ./picture/cell_colors { lit_paint, sky_paint, space_paint, unlit, water_paint }
+import ./picture/scene { has_raindrop, is_lit, is_marked, is_stone, shows_water }
 
 data Tile { glyph: Char, ink: Paint, paper: Paint }
 
@@ -110,8 +110,6 @@ fn tile_at(game: App, top: Patch, bottom: Patch, look: Look) -> Tile {
   }
 }
 
-fn is_marked(game: App, spot: Spot) -> Bool { game.marked is some(shown) and shown.cells.has(spot) }
-
 // It's none if neither cell is marked. Nothing else is drawn in a mark's color, or with its shapes.
 fn marked_tile(game: App, top: Spot, bottom: Spot, has_color: Bool) -> Tile? {
   match (is_marked(game, top), is_marked(game, bottom)) {
@@ -179,96 +177,6 @@ fn plain_dripstone_glyph(land: Hill, top: Spot, bottom: Spot) -> Char? {
   dripstone_glyph(land, top, bottom).map(glyph => if glyph == pillar { '║' } else { glyph })
 }
 
-fn is_stone(land: Hill, spot: Spot) -> Bool { land.cell(spot).kind is :rock | :crack | :rubble }
-
-fn shows_water(world: cave.Cave, spot: Spot) -> Bool {
-  world.land.is_river(spot) or world.current.is_wet(spot)
-}
-
-// A gorge is drawn as the outdoors is, so that the player sees the cave being lost.
-fn is_open_air(game: App, spot: Spot) -> Bool {
-  game.world.land.cell(spot).kind is :outdoors or game.findings.gorge.has(spot)
-}
-
-fn is_lit(game: App, spot: Spot) -> Bool {
-  game.mode is :surveying(steps_lit)
-    and game.findings.walkable.get(spot) is some(steps)
-    and steps <= steps_lit
-}
-
-// The survey is made at dusk, and lights just the cells that it counts.
-fn lit_paint(game: App, spot: Spot) -> Paint {
-  if is_lit(game, spot) { paint.lamplight } else { unlit(game, paint_at(game, spot)) }
-}
-
-fn unlit(game: App, by_day: Paint) -> Paint {
-  if game.mode is :growing { by_day } else { by_day.at_dusk() }
-}
-
-fn paint_at(game: App, spot: Spot) -> Paint {
-  world = game.world
-  match world.land.cell(spot).kind {
-    :rock => stone_paint(world.land, spot)
-    :crack => cracked_paint(game, spot)
-    :rubble => paint.rubble.toward(paint.darkness, F64((spot.x + spot.y) % 2) / 4.0)
-    :stalactite | :stalagmite => dripstone_paint(game, spot)
-    else => space_paint(game, spot)
-  }
-}
-
-// The water or air in a cell.
-fn space_paint(game: App, spot: Spot) -> Paint {
-  world = game.world
-  if shows_water(world, spot) { return water_paint(game, spot) }
-  sky = sky_paint(world, spot)
-  if is_open_air(game, spot) { sky } else { paint.darkness.mixed_with(sky, daylight(game, spot)) }
-}
-
-// Daylight reaches a few metres down a sinkhole, or down a shaft in the floor of a gorge.
-fn daylight(game: App, spot: Spot) -> F64 {
-  for depth in 1..=4 {
-    overhead = spot.moved(0, -depth)
-    if is_open_air(game, overhead) { return 1.0 - F64(depth) / 5.0 }
-    if not game.world.land.cell(overhead).is_open() { break }
-  }
-
-  0.0
-}
-
-fn dripstone_paint(game: App, spot: Spot) -> Paint {
-  growth = F64(game.world.land.cell(spot).stone) / F64(cell.metre)
-  space_paint(game, spot).mixed_with(paint.calcite, 0.9 * growth)
-}
-
-fn sky_paint(world: cave.Cave, spot: Spot) -> Paint {
-  clear = paint.high_sky.toward(paint.low_sky, F64(spot.y) / F64(world.land.cells.rows))
-  clear.toward(paint.storm, F64(world.rain.amount) / 7.0)
-}
-
-fn stone_paint(land: Hill, spot: Spot) -> Paint {
-  if land.cell(spot.above()).kind is :outdoors and spot.x < land.cliff[0] { return paint.grass }
-  paint.hard_rock.toward(paint.soft_rock, land.softness.at(spot) - 0.45)
-}
-
-// As a crack widens, its cell takes on the color of what's in it.
-fn cracked_paint(game: App, spot: Spot) -> Paint {
-  inside = if shows_water(game.world, spot) { paint.still_water } else { paint.darkness }
-  openness = F64(game.world.land.width(spot)) / F64(cell.metre)
-  stone_paint(game.world.land, spot).toward(inside, 0.8 * openness)
-}
-
-// Running water is bright while it's fresh, and dull once it's saturated. Ripples travel down and
-// to the right, as most water does.
-fn water_paint(game: App, spot: Spot) -> Paint {
-  passing = game.world.current.passing.at(spot)
-  if passing.volume == 0 { return paint.still_water }
-  freshness = F64(passing.hunger) / F64(passing.volume * water.solubility)
-  running = paint.saturated_water.toward(paint.fresh_water, 1.3 * freshness)
-  is_crest = (spot.x + spot.y - game.ticks).floor_mod(6) == 0
-  rippled = running.toward(paint.foam, if is_crest { 0.35 } else { 0.0 })
-  paint.still_water.toward(rippled, F64(passing.volume) / F64(flow.brook))
-}
-
 // Two cells of air, water or dripstone.
 fn space_tile(game: App, top: Spot, bottom: Spot, upper: Paint, lower: Paint) -> Tile {
   match (is_lit(game, top), is_lit(game, bottom)) {
@@ -327,13 +235,6 @@ fn glyph_for_dripstone(cells: [cell.Cell]) -> Char? {
     5..=16 => if hanging > standing { '▼' } else { '▲' }
     else => pillar
   }
-}
-
-// The drops are scattered by a hash of where they were when the game began.
-fn has_raindrop(game: App, top: Spot, bottom: Spot) -> Bool {
-  scatter = u64.wrap(top.x * 7919 + top.y / 2 - game.ticks) *% 0x9e37_79b9_7f4a_7c15
-  chance = ((scatter ^ (scatter >> 29)) *% 0xbf58_476d_1ce4_e5b9) >> 58
-  chance < 2 * game.world.rain.amount and is_open_air(game, bottom)
 }
 
 // Draws the cracks in a character of stone as lines, toward each side that water could leave by.
