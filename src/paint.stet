@@ -73,6 +73,10 @@ pub fn Paint.color(self, palette: ColorSupport) -> tui.Color {
   }
 }
 
+pub fn style(ink: Paint, paper: Paint, palette: ColorSupport) -> tui.Style {
+  tui.Style { color: ink.color(palette), background: paper.color(palette) }
+}
+
 // Coarse steps keep a slowly changing cell from being sent to the terminal in every frame.
 fn level(part: F64) -> u8 { u8((part / 4.0).to_int_clamped(0, 63) * 4) }
 

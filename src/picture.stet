@@ -1,16 +1,16 @@
 // Draws the cross-section. Each half of a character shows a cell. Those are neighbors, one above
 // the other, or in a stretched picture they may be the same cell.
 import colors { ColorSupport }
-import extra/tui { Frame, Style }
+import extra/tui { Frame }
 import ./app { App }
-import ./cave
 import ./cell
 import ./grid { Spot }
 import ./hill { Hill }
-import ./layout { Layout, Patch }
+import ./layout { Patch }
 import ./paint { Paint }
-import ./picture/cell_colors { lit_paint, sky_paint, space_paint, unlit, water_paint }
+import ./picture/cell_colors { lit_paint, space_paint, unlit, water_paint }
 import ./picture/scene { has_raindrop, is_lit, is_marked, is_stone, shows_water }
+import ./picture/stream_labels
 
 data Tile { glyph: Char, ink: Paint, paper: Paint }
 
@@ -34,48 +34,11 @@ pub fn draw(edit frame: Frame, game: App, palette: ColorSupport) {
     (upper, lower) = (fit.down.locate(2 * row), fit.down.locate(2 * row + 1))
     for column, across in columns {
       tile = tile_at(game, layout.patch(across, upper), layout.patch(across, lower), look)
-      frame.put(column, row, "{tile.glyph}", style_of(tile.ink, tile.paper, palette))
+      frame.put(column, row, "{tile.glyph}", paint.style(tile.ink, tile.paper, palette))
     }
   }
 
-  if game.mode is :surveying(_) { return }
-
-  // The selected stream is drawn last, so that it's never hidden.
-  for turn in 1..=cave.stream_count {
-    draw_stream(edit frame, game, fit, (game.selected + turn) % cave.stream_count, palette)
-  }
-}
-
-fn style_of(ink: Paint, paper: Paint, palette: ColorSupport) -> Style {
-  Style { color: ink.color(palette), background: paper.color(palette) }
-}
-
-// Draws a stream as an arrow into its sink, under the numbers of all the streams that sink there.
-fn draw_stream(
-  edit frame: Frame,
-  game: App,
-  fit: Layout,
-  stream: cave.Stream,
-  palette: ColorSupport,
-) {
-  world = game.world
-  sink = world.sink_of(stream)
-  (column, row) = (fit.across.middle(sink.x), fit.down.start(sink.y) / 2)
-  frame.put(column, row - 1, "▼", style_of(paint.arrow, sky_paint(world, sink.above()), palette))
-
-  var numbers = ""
-  for other, place in world.streams {
-    if place == world.streams[stream] { numbers.add_int(other + 1) }
-  }
-
-  (label, ink, paper) = if stream == game.selected {
-    ("◂{numbers}▸", paint.darkness, paint.chosen_label)
-  } else {
-    (" {numbers} ", paint.foam, paint.label)
-  }
-
-  style = Style { ..style_of(ink, paper, palette), bold: true }
-  frame.put(column - 1, max(row - 2, 0), label, style)
+  if game.mode is :growing { stream_labels.draw(edit frame, game, fit, palette) }
 }
 
 spec fn is_bedrock_or_rubble(land: Hill, spot: Spot) -> Bool {
