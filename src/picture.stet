@@ -9,7 +9,8 @@ import ./hill { Hill }
 import ./layout { Patch }
 import ./paint { Paint }
 import ./picture/cell_colors { lit_paint, space_paint, unlit, water_paint }
-import ./picture/scene { has_raindrop, is_lit, is_marked, is_stone, shows_water }
+import ./picture/crack_lines
+import ./picture/scene { has_half_block, has_raindrop, is_lit, is_marked, is_stone, shows_water }
 import ./picture/stream_labels
 
 data Tile { glyph: Char, ink: Paint, paper: Paint }
@@ -19,9 +20,6 @@ data Look { palette: ColorSupport, is_enlarged: Bool }
 
 fn Look.has_color(self) -> Bool { @palette is not :plain | :no_color }
 fn Look.has_few_colors(self) -> Bool { @palette is :ansi16 | :ansi256 }
-
-// A crack this wide is drawn with a heavy line.
-const heavy_width = cell.metre / 10
 
 // The picture is stretched to fill the frame, which needn't be the one that the hill was made for.
 pub fn draw(edit frame: Frame, game: App, palette: ColorSupport) {
@@ -200,7 +198,7 @@ fn glyph_for_dripstone(cells: [cell.Cell]) -> Char? {
   }
 }
 
-// Draws the cracks in a character of stone as lines, toward each side that water could leave by.
+// Two cells of stone, with the line of any crack in them.
 fn stone_tile(
   game: App,
   top: Patch,
@@ -209,65 +207,31 @@ fn stone_tile(
   lower: Paint,
   look: Look,
 ) -> Tile {
-  land = game.world.land
-  (top_width, bottom_width) = (shown_width(land, top, look), shown_width(land, bottom, look))
-  (wider, width) = if top_width > bottom_width { (top, top_width) } else { (bottom, bottom_width) }
-  is_rubble = land.cell(wider.spot).kind is :rubble
-  if is_rubble or width == 0 {
-    // Without color, half blocks would open gaps in an enlarged cell.
-    is_split = if look.is_enlarged {
-      look.has_color() and upper != lower
-    } else {
-      is_rubble or upper == paint.grass or (look.has_few_colors() and upper.stuff != lower.stuff)
-    }
-
-    return Tile { glyph: if is_split { '▀' } else { '█' }, ink: upper, paper: lower }
+  if crack_lines.line_in(game.world.land, top, bottom, look.is_enlarged) is some(line) {
+    return cracked_tile(game, line, upper, lower)
   }
 
-  up = line_leaves(land, top, 0, -1, look)
-  down = line_leaves(land, bottom, 0, 1, look)
-  left = line_leaves(land, top, -1, 0, look) or line_leaves(land, bottom, -1, 0, look)
-  right = line_leaves(land, top, 1, 0, look) or line_leaves(land, bottom, 1, 0, look)
-  lines = if width >= heavy_width { heavy_lines } else { light_lines }
-  is_wet = shows_water(game.world, wider.spot)
+  is_split = if look.is_enlarged {
+    // Without color, half blocks would open gaps in an enlarged cell.
+    look.has_color() and upper != lower
+  } else if look.has_few_colors() {
+    // Neither half may be shown in the shades of another stuff.
+    has_half_block(game, top.spot, bottom.spot) or upper.stuff != lower.stuff
+  } else {
+    has_half_block(game, top.spot, bottom.spot)
+  }
+
+  Tile { glyph: if is_split { '▀' } else { '█' }, ink: upper, paper: lower }
+}
+
+fn cracked_tile(game: App, line: crack_lines.Line, upper: Paint, lower: Paint) -> Tile {
+  is_wet = shows_water(game.world, line.crack)
 
   // With few colors, rubble behind a line is still rubble, and bedrock under grass is still gray.
   stuff = if upper.stuff is :rubble { upper.stuff } else { lower.stuff }
   Tile {
-    glyph: lines[Int(up) + 2 * Int(down) + 4 * Int(left) + 8 * Int(right)],
-    ink: if is_wet { water_paint(game, wider.spot) } else { paint.dry_crack },
+    glyph: line.glyph,
+    ink: if is_wet { water_paint(game, line.crack) } else { paint.dry_crack },
     paper: Paint { ..upper.toward(lower, 0.5), stuff },
   }
 }
-
-// Away from its line, a crack's block is solid. So is enlarged rubble, which would otherwise hide
-// the line of a crack that shares its character.
-fn shown_width(land: Hill, patch: Patch, look: Look) -> cell.Stone {
-  is_shown = if land.cell(patch.spot).kind is :crack {
-    is_on_line(land, patch)
-  } else {
-    not look.is_enlarged
-  }
-
-  if is_shown { land.width(patch.spot) } else { 0 }
-}
-
-// A crack's line runs straight from the middle of its block toward each cell that it's linked to.
-// Blocks that are side by side have their middles in line, so the lines meet.
-fn is_on_line(land: Hill, patch: Patch) -> Bool {
-  (patch.right == 0 or patch.down == 0)
-    and is_linked(land, patch.spot, patch.right.sign(), patch.down.sign())
-}
-
-fn line_leaves(land: Hill, patch: Patch, right: Int, down: Int, look: Look) -> Bool {
-  next = Patch { ..patch, right: patch.right + right, down: patch.down + down }
-  shown_width(land, patch, look) > 0 and is_on_line(land, next)
-}
-
-fn is_linked(land: Hill, spot: Spot, right: Int, down: Int) -> Bool {
-  land.width(spot) > 0 and land.cell(spot.moved(right, down)).width() > 0
-}
-
-// These are in order of their sides, where up is 1, down is 2, left is 4 and right is 8.
-const light_lines: List<Char> = "·╵╷│╴╯╮┤╶╰╭├─┴┬┼".char_list()
-const heavy_lines: List<Char> = "•╹╻┃╸┛┓┫╺┗┏┣━┻┳╋".char_list()

@@ -10,6 +10,14 @@ pub fn has_grass(land: Hill, spot: Spot) -> Bool {
   land.cell(spot.above()).kind is :outdoors and spot.x < land.cliff[0]
 }
 
+// Unless the picture is enlarged, a character of stone with no line is a half block if it has
+// rubble, or grass by day.
+pub fn has_half_block(game: App, top: Spot, bottom: Spot) -> Bool {
+  land = game.world.land
+  if land.cell(top).kind is :rubble or land.cell(bottom).kind is :rubble { return true }
+  game.mode is :growing and has_grass(land, top)
+}
+
 pub fn shows_water(world: cave.Cave, spot: Spot) -> Bool {
   world.land.is_river(spot) or world.current.is_wet(spot)
 }
