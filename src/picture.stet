@@ -10,6 +10,7 @@ import ./layout { Patch }
 import ./paint { Paint }
 import ./picture/cell_colors { lit_paint, space_paint, unlit, water_paint }
 import ./picture/crack_lines
+import ./picture/dripstone_symbols { symbol_in }
 import ./picture/scene { has_half_block, has_raindrop, is_lit, is_marked, is_stone, shows_water }
 import ./picture/stream_labels
 
@@ -127,33 +128,28 @@ fn plain_glyph(game: App, top: Spot, bottom: Spot) -> Char? {
     (:filled, :water) => '▽'
     (:water, :filled) => '△'
     (:stone, _) | (_, :stone) => none
-    (:light, :other) => plain_dripstone_glyph(land, top, bottom) else '˙'
-    (:other, :light) => plain_dripstone_glyph(land, top, bottom) else '.'
-    else => plain_dripstone_glyph(land, top, bottom)
+    (:light, :other) => symbol_in(land, top, bottom)?.colorless else '˙'
+    (:other, :light) => symbol_in(land, top, bottom)?.colorless else '.'
+    else => symbol_in(land, top, bottom)?.colorless
   }
-}
-
-// Only its color tells the usual pillar from a wide crack in stone.
-fn plain_dripstone_glyph(land: Hill, top: Spot, bottom: Spot) -> Char? {
-  dripstone_glyph(land, top, bottom).map(glyph => if glyph == pillar { '║' } else { glyph })
 }
 
 // Two cells of air, water or dripstone.
 fn space_tile(game: App, top: Spot, bottom: Spot, upper: Paint, lower: Paint) -> Tile {
   match (is_lit(game, top), is_lit(game, bottom)) {
     (true, true) => {
-      glyph = dripstone_glyph(game.world.land, top, bottom) else '·'
+      glyph = symbol_in(game.world.land, top, bottom)?.in_color else '·'
       return Tile { glyph, ink: paint.rubble, paper: lower }
     }
     (true, false) | (false, true) => return Tile { glyph: '▀', ink: upper, paper: lower }
     (false, false) => {}
   }
 
-  if dripstone_glyph(game.world.land, top, bottom) is some(glyph) {
+  if symbol_in(game.world.land, top, bottom) is some(symbol) {
     behind = space_paint(game, bottom)
     is_in_gorge = game.findings.gorge.has(top) or game.findings.gorge.has(bottom)
     return Tile {
-      glyph,
+      glyph: symbol.in_color,
       ink: paint.calcite,
       paper: if is_in_gorge { unlit(game, behind) } else { behind },
     }
@@ -169,32 +165,6 @@ fn space_tile(game: App, top: Spot, bottom: Spot, upper: Paint, lower: Paint) ->
       paper: lower,
     }
     else => Tile { glyph: ' ', ink: upper, paper: lower }
-  }
-}
-
-// It's none if there's too little dripstone in this character to see.
-fn dripstone_glyph(land: Hill, top: Spot, bottom: Spot) -> Char? {
-  if top != bottom {
-    return glyph_for_dripstone([land.cell(top), land.cell(bottom)])
-  }
-
-  // A stretched cell counts once, so that its dripstone looks no larger. But a pillar takes two
-  // cells, so it's found with the one that shares its character at the hill's own size.
-  partner = if top.y % 2 == 0 { top.below() } else { top.above() }
-  if glyph_for_dripstone([land.cell(top), land.cell(partner)]) == pillar { return pillar }
-  glyph_for_dripstone([land.cell(top)])
-}
-
-const pillar: Char = '┃'
-
-fn glyph_for_dripstone(cells: [cell.Cell]) -> Char? {
-  hanging = cells.sum(part => if part.kind is :stalactite { Int(part.stone) } else { 0 })
-  standing = cells.sum(part => if part.kind is :stalagmite { Int(part.stone) } else { 0 })
-  match (hanging + standing) / cell.visible_dripstone {
-    0 => none
-    1..=4 => if hanging > standing { '▾' } else { '▴' }
-    5..=16 => if hanging > standing { '▼' } else { '▲' }
-    else => pillar
   }
 }
 

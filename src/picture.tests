@@ -55,18 +55,6 @@ test "the sky behind a stalagmite in a gorge darkens for the survey, as the rest
   expect behind.glyph == '▴' and behind.paper == beside.paper
 }
 
-test "stalactites point down, and stalagmites up" {
-  (filling, glyph) = each(
-    (Cell { kind: :stalactite, stone: 100_000 }, '▾'),
-    (Cell { kind: :stalagmite, stone: 100_000 }, '▴'),
-    (Cell { kind: :stalactite, stone: 900_000 }, '▼'),
-    (Cell { kind: :stalagmite, stone: 900_000 }, '▲'),
-  )
-  var land = hill_of(".#\n.~")
-  land.cells.at(at(0, 0)) = filling
-  expect dripstone_glyph(land, at(0, 0), at(0, 1)) == glyph
-}
-
 // Each character that's drawn without color in hills of any shape, with the letters of any stone,
 // water and light in it. It looks while they grow, as the light spreads, and once all is lit.
 fn colorless_characters() -> Set<(Char, Text)> {
@@ -160,26 +148,6 @@ test "light and marks cover just the blocks of their cells" (
     }
 
     game.mark_next()
-  }
-}
-
-test "a stretched stain stays unseen, a dripstone keeps its size, and a pillar stays one" {
-  (upper, lower, symbols) = each(
-    (60_000, 0, ["  ", "  "]),
-    (400_000, 0, ["▾▾", "  "]),
-    (cell.most_dripstone, 0, ["▼▼", "  "]),
-    (cell.most_dripstone, 200_000, ["▼▼", "▴▴"]),
-    (cell.most_dripstone, cell.most_dripstone, ["┃┃", "┃┃"]),
-  )
-  var land = hill_of("     \n###1#\n#.#1#\n#.#1#\n###1#\n###1~")
-  land.cells.at(at(1, 2)) = Cell { kind: :stalactite, stone: upper }
-  land.cells.at(at(1, 3)) = Cell { kind: :stalagmite, stone: lower }
-  game = game_in(land, at(3, 1), :drought)
-  (palette, pillar_shape) = each((ColorSupport.true_color, "┃"), (:no_color, "║"))
-  glyphs = reading.glyphs(drawn(game, (10, 6), palette), 0, 6)
-  for row, wanted in symbols {
-    shown = "{glyphs.at(at(2, 2 + row))}{glyphs.at(at(3, 2 + row))}"
-    expect shown == wanted.replace("┃", pillar_shape)
   }
 }
 
