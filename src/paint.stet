@@ -65,6 +65,9 @@ pub fn Paint.mixed_with(self, other: Paint, amount: F64) -> Paint {
 
 pub fn Paint.at_dusk(self) -> Paint { @toward(dusk, 0.45) }
 
+pub fn has_color(palette: ColorSupport) -> Bool { palette is not :plain | :no_color }
+pub fn has_few_colors(palette: ColorSupport) -> Bool { palette is :ansi16 | :ansi256 }
+
 pub fn Paint.color(self, palette: ColorSupport) -> tui.Color {
   match palette {
     :ansi16 => :numbered(@shade().of_16)

@@ -8,9 +8,14 @@ import ./reading
 import ./sketch { at, hill_of }
 
 // The character that shows this cell and the one below it, at the hill's own size.
-fn own_tile(game: App, top: Spot, palette: ColorSupport) -> Tile {
-  look = Look { palette, is_enlarged: false }
-  tile_at(game, Patch { spot: top }, Patch { spot: top.below() }, look)
+fn own_tile(game: App, top: Spot) -> Tile {
+  tile_at(
+    game,
+    Patch { spot: top },
+    Patch { spot: top.below() },
+    is_enlarged: false,
+    palette: :true_color,
+  )
 }
 
 // The picture of a pit that's 9 m deep, in a monsoon. It leaves out the floor, which has grass only
@@ -24,9 +29,7 @@ fn pit_tiles(filling: Str, is_surveying: Bool) -> List<Tile> {
     for _ in 0..10 { game.tick() }
   }
 
-  land.cells.spots()
-    .filter(top => top.y % 2 == 0 and top.y < 10)
-    .map(top => own_tile(game, top, :true_color))
+  land.cells.spots().filter(top => top.y % 2 == 0 and top.y < 10).map(top => own_tile(game, top))
 }
 
 test "a gorge is drawn just as the outdoors is, with its rain, and a shaft isn't" {
@@ -43,7 +46,7 @@ test "a gorge is still sky where it shares a character with a shaft or a stalagm
 
   // The cell under it has the daylight that reaches a metre down any sinkhole.
   mouth = paint.darkness.mixed_with(cell_colors.sky_paint(game.world, at(1, 3)), 0.8)
-  expect own_tile(game, at(each(1, 4), 2), :true_color).paper == mouth
+  expect own_tile(game, at(each(1, 4), 2)).paper == mouth
 }
 
 test "the sky behind a stalagmite in a gorge darkens for the survey, as the rest does" {
@@ -51,47 +54,8 @@ test "the sky behind a stalagmite in a gorge darkens for the survey, as the rest
   land.cells.at(at(4, 3)) = Cell { kind: :stalagmite, stone: cell.metre / 4 }
   var game = game_in(land, at(9, 1), :drought)
   if each(false, true) { game.start_survey() }
-  [beside, behind] = [3, 4].map(x => own_tile(game, at(x, 2), :true_color)) else never
+  [beside, behind] = [3, 4].map(x => own_tile(game, at(x, 2))) else never
   expect behind.glyph == '▴' and behind.paper == beside.paper
-}
-
-// Each character that's drawn without color in hills of any shape, with the letters of any stone,
-// water and light in it. It looks while they grow, as the light spreads, and once all is lit.
-fn colorless_characters() -> Set<(Char, Text)> {
-  var seen = Set<(Char, Text)>()
-  for seed in 0..150 {
-    var game = jumbled_game(seed)
-    add_characters(game, edit seen)
-    game.start_survey()
-    for ticks in [1, 20] {
-      for _ in 0..ticks { game.tick() }
-      add_characters(game, edit seen)
-    }
-  }
-
-  seen
-}
-
-fn add_characters(game: App, edit seen: Set<(Char, Text)>) {
-  for top in game.world.land.cells.spots().filter(spot => spot.y % 2 == 0) {
-    letters = letters_of(game, [top, top.below()])
-    contents = ["#", "~", "L"].filter(letter => letters.contains(letter)).join("")
-    seen.add((own_tile(game, top, :no_color).glyph, contents))
-  }
-}
-
-test "without color, a block is stone, light can be seen, and nothing else looks like water" {
-  seen = colorless_characters()
-
-  // Two cells can hold any of these, short of all three.
-  expect Set.of(seen.map(((_, contents)) => contents)).size == 7
-  for (glyph, contents) in seen {
-    expect if glyph is '▀' | '▄' | '█' { contents.contains("#") }
-    expect if contents.contains("L") { glyph != ' ' }
-    for (other_glyph, other) in seen {
-      expect if contents.contains("~") and other_glyph == glyph { other == contents }
-    }
-  }
 }
 
 test "a mark shows just its own cells, and looks like nothing else, with or without color" {
@@ -105,9 +69,9 @@ test "a mark shows just its own cells, and looks like nothing else, with or with
       cells = game.marked?.cells else panic("there are four subjects")
       for top in game.world.land.cells.spots().filter(spot => spot.y % 2 == 0) {
         halves = (cells.has(top), cells.has(at(top.x, top.y + 1)))
-        glyph = own_tile(game, top, :no_color).glyph
+        glyph = colorless.own_glyph(game, top)
         expect (glyph is 'X' | '*', glyph is 'X' | 'x') == halves
-        expect halves_in_mark_color(own_tile(game, top, :true_color)) == halves
+        expect halves_in_mark_color(own_tile(game, top)) == halves
         glyphs.add(glyph)
       }
     }
@@ -184,25 +148,6 @@ test "each half of an enlarged picture shows what's in its own cell, with or wit
         expect colors.at(half) == lit_paint(game, blocks.at(half)).color(:true_color)
       }
     }
-  }
-}
-
-test "without color, a cell that dripstone fills looks like nothing else, at any size" (
-  seed: u16,
-  columns: Columns,
-  rows: Rows,
-  is_stretched: Bool,
-) {
-  game = surveyed_jumble(seed)
-  land = game.world.land
-  size = if is_stretched { (columns, rows) } else { (14, 6) }
-  blocks = plain_blocks(land, size.0, size.1)
-  glyphs = reading.glyphs(drawn(game, size, :no_color), 0, size.1)
-  for place in glyphs.spots() {
-    pair = [0, 1].map(half => land.cell(blocks.at(at(place.x, 2 * place.y + half))))
-    is_dripstone_shape = glyphs.at(place) is '▼' | '▲' | '║' | '╥' | '╨' | '▽' | '△'
-    expect if pair.any(part => part.is_filled()) { is_dripstone_shape }
-    expect if is_dripstone_shape { pair.any(part => part.is_dripstone()) }
   }
 }
 

@@ -10,9 +10,10 @@ pub fn has_grass(land: Hill, spot: Spot) -> Bool {
   land.cell(spot.above()).kind is :outdoors and spot.x < land.cliff[0]
 }
 
-// Unless the picture is enlarged, a character of stone with no line is a half block if it has
-// rubble, or grass by day.
-pub fn has_half_block(game: App, top: Spot, bottom: Spot) -> Bool {
+// Rubble, and grass by day, make a character of stone a half block, with or without color. In an
+// enlarged cell, that would look like a gap.
+pub fn has_half_block(game: App, top: Spot, bottom: Spot, is_enlarged: Bool) -> Bool {
+  if is_enlarged { return false }
   land = game.world.land
   if land.cell(top).kind is :rubble or land.cell(bottom).kind is :rubble { return true }
   game.mode is :growing and has_grass(land, top)
@@ -37,8 +38,9 @@ pub fn is_marked(game: App, spot: Spot) -> Bool {
   game.marked is some(shown) and shown.cells.has(spot)
 }
 
-// The drops are scattered by a hash of where they were when the game began.
+// The drops are scattered by a hash of where they were when the game began. A survey has none.
 pub fn has_raindrop(game: App, top: Spot, bottom: Spot) -> Bool {
+  if game.mode is :surveying(_) { return false }
   scatter = u64.wrap(top.x * 7919 + top.y / 2 - game.ticks) *% 0x9e37_79b9_7f4a_7c15
   chance = ((scatter ^ (scatter >> 29)) *% 0xbf58_476d_1ce4_e5b9) >> 58
   chance < 2 * game.world.rain.amount and is_open_air(game, bottom)
