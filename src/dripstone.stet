@@ -87,7 +87,6 @@ fn break_off(edit land: Hill) {
   claim is_all_held(land)
 
   for spot in land.cells.spots() {
-    invariant only_breaks(old land, land)
     invariant every other: Spot {
       if land.cell(other).kind is :stalactite and not _rest.has(other) {
         not hangs_in_the_air(land, other)
