@@ -29,10 +29,11 @@ None.
     shares its character, except a mark.
 12. With 16 or 256 colors, in every rain, growing or surveying: sky, solid bedrock and water are
     plainly different, the sky is a blue, and an arrow stands out from it. Under the grass, solid
-    bedrock is in shades of one color, which rubble and full dripstone never have. Only counted cells
-    have the light's color, and only marked cells the mark's.
+    bedrock is in shades of one color, which rubble and full dripstone never have. Only counted
+    cells have the light's color, and only marked cells the mark's.
 
 ## Other rules
+
 ### Water and stone
 - More rain means larger streams, a higher water table and faster dripstone. In a drought there are
   no streams, and nothing dissolves or drips, but pools stay.
@@ -72,8 +73,8 @@ None.
   not with the largest hill.
 - In free play, a hill is made to fit the window, from 40 by 28 cells up to 400 by 200. In any other
   window, the picture is stretched.
-- A cave that's begun by n or c has the normal speed, steady rain and stream 1 chosen. The hill after
-  4,294,967,295 is hill 0.
+- A cave that's begun by n or c has the normal speed, steady rain and stream 1 chosen. The hill
+  after 4,294,967,295 is hill 0.
 - With nothing to take back, u doesn't even pause. It never brings back a commission's explanation,
   or rewinds the raindrops and ripples.
 - Nothing is saved. Ctrl-C quits without printing the survey.
@@ -88,8 +89,8 @@ None.
   where it hides nothing.
 
 ### Words on the screen
-- A line takes the longest of its wordings that fits. A figure is left out if the "…" would touch it.
-  What q prints always has the usual words.
+- A line takes the longest of its wordings that fits. A figure is left out if the "…" would touch
+  it. What q prints always has the usual words.
 - From 60 columns, the top line gives the year, the pace, the rain and the walkable area, and a
   commission's line and its result keep all their figures.
 - The list of keys takes one row from 76 columns, and two from 40. Under 10 columns, its end may be
@@ -108,5 +109,5 @@ None.
 - With 16 or 256 colors, the chosen stream's label is white, since yellow is the light's. A crack
   keeps the color of bedrock until it's open, and a cell takes dripstone's once it's a little over
   half full. With 16, the rain and the survey's dusk don't darken anything.
-- Without color, rubble is `▀` at the hill's own size, and so is grass until the survey. Both are `█`
-  in an enlarged picture, where half blocks would look like gaps.
+- Without color, rubble is `▀` at the hill's own size, and so is grass until the survey. Both are
+  `█` in an enlarged picture, where half blocks would look like gaps.

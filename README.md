@@ -1,9 +1,9 @@
 # Grow a Cave
 
-This is a game for the terminal. You steer rainwater into a hill of cracked limestone, and over
-thousands of years the busiest cracks widen into caverns. Lower the valley to drain them, and they
-grow stalactites or fall in. The aim is a cave that a person could walk through, and you finish with
-a survey of it.
+This is a game for the terminal. You steer three streams of rainwater into a hill of cracked
+limestone, and over thousands of years the busiest cracks widen into caverns. Lower the valley to
+drain them, and they grow stalactites or fall in. The aim is a cave that a person could walk
+through, and you finish with a survey of it.
 
 ## Your first cave
 Build the game and start it, ideally in a color terminal of at least 80 by 24.
@@ -44,7 +44,7 @@ no redo, and u does nothing in the survey.
 ## What the survey counts
 The hill is made of cells that are a metre square. A cell counts if it's open and dry, and a person
 two metres tall can reach it from outdoors. They wade through brooks and waterfalls, but a cell
-that's more than half under water stops them. Neither kind of wet cell counts.
+that's more than half under water stops them. Both are wet, so neither counts.
 
 Don't wear the roof away. A cell *sees the sky* if it and every cell above it are open or outdoors,
 and an open cell is *gorge* if it's one of seven or more side by side that all see the sky. A
@@ -54,6 +54,7 @@ makes a roof, even a small hanging block.
 
 The survey also takes three measures. A cell's *distance* is the fewest steps left, right, up or
 down that bring a person's head or feet into it, starting with head or feet outdoors or in a gorge.
+Steps may be waded.
 
 | Measure | What it is | A commission's goal |
 |-|-|-|
@@ -67,8 +68,8 @@ gives their figure.
 
 ## Commissions
 A commission asks for all three goals at once, in steady rain or heavier. Its hill is always the one
-that a window of 80 by 24 gives, so you can compare results. It starts paused, the line under the
-picture shows how far you've got, and surveying doesn't end it.
+that a window of 80 by 24 gives, stretched to fit, so you can compare results. It starts paused, the
+line under the picture shows how far you've got, and surveying doesn't end it.
 
 The cave is judged each time ten years have passed. It's won the first time that all the goals hold,
 with gold up to year 10,000, silver up to 15,000 and bronze up to 20,000. If year 20,000 doesn't win
@@ -102,13 +103,14 @@ crack may still be missing, and so may a pillar, or in a shorter window a crack'
 of text use shorter words, and a number is shown whole or not at all.
 
 **With 16 or 256 colors,** the sky is always blue and bedrock is gray. With 16, dripstone is white,
-rubble is red, and water is bright cyan while it's fresh, and dull cyan when it's saturated or still.
+rubble is red, and water is bright cyan while it's fresh, and dull cyan when it's saturated or
+still.
 
 **Without color,** as with NO_COLOR=1, each thing has shapes of its own.
 
 | Thing | Shapes |
 |-|-|
-| Stone | `▀`, `▄` or `█` |
+| Stone | `▀`, `▄` or `█`, with lines for its cracks |
 | Water | `≈`, or `~` in half a character, `≂` under stone and `≃` over it |
 | The survey's light | Dots, or `;` where it shares a character with water |
 | Dripstone | `▾` or `▴` while it's small, then `▼` or `▲`, and `║` for a pillar |
@@ -138,15 +140,15 @@ in color, words that are drawn over the hill cover some cells.
 - Neither time nor lowering the valley changes the rain or the streams.
 - Where there's room, the layout gives each cell one unbroken block, in order and of nearly equal
   size.
-- Without color, a character of the hill is `▀`, `▄` or `█` only if it holds stone, and only a mark
-  hides dripstone that fills its cell in a character that's shown.
+- Without color, two cells are drawn as `▀`, `▄` or `█` only if one is stone. If dripstone fills one
+  and neither is marked, they're drawn in one of dripstone's shapes.
 
 ## What's only tested
 `stet test --scripts` tests the rest, often against slow and simple versions of the same rules.
 
-- **The cave.** The tests cover making hills, how high the water stands, how it moves through a whole
-  hill, which stone it wears and how fast, when dripstone does grow or break off, when roofs do
-  fall, and where rubble lands.
+- **The cave.** The tests cover making hills, how high the water stands, how it moves through a
+  whole hill, which stone it wears and how fast, when dripstone does grow or break off, when roofs
+  do fall, and where rubble lands.
 - **The figures.** They cover the survey's other figures and its verdict. They check that the judge
   is given the real cave, every ten years at either speed, and that a commission grows the same cave
   as free play.
